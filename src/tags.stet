@@ -1,0 +1,55 @@
+// Bag tags, and the ranges that abbreviate runs of them.
+
+// A tag has ten digits: four that name its issuer, and then a serial number of six.
+pub type Tag = Int where 0 <= it <= 9_999_999_999
+
+const serials = 1_000_000
+const max_count = 999  // A range's count has at most three digits.
+
+pub type Count = Int where 1 <= it <= max_count
+
+// A range ends by serial number 999999, since the next number is another issuer's tag.
+pub data Range { first: Tag, count: Count } where first % serials + count <= serials
+
+pub table RangeError | message: Str {
+  not_a_tag          | "a tag has ten digits"
+  bad_count          | "a range's count is from 1 to 999"
+  past_last_serial   | "the range runs past serial number 999999"
+}
+
+pub fn tag_text(tag: Tag) -> Text { tag.zero_pad(10) }
+
+// Reads one tag, such as 0176100001, or a range, such as 0176100001/3.
+pub fn Range.parse(word: Str) -> Range {
+  (digits, suffix) = word.cut('/')
+  if digits.size != 10 { fail RangeError.not_a_tag }
+  number = digits.parse_digits(10) else fail RangeError.not_a_tag
+  first = Tag.of(number) else fail RangeError.not_a_tag
+
+  count_digits = suffix else "1"
+  if count_digits.size > 3 { fail RangeError.bad_count }
+  stated = count_digits.parse_digits(10) else fail RangeError.bad_count
+  count = Count.of(stated) else fail RangeError.bad_count
+
+  if first % serials + count > serials { fail RangeError.past_last_serial }
+  Range { first, count }
+}
+
+pub Range is Shown {
+  fn text(self) -> Text {
+    if @count == 1 { tag_text(@first) } else { "{tag_text(@first)}/{@count}" }
+  }
+}
+
+pub fn Range.tags(self) -> List<Tag> {
+  // A range expands to exactly its stated count of consecutive tags.
+  claim result.size == @count
+  claim every i, tag in result { tag == @first + i }
+
+  // It never takes in another issuer's bag.
+  claim every tag in result { tag / 1_000_000 == @first / 1_000_000 }
+
+  var tags = List<Tag>()
+  for offset in 0..@count { tags.push(@first + offset) }
+  tags
+}
