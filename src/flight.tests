@@ -1,4 +1,4 @@
-fn flight(word: Str) -> Flight { Flight.parse(word) else panic("{word} isn't a flight") }
+import ./helpers { flight }
 
 test "a flight is printed as it's usually written" {
   word = each("EK510/08JAN", "6E1402/29FEB", "G9001A/31DEC")

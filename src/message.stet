@@ -1,0 +1,70 @@
+// What a teletype message holds, and how its header, headings and end line are written.
+import ./flight { Flight }
+import ./tags { Range }
+
+pub type Kind =
+  | list   // an inbound flight's original list
+  | fresh  // a consolidated list, which stands for the original and its first amendments
+  | amendment
+
+// Names a list or an amendment. All of its parts have the same title.
+pub data Title {
+  inbound: Flight,
+  kind: Kind,
+  revision: Revision,  // an amendment's number, or how many amendments a list includes
+}
+
+pub type Revision = Int where it >= 0
+pub type PartNumber = Int where it >= 1
+
+// A list's ONWARD heading is `add`, since a list adds its bags to nothing.
+pub type Heading = add(Flight) | delete | reroute(Flight)
+
+pub data Section { heading: Heading, ranges: List<Range> }
+
+pub data Part {
+  number: PartNumber,
+  is_last: Bool,
+  leading: List<Range> = [],  // the tags above this part's first heading
+  sections: List<Section> = [],
+}
+
+pub data Message { title: Title, part: Part }
+
+pub fn is_header(words: [Str]) -> Bool { words is ["LIST" | "FRESH" | "AMEND", ..] }
+
+pub fn parse_header(words: [Str]) -> (Title, PartNumber)? {
+  [keyword, inbound, .., "PART", part] = words else return none
+  (kind, revision) = match (keyword, words[2..words.size - 2]) {
+    ("LIST", []) => (Kind.list, 0)
+    ("FRESH", ["AFTER", number]) => (Kind.fresh, try parse_number(number))
+    ("AMEND", ["NO", number]) => (Kind.amendment, try parse_ordinal(number))
+    else => return none
+  }
+
+  (Title { inbound: try Flight.parse(inbound), kind, revision }, try parse_ordinal(part))
+}
+
+pub fn parse_heading(words: [Str], kind: Kind) -> Heading? {
+  match (kind, words) {
+    (:list | :fresh, ["ONWARD", flight]) => :add(try Flight.parse(flight))
+    (:amendment, ["ADD", flight]) => :add(try Flight.parse(flight))
+    (:amendment, ["DELETE"]) => :delete
+    (:amendment, ["REROUTE", flight]) => :reroute(try Flight.parse(flight))
+    else => none
+  }
+}
+
+// Returns the part's number, and whether it's the last. The end line repeats the number so that
+// the start of one part and the end of another can't pass for a whole part.
+pub fn parse_end(words: [Str]) -> (PartNumber, Bool)? {
+  match words {
+    ["END", "PART", number] => (try parse_ordinal(number), false)
+    ["END", "LAST", "PART", number] => (try parse_ordinal(number), true)
+    else => none
+  }
+}
+
+fn parse_number(word: Str) -> Revision? { Revision.of(try word.parse_digits(10)) }
+
+fn parse_ordinal(word: Str) -> PartNumber? { PartNumber.of(try word.parse_digits(10)) }

@@ -1,0 +1,102 @@
+// Splits teletype traffic into messages.
+//
+// A message with any unreadable line is dropped whole. That line might have been a heading, and
+// keeping the tags below it would send them to the flight above it.
+import ./message { Message, Part, PartNumber, Section, Title }
+import ./tags { Range, RangeError }
+
+// A message that was dropped. It has no title if its header was unreadable too.
+pub data Damage { line_number: Int, title: Title?, reason: Text }
+
+pub data Traffic { messages: List<Message> = [], damage: List<Damage> = [] }
+
+type State = between_messages | reading(Draft) | skipping_damage
+type Draft { title: Title, part: Part, header_line: Int }
+type Unreadable { reason: Text }
+
+type Reader { state: State = :between_messages, traffic: Traffic = Traffic {} }
+
+pub fn read_traffic(input: [u8]) -> Traffic {
+  var reader = Reader {}
+  text = input.utf8_lossy().trim_prefix("\u{feff}").upper_ascii()
+  for index, line in text.lines() { reader.read_line(line.words().list(), index + 1) }
+  reader.drop_unfinished()
+  reader.traffic
+}
+
+fn Reader.read_line(edit self, words: [Str], line_number: Int) {
+  if words.is_empty() { return }
+  if message.is_header(words) { return @start_message(words, line_number) }
+
+  is_end = words[0] == "END"
+  match replace(edit @state, if is_end { :between_messages } else { :skipping_damage }) {
+    :between_messages => @report(line_number, none, "this line isn't a header")
+    :skipping_damage => {}
+    :reading(draft) => @continue_message(draft, words, line_number)
+  }
+}
+
+fn Reader.start_message(edit self, words: [Str], line_number: Int) {
+  @drop_unfinished()
+  (title, number) = message.parse_header(words) else {
+    @state = :skipping_damage
+    return @report(line_number, none, "the header is garbled")
+  }
+
+  part = Part { number, is_last: false }
+  @state = :reading(Draft { title, part, header_line: line_number })
+}
+
+// The caller has set the state that follows if this line ends the message or spoils it.
+fn Reader.continue_message(edit self, take draft: Draft, words: [Str], line_number: Int) {
+  is_finished = draft.read_line(words) catch e {
+    return @report(line_number, draft.title, e.reason)
+  }
+
+  if is_finished {
+    @traffic.messages.push(Message { title: draft.title, part: take draft.part })
+  } else {
+    @state = :reading(draft)
+  }
+}
+
+fn Reader.drop_unfinished(edit self) {
+  if replace(edit @state, :between_messages) is :reading(draft) {
+    @report(draft.header_line, draft.title, "this message has no end line")
+  }
+}
+
+fn Reader.report(edit self, line_number: Int, title: Title?, reason: Str) {
+  @traffic.damage.push(Damage { line_number, title, reason })
+}
+
+// Returns true if this line ends the message.
+fn Draft.read_line(edit self, words: [Str]) -> Bool {
+  if words[0] == "END" {
+    (number, is_last) = message.parse_end(words)
+      else fail Unreadable { reason: "the end line is garbled" }
+    if number != @part.number { fail Unreadable { reason: "the end line is another part's" } }
+    @part.is_last = is_last
+    return true
+  }
+
+  if words[0][0].is_digit() {
+    for word in words {
+      @add_range(Range.parse(word) catch e { fail Unreadable { reason: e.message } })
+    }
+  } else {
+    heading = message.parse_heading(words, @title.kind)
+      else fail Unreadable { reason: "this isn't a heading for this kind of message" }
+    @part.sections.push(Section { heading, ranges: [] })
+  }
+
+  false
+}
+
+fn Draft.add_range(edit self, range: Range) {
+  if edit @part.sections.last() is some(section) {
+    section.ranges.push(range)
+  } else {
+    @part.leading.push(range)
+  }
+}

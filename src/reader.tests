@@ -1,0 +1,79 @@
+import ./helpers { flight }
+
+const good = "LIST EK202/07JAN PART 9\n0176100001\nEND PART 9\n"
+
+test "a message has a title, leading tags and sections" {
+  traffic = read_traffic("""
+    LIST EK202/07JAN PART 2
+    0176100001/2
+    ONWARD EK510/08JAN
+    0176100005 0176100007/3
+    END LAST PART 2
+    """)
+  ranges = [Range.parse("0176100005"), Range.parse("0176100007/3")]
+  part = Part {
+    number: 2,
+    is_last: true,
+    leading: [Range.parse("0176100001/2")],
+    sections: [Section { heading: :add(flight("EK510/08JAN")), ranges }],
+  }
+
+  title = Title { inbound: flight("EK202/07JAN"), kind: :list, revision: 0 }
+  expect traffic == Traffic { messages: [Message { title, part }] }
+}
+
+test "an amendment has three kinds of heading" {
+  traffic = read_traffic("""
+    AMEND EK202/07JAN NO 3 PART 1
+    ADD EK510/08JAN
+    DELETE
+    REROUTE EK600/08JAN
+    END PART 1
+    """)
+  expect traffic.messages[0].title
+    == Title { inbound: flight("EK202/07JAN"), kind: :amendment, revision: 3 }
+  expect traffic.messages[0].part.sections.map(section => section.heading)
+    == [:add(flight("EK510/08JAN")), :delete, :reroute(flight("EK600/08JAN"))]
+}
+
+test "case, spacing, blank lines and teletype line ends don't matter" {
+  input = "\u{feff}list  ek202/07jan part 09\r\r\n\r\n\t0176100001 \r\nEnd Part 9"
+  expect read_traffic(input) == read_traffic(good)
+}
+
+test "a garbled line drops its whole message, and no other" {
+  line = each("ONWRAD EK600/08JAN", "ONWARD EK600", "DELETE", "017610000", "0176100002 X", "É")
+  traffic = read_traffic("LIST EK202/07JAN PART 1\n{line}\n0176100003\nEND PART 1\n{good}")
+  expect traffic.messages == read_traffic(good).messages
+  expect traffic.damage is [Damage { line_number: 2, title: some(_), .. }]
+}
+
+test "a message is dropped without its own end line" {
+  end = each("", "END", "END PART 2", "END LAST PART 12", "END LAST PART")
+  cut_off = "LIST EK202/07JAN PART 1\n0176100003\n{end}\n"
+  traffic = read_traffic(each(cut_off + good, good + cut_off))
+  expect traffic.messages == read_traffic(good).messages
+  expect traffic.damage is [Damage { title: some(_), .. }]
+}
+
+test "each message with a garbled header is reported once" {
+  header = each(
+    "LSIT EK202/07JAN PART 1",
+    "LIST",
+    "LIST EK202/07JAN PART 0",
+    "LIST EK202/07JAN NO 1 PART 1",
+    "AMEND EK202/07JAN NO 0 PART 1",
+    "LIST EK202/07JAN PART 99999999999999999999",
+  )
+  garbled = "{header}\n0176100003\nEND PART 1\n"
+  traffic = read_traffic(garbled + garbled + good)
+  expect traffic.messages == read_traffic(good).messages
+  expect traffic.damage.map(damage => (damage.line_number, damage.title)) == [(1, none), (4, none)]
+}
+
+test "whatever happens to one byte, the message is kept or reported" (position: u8, byte: u8) {
+  var input = copy "AMEND EK2/07JAN NO 1 PART 1\nADD EK5/08JAN\n0176100001/2\nEND PART 1".bytes
+  input[Int(position) % input.size] = byte
+  traffic = read_traffic(input)
+  expect traffic.messages.size == 1 or not traffic.damage.is_empty()
+}
