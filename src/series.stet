@@ -1,6 +1,6 @@
 // Puts the parts of one list or amendment together.
 import ./message { Heading, Part, PartNumber }
-import ./tags { Range }
+import ./tags { Range, Tag }
 
 // Nothing says which of two different copies is right, so such a part counts as missing.
 type Slot = received(Part) | two_versions
@@ -9,6 +9,8 @@ pub type Series { slots: Map<PartNumber, Slot> = Map() }
 
 // Some tags and the heading that applies to them, if it's known.
 pub data Run { heading: Heading?, ranges: List<Range> }
+
+pub fn Run.tags(self) -> List<Tag> { @ranges.flat_map(range => range.tags()) }
 
 pub fn Series.new() -> Series { Series {} }
 

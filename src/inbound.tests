@@ -1,0 +1,73 @@
+import ./helpers { message }
+import ./reader
+
+fn part_1() -> Text { message("LIST", "1", "ONWARD EK510/08JAN, 0000000001") }
+fn part_2() -> Text { message("LIST", "2 LAST", "0000000002") }
+fn delete_1() -> Text { message("AMEND NO 1", "1 LAST", "DELETE, 0000000001") }
+
+fn add_1() -> Text {
+  message("AMEND NO 2", "1 LAST", "ADD EK600/08JAN, 0000000001")
+}
+
+// Returns each bag with its flights, and then what's awaited and what was skipped.
+fn outcome(messages: [Text]) -> List<Text> {
+  var inbox = Inbox {}
+  for received in reader.read_traffic(messages.join("")).messages {
+    inbox.series(received.title).receive(received.part)
+  }
+
+  list = inbox.assemble()
+  bags = list.bags.onward.map((tag, flights) => "{tag} {flights}")
+  bags.sorted() + inbox.holdups(list) + list.skipped
+}
+
+test "an amendment waits until its list is complete" {
+  expect outcome([delete_1()]) == ["the list hasn't come", "amendment 1 is waiting"]
+  expect outcome([delete_1(), part_1()])
+    == ["1 [EK510/08JAN]", "list: the last part is missing", "amendment 1 is waiting"]
+  expect outcome([delete_1(), part_1(), part_2()]) == ["2 [EK510/08JAN]"]
+}
+
+test "amendments apply in the order of their numbers" {
+  expect outcome([part_1(), part_2(), add_1()])
+    == ["1 [EK510/08JAN]", "2 [EK510/08JAN]", "amendment 1 is missing", "amendment 2 is waiting"]
+  expect outcome([part_1(), part_2(), add_1(), delete_1()])
+    == ["1 [EK600/08JAN]", "2 [EK510/08JAN]"]
+}
+
+test "an amendment applies whole, and its heading carries across its parts" {
+  first = message("AMEND NO 1", "1", "REROUTE EK600/08JAN, 0000000001")
+  second = message("AMEND NO 1", "2 LAST", "0000000002")
+  expect outcome([part_1(), part_2(), first])
+    == ["1 [EK510/08JAN]", "2 [EK510/08JAN]", "amendment 1: the last part is missing"]
+  expect outcome([part_1(), part_2(), second, first]) == ["1 [EK600/08JAN]", "2 [EK600/08JAN]"]
+}
+
+test "what an amendment can't do is reported, and the rest is done" {
+  amendment = message("AMEND NO 1", "1 LAST", "0000000001, DELETE, 0000000002/2")
+  expect outcome([part_1(), part_2(), amendment]) == [
+    "1 [EK510/08JAN]",
+    "amendment 1 has no heading for 0000000001",
+    "amendment 1 changes 0000000003, which isn't on the list",
+  ]
+}
+
+test "a fresh list replaces what it includes, and later amendments apply to it" {
+  fresh = message("FRESH AFTER 1", "1 LAST", "ONWARD EK510/08JAN, 0000000002")
+  earlier = each("", part_1(), part_1() + part_2(), delete_1())
+  expect outcome([earlier, fresh, add_1()]) == ["1 [EK600/08JAN]", "2 [EK510/08JAN]"]
+}
+
+test "an incomplete fresh list doesn't replace a complete list" {
+  fresh = message("FRESH AFTER 1", "2 LAST", "0000000002")
+  expect outcome([part_1(), part_2(), fresh])
+    == ["1 [EK510/08JAN]", "2 [EK510/08JAN]", "fresh list after 1: part 1 is missing"]
+  expect outcome([part_1(), part_2(), fresh, delete_1()]) == ["2 [EK510/08JAN]"]
+}
+
+test "an amendment's number can be as large as any" {
+  largest = Int.max_value()
+  expect outcome([message("FRESH AFTER {largest}", "1 LAST", "")]) == []
+  expect outcome([message("LIST", "1 LAST", ""), message("AMEND NO {largest}", "1 LAST", "")])
+    == ["amendments 1 to {largest - 1} are missing", "amendment {largest} is waiting"]
+}
