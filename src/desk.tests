@@ -1,0 +1,40 @@
+import ./helpers { flight, message }
+import ./reader
+
+fn desk_of(messages: [Text]) -> Desk { Desk(messages.map(text => reader.read_traffic(text))) }
+
+fn list_for(onward: Str, inbound: Str) -> Text {
+  message("LIST", "1 LAST", "ONWARD {onward}, 0000000007", inbound)
+}
+
+test "a bag that two lists send to the same flight is expected once" {
+  desk = desk_of([list_for("EK510/08JAN", "EK202/07JAN"), list_for("EK510/08JAN", "EK30/07JAN")])
+  expect desk.expected() == Map.of_pairs([(flight("EK510/08JAN"), Set.of([Tag(7)]))])
+  expect desk.bags[7].inbound == [flight("EK030/07JAN"), flight("EK202/07JAN")]
+  expect desk.is_settled()
+}
+
+test "a bag that two lists send to different flights is on neither, until one is amended" {
+  lists = list_for("EK510/08JAN", "EK202/07JAN") + list_for("EK600/08JAN", "EK30/07JAN")
+  expect desk_of([lists]).expected().is_empty()
+  expect not desk_of([lists]).is_settled()
+
+  heading = each("DELETE", "REROUTE EK600/08JAN")
+  amended = desk_of([lists, message("AMEND NO 1", "1 LAST", "{heading}, 0000000007")])
+  expect amended.expected().keys() == [flight("EK600/08JAN")]
+  expect amended.is_settled()
+}
+
+test "a heading doesn't carry into another inbound flight's part" {
+  desk = desk_of([
+    message("LIST", "1", "ONWARD EK510/08JAN"),
+    message("LIST", "2 LAST", "0000000007", "EK30/07JAN"),
+  ])
+  expect desk.bags[7].onward == []
+}
+
+test "a garbled amendment is awaited until it's sent again" {
+  received = list_for("EK510/08JAN", "EK202/07JAN") + message("AMEND NO 1", "1 LAST", "DELTE")
+  expect desk_of([received]).arrivals[0].holdups == ["amendment 1: the last part is missing"]
+  expect desk_of([received, message("AMEND NO 1", "1 LAST", "DELETE")]).is_settled()
+}
