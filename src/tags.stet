@@ -53,3 +53,28 @@ pub fn Range.tags(self) -> List<Tag> {
   for offset in 0..@count { tags.push(@first + offset) }
   tags
 }
+
+// Abbreviates each run of consecutive tags, as far as a range can reach.
+pub fn abbreviate(tags: [Tag]) -> List<Range> {
+  // The ranges expand to the same tags, with none lost or invented.
+  claim result.flat_map(range => covered(range)) == tags
+
+  var ranges = List<Range>()
+  for at, tag in tags {
+    invariant ranges.flat_map(range => covered(range)) == tags[..at]
+
+    if ranges.last() is some(last) and last.can_extend_to(tag) {
+      ranges[ranges.size - 1] = Range { first: last.first, count: last.count + 1 }
+    } else {
+      ranges.push(Range { first: tag, count: 1 })
+    }
+  }
+
+  ranges
+}
+
+fn Range.can_extend_to(self, tag: Tag) -> Bool {
+  tag == @first + @count and @count < max_count and tag % serials != 0
+}
+
+spec fn covered(range: Range) -> [Int] { range_list(range.first, range.first + range.count) }

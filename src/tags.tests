@@ -19,3 +19,15 @@ test "a garbled tag or count is refused" {
 }
 
 test "a range reads back as it's written" (range: Range) { expect Range.parse("{range}") == range }
+
+fn abbreviated(tags: [Tag]) -> Text { abbreviate(tags).map(range => "{range}").join(" ") }
+
+test "consecutive tags are abbreviated" {
+  expect abbreviated([]) == ""
+  expect abbreviated([1, 2, 3, 5, 7, 8]) == "0000000001/3 0000000005 0000000007/2"
+}
+
+test "a run is split at the largest count, and between issuers" {
+  expect abbreviated(List.filled_by(1000, i => Tag(i))) == "0000000000/999 0000000999"
+  expect abbreviated([176999998, 176999999, 177000000]) == "0176999998/2 0177000000"
+}
