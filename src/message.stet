@@ -45,6 +45,12 @@ pub fn parse_header(words: [Str]) -> (Title, PartNumber)? {
   (Title { inbound: try Flight.parse(inbound), kind, revision }, try parse_ordinal(part))
 }
 
+pub fn fresh_header_line(inbound: Flight, revision: Revision, number: PartNumber) -> Text {
+  "FRESH {inbound} AFTER {revision} PART {number}\n"
+}
+
+pub fn onward_line(flight: Flight) -> Text { "ONWARD {flight}\n" }
+
 pub fn parse_heading(words: [Str], kind: Kind) -> Heading? {
   match (kind, words) {
     (:list | :fresh, ["ONWARD", flight]) => :add(try Flight.parse(flight))
@@ -63,6 +69,10 @@ pub fn parse_end(words: [Str]) -> (PartNumber, Bool)? {
     ["END", "LAST", "PART", number] => (try parse_ordinal(number), true)
     else => none
   }
+}
+
+pub fn end_line(number: PartNumber, is_last: Bool) -> Text {
+  if is_last { "END LAST PART {number}\n" } else { "END PART {number}\n" }
 }
 
 fn parse_number(word: Str) -> Revision? { Revision.of(try word.parse_digits(10)) }

@@ -1,0 +1,65 @@
+import ./helpers { message }
+import ./reader
+
+// Issues the list of the first inbound flight.
+fn issued(input: Str, limit: Size = 1000) -> List<Text> {
+  desk = Desk([reader.read_traffic(input)])
+  issue(desk, desk.arrivals[0], limit)
+}
+
+fn list(body: Str) -> Text { message("LIST", "1 LAST", body) }
+
+test "a fresh list has its amendments worked in, and its tags sorted and abbreviated" {
+  input = list("ONWARD EK600/08JAN, 0000000003 0000000001/2, ONWARD EK510/08JAN, 0000000004/3")
+    + message("AMEND NO 1", "1 LAST", "DELETE, 0000000005, REROUTE EK600/08JAN, 0000000004")
+  expected = """
+    FRESH EK202/07JAN AFTER 1 PART 1
+    ONWARD EK510/08JAN
+    0000000006
+    ONWARD EK600/08JAN
+    0000000001/4
+    END LAST PART 1
+
+    """
+  expect issued(input, limit: expected.size) == [expected]
+  expect issued(input, limit: expected.size - 1).size == 2
+}
+
+test "each part repeats its heading" {
+  input = list("ONWARD EK510/08JAN, 0000000001 0000000003")
+  expect issued(input, limit: 79) == [
+    "FRESH EK202/07JAN AFTER 0 PART 1\nONWARD EK510/08JAN\n0000000001\nEND PART 1\n",
+    "FRESH EK202/07JAN AFTER 0 PART 2\nONWARD EK510/08JAN\n0000000003\nEND LAST PART 2\n",
+  ]
+  expect issued(input, limit: each(0, 78)) fails :limit_too_small
+}
+
+test "a list with no bags is one empty part" {
+  expect issued(list("")) == ["FRESH EK202/07JAN AFTER 0 PART 1\nEND LAST PART 1\n"]
+}
+
+test "a list with any doubt in it isn't issued" {
+  whole = list("ONWARD EK510/08JAN, 0000000001")
+  other = message("LIST", "1 LAST", "ONWARD EK600/08JAN, 0000000001", "QR1/07JAN")
+  expect issued(message("LIST", "1", "")) fails :held_up(_)
+  expect issued(whole + message("AMEND NO 2", "1 LAST", "")) fails :held_up(_)
+  expect issued(list("0000000001") + each("", other)) fails :unassigned(1)
+  expect issued(whole + other) fails :disputed(1)
+}
+
+type Serial = Int where 0 <= it <= 99
+type Limit = Int where 90 <= it <= 200
+
+test "a fresh list reads back the same" (serials: List<Serial>, limit: Limit) {
+  // These tags lie on both sides of a change of issuer.
+  body = serials.map(n => "ONWARD EK{n / 8 % 3}/08JAN, {tag_text(176_999_950 + n)}").join(",")
+  input = list(body)
+  messages = issued(input, limit)
+  traffic = reader.read_traffic(messages.join(""))
+  expect traffic.damage == []
+  expect Desk([traffic]).is_settled()
+  expect Desk([traffic]).bags == Desk([reader.read_traffic(input)]).bags
+
+  // Each part makes sense without the others.
+  expect traffic.messages.all(received => received.part.leading.is_empty())
+}
