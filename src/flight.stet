@@ -64,3 +64,10 @@ pub Flight is Shown {
     "{@airline.0}{@airline.1}{@number.zero_pad(3)}{suffix}/{date}"
   }
 }
+
+// This is how the command line reads a flight.
+pub Flight is FromText {
+  misfit = "must be a flight and its date, such as EK202/07JAN"
+
+  fn read(text: Str) -> Flight? { Flight.parse(text.upper_ascii()) }
+}

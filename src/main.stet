@@ -3,19 +3,29 @@ import cli
 import io
 import system
 import ./desk { Desk }
+import ./flight { Flight }
+import ./fresh
 import ./reader { Traffic }
 import ./report { report }
 
 // Assembles multipart teletype bag lists and their amendments.
 type Command =
-  | show(Show)  // print the bags expected on each onward flight
+  | show(Show)    // print the bags expected on each onward flight
+  | issue(Issue)  // print a fresh, consolidated list for each inbound flight
 
 data Show {
   files: List<cli.FileOrDash>,  // teletype messages, or standard input if there are no files
 }
 
+data Issue {
+  files: List<cli.FileOrDash>,  // teletype messages, or standard input if there are no files
+  inbound: Flight?,             // issue only this flight's list
+  limit: Size = 1000,           // the most characters in a message
+}
+
 Command is cli.Cli
 Show is cli.Cli { files as "FILE" }
+Issue is cli.Cli { files as "FILE", inbound as "--inbound FLIGHT" }
 
 table Outcome      | exit_code: u8 {
   settled          | 0
@@ -62,10 +72,34 @@ fn show(options: Show) -> Outcome {
   if desk.is_settled() and not has_nameless_damage(traffic) { :settled } else { :needs_attention }
 }
 
+// A list that's refused doesn't hold back the others.
+fn issue(options: Issue) -> Outcome {
+  traffic = read_files(options.files)
+  desk = Desk(traffic)
+  var messages = List<Text>(), problems = List<Text>()
+
+  for arrival in desk.arrivals {
+    if options.inbound is some(wanted) and arrival.flight != wanted { continue }
+    for remark in arrival.list.skipped { problems.push("{arrival.flight}: {remark}") }
+    parts = fresh.issue(desk, arrival, options.limit) catch refusal {
+      problems.push("{arrival.flight} isn't issued: {refusal}")
+      continue
+    }
+
+    messages.append(parts)
+  }
+
+  if messages.is_empty() and problems.is_empty() { problems.push("there's no list to issue") }
+  for problem in problems { warn(problem) }
+  print_output(messages.join("\n"))
+  if problems.is_empty() and not has_nameless_damage(traffic) { :settled } else { :needs_attention }
+}
+
 fn main() -> u8 {
   command = cli.read<Command>("baglist") catch e { return cli.report(e) }
   outcome = match command {
     :show(options) => show(options)
+    :issue(options) => issue(options)
   } catch e {
     match e {
       Outcome(outcome) => outcome

@@ -86,6 +86,52 @@ test "a garbled part counts as missing until it's sent again" with scenarios {
   })
 }
 
+test "a fresh list is issued within the limit, and shows the same bags" with scenarios {
+  input = first_part + second_part() + last_part() + reroute()
+  stdout = """
+    FRESH EK202/07JAN AFTER 1 PART 1
+    ONWARD EK510/08JAN
+    0176100002
+    0176100009/2
+    END PART 1
+
+    FRESH EK202/07JAN AFTER 1 PART 2
+    ONWARD EK600/08JAN
+    0176100001
+    0176100003
+    END LAST PART 2
+
+    """
+  with_tool(() => {
+    expect run_command("issue --limit 100", input: input) == CommandResult { stdout }
+    expect run_command("show", input: stdout) == run_command("show", input: input)
+    expect run_command("show", input: input + stdout) == run_command("show", input: input)
+  })
+}
+
+test "a list that's refused doesn't hold back the others" with scenarios {
+  input = first_part + message("LIST", "1 LAST", "", "EK30/07JAN")
+  stdout = "FRESH EK030/07JAN AFTER 0 PART 1\nEND LAST PART 1\n"
+  stderr = "baglist: EK202/07JAN isn't issued: list: the last part is missing\n"
+  with_tool(() => {
+    expect run_command("issue", input: input) == CommandResult { exit_code: 1, stdout, stderr }
+    expect run_command("issue --inbound ek30/07jan", input: input) == CommandResult { stdout }
+    expect run_command("issue --inbound EK31/07JAN", input: input)
+      == CommandResult { exit_code: 1, stderr: "baglist: there's no list to issue\n" }
+    expect run_command("issue --inbound EK30").exit_code == 2
+    expect run_command("issue --limit -1").exit_code == 2
+  })
+}
+
+test "issuing a list doesn't hide what an amendment skipped" with scenarios {
+  input = message("LIST", "1 LAST", "") + message("AMEND NO 1", "1 LAST", "DELETE, 0176100001")
+  stdout = "FRESH EK202/07JAN AFTER 1 PART 1\nEND LAST PART 1\n"
+  stderr = "baglist: EK202/07JAN: amendment 1 changes 0176100001, which isn't on the list\n"
+  with_tool(() => {
+    expect run_command("issue", input: input) == CommandResult { exit_code: 1, stdout, stderr }
+  })
+}
+
 test "input with no messages" with scenarios {
   stdout = "No bags are expected on any flight.\n"
   stderr = "baglist: -:1: message dropped: this line isn't a header\n"
