@@ -1,0 +1,27 @@
+#!/bin/sh
+# Runs far more than a hub's day through both commands: 300,000 bags on 100 inbound flights, with
+# no two tags consecutive, the parts in reverse order and 100 amendments to each list.
+set -eu
+
+awk 'BEGIN {
+  for (flight = 1; flight <= 100; flight++) {
+    for (number = 100; number >= 1; number--) {
+      printf "AMEND QR%d/07JAN NO %d PART 1\nDELETE\n", flight, number
+      printf "0%03d%06d\nEND LAST PART 1\n", flight, number * 100
+    }
+    for (part = 100; part >= 1; part--) {
+      printf "LIST QR%d/07JAN PART %d\n", flight, part
+      if (part % 2 == 1) printf "ONWARD EK%d/08JAN\n", part
+      for (bag = 0; bag < 30; bag++) printf "0%03d%06d\n", flight, part * 100 + bag * 2
+      printf "END %sPART %d\n", part == 100 ? "LAST " : "", part
+    }
+  }
+}' > traffic
+
+"$PROGRAM" show traffic > shown
+test "$(grep -c '^EK.*: 5,800 bags$' shown)" = 50
+
+"$PROGRAM" issue traffic > fresh
+awk 'BEGIN { RS = "" } length($0) + 1 > 1000 { exit 1 }' fresh
+"$PROGRAM" show fresh > shown_again
+cmp shown shown_again
