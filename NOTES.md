@@ -22,3 +22,25 @@ SPEC.md is a brief, so these were decided here. The owner may want them otherwis
    the order of their numbers.
 5. A fresh list has the same bags on the same flights, and none of its messages is over the limit.
 6. The order in which messages arrive, and repeats of them, make no difference to the bags shown.
+
+## Other rules
+- A list is known by its inbound flight and date. Dates have no year, and a tag is one bag throughout
+  a run, so don't mix in traffic old enough for its tags to have been reused.
+- Case, spacing, blank lines and a flight number's leading zeros don't matter. Flights sort by
+  airline and number, and then by date.
+- A message can't begin in one file and end in the next.
+- A range can't run past serial number 999999, the last six digits, into another issuer's tags.
+- An incomplete list's bags are shown as far as they've come, without its amendments.
+- A part numbered after the last one makes its list or amendment incomplete.
+- A bag that's unassigned in one place and under a heading in another takes that heading's flight.
+  But a list is issued only if it names a flight for each of its own bags.
+- An amendment changes only its own inbound flight's list. Adding a bag that's listed for another
+  flight makes it disputed, and rerouting is what moves it.
+- An amendment's tag is reported and skipped if it has no heading, or is to be deleted but isn't on
+  the list. The rest of the amendment applies, and the list can still be issued.
+- The latest complete list, original or fresh, is the one that's amended. If none is complete, the
+  latest of which a part has come is shown.
+- Each part of a fresh list repeats the heading that it begins under.
+- A garbled message that has been replaced is still reported, but doesn't change the exit code. One
+  with an unreadable header always gives exit code 1, and holds up no list, as it names none.
+- Nothing can show that the latest amendment was lost altogether, so its list looks up to date.
