@@ -38,3 +38,11 @@ test "a garbled amendment is awaited until it's sent again" {
   expect desk_of([received]).arrivals[0].holdups == ["amendment 1: the last part is missing"]
   expect desk_of([received, message("AMEND NO 1", "1 LAST", "DELETE")]).is_settled()
 }
+
+test "a fresh list of which nothing readable has come doesn't hide an incomplete list's bags" {
+  incomplete = message("LIST", "1", "ONWARD EK510/08JAN, 0000000007")
+  desk = desk_of([incomplete, message("FRESH AFTER 1", "1 LAST", "ONWRAD EK600/08JAN")])
+  expect desk.bags[7].onward == [flight("EK510/08JAN")]
+  expect desk.arrivals[0].holdups
+    == ["list: the last part is missing", "fresh list after 1: the last part is missing"]
+}

@@ -65,6 +65,21 @@ test "an incomplete fresh list doesn't replace a complete list" {
   expect outcome([part_1(), part_2(), fresh, delete_1()]) == ["2 [EK510/08JAN]"]
 }
 
+test "a fresh list after no amendments replaces the original" {
+  fresh = message("FRESH AFTER 0", "1 LAST", "ONWARD EK600/08JAN, 0000000002")
+  original = part_1() + part_2()
+  expect outcome([each(original + fresh, fresh + original)]) == ["2 [EK600/08JAN]"]
+}
+
+test "if no list is complete, the latest of which a part has come is shown" {
+  fresh = message("FRESH AFTER 1", "1", "ONWARD EK600/08JAN, 0000000002")
+  expect outcome([each(part_1() + fresh, fresh + part_1())]) == [
+    "2 [EK600/08JAN]",
+    "list: the last part is missing",
+    "fresh list after 1: the last part is missing",
+  ]
+}
+
 test "an amendment's number can be as large as any" {
   largest = Int.max_value()
   expect outcome([message("FRESH AFTER {largest}", "1 LAST", "")]) == []

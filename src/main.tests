@@ -72,6 +72,80 @@ test "shows what's unassigned, disputed and awaited" with scenarios {
   })
 }
 
+test "anything awaited or skipped is shown, and is enough for exit code 1" with scenarios {
+  whole = message("LIST", "1 LAST", "ONWARD EK510/08JAN, 0176100001")
+  (input, remarks) = each(
+    (
+      message("LIST", "1", "ONWARD EK510/08JAN, 0176100001"),
+      "incomplete\n    list: the last part is missing",
+    ),
+    (
+      whole + message("AMEND NO 2", "1 LAST", "DELETE, 0176100001"),
+      "complete\n    amendment 1 is missing\n    amendment 2 is waiting",
+    ),
+    (
+      whole + message("FRESH AFTER 1", "2 LAST", ""),
+      "complete\n    fresh list after 1: part 1 is missing",
+    ),
+    (
+      whole + message("AMEND NO 1", "1 LAST", "DELETE, 0176100002"),
+      "complete, with 1 amendment\n    amendment 1 changes 0176100002, which isn't on the list",
+    ),
+    (
+      whole + message("AMEND NO 1", "1 LAST", "0176100001"),
+      "complete, with 1 amendment\n    amendment 1 has no heading for 0176100001",
+    ),
+  )
+
+  stdout = "EK510/08JAN: 1 bag\n  0176100001 from EK202/07JAN\n\nLists\n  EK202/07JAN: {remarks}\n"
+  with_tool(() => {
+    expect run_command("show", input: input) == CommandResult { exit_code: 1, stdout }
+  })
+}
+
+test "an unassigned or disputed bag is enough for exit code 1" with scenarios {
+  body = each("0176100001", "ONWARD EK510/08JAN, 0176100001, ONWARD EK600/08JAN, 0176100001")
+  command = each("show", "issue")
+  with_tool(() => {
+    expect run_command(command, input: message("LIST", "1 LAST", body)).exit_code == 1
+  })
+}
+
+test "an unreadable header in any file gives exit code 1, and holds up no list" with scenarios {
+  command = each("show", "issue", "issue --inbound EK202/07JAN")
+  files = each("first rest garbled", "garbled first rest")
+  stderr = "baglist: garbled:1: message dropped: the header is garbled\n"
+  with_tool(() => {
+    write_file("rest", second_part() + last_part())
+    write_file("garbled", reroute().replace("NO 1", "NO I"))
+    clean = run_command("{command} first rest")
+    expect clean.exit_code == 0 and clean.stdout.contains("0176100009")
+    expect run_command("{command} {files}")
+      == CommandResult { exit_code: 1, stdout: clean.stdout, stderr }
+  })
+}
+
+test "a message can't begin in one file and end in the next" with scenarios {
+  stdout = """
+    No bags are expected on any flight.
+
+    Lists
+      EK202/07JAN: incomplete
+        list: the last part is missing
+
+    """
+  stderr = """
+    baglist: start:1: message dropped: this message has no end line
+    baglist: end:1: message dropped: this line isn't a header
+
+    """
+  with_tool(() => {
+    write_file("start", "LIST EK202/07JAN PART 1\nONWARD EK510/08JAN\n")
+    write_file("end", "0176100001\nEND LAST PART 1\n")
+    expect run_command("show start end") == CommandResult { exit_code: 1, stdout, stderr }
+  })
+}
+
 test "a garbled part counts as missing until it's sent again" with scenarios {
   input = message("LIST", "2", "017610009") + last_part()
   stderr = "baglist: -:2: message dropped: a tag has ten digits\n"
@@ -106,6 +180,19 @@ test "a fresh list is issued within the limit, and shows the same bags" with sce
     expect run_command("issue --limit 100", input: input) == CommandResult { stdout }
     expect run_command("show", input: stdout) == run_command("show", input: input)
     expect run_command("show", input: input + stdout) == run_command("show", input: input)
+  })
+}
+
+test "the limit is 1,000 characters unless another is given" with scenarios {
+  singles = List.filled_by(80, i => "{1_000_000_000 + i * 2}").join(" ")
+  body = "ONWARD EK510/08JAN, {singles} 2000000000/2 3000000000/2 4000000000/2 5000000000/2"
+  with_tool(() => {
+    full = run_command("issue", input: message("LIST", "1 LAST", body))
+    expect full.stdout.size == 1000 and not full.stdout.contains("PART 2")
+
+    // This makes the last range's count one digit longer.
+    expect run_command("issue", input: message("LIST", "1 LAST", body + "0")).stdout
+      .contains("PART 2")
   })
 }
 
