@@ -39,7 +39,7 @@ SPEC.md is a brief, so these were decided here. The owner may want them otherwis
 - An amendment's tag is reported and skipped if it has no heading, or is to be deleted but isn't on
   the list. The rest of the amendment applies, and the list can still be issued.
 - The latest complete list, original or fresh, is the one that's amended. If none is complete, the
-  latest of which a part has come is shown.
+  latest of which a part has come, readable and in one version, is shown.
 - Each part of a fresh list repeats the heading that it begins under.
 - A garbled message that has been replaced is still reported, but doesn't change the exit code. One
   with an unreadable header always gives exit code 1, and holds up no list, as it names none.

@@ -46,3 +46,10 @@ test "a fresh list of which nothing readable has come doesn't hide an incomplete
   expect desk.arrivals[0].holdups
     == ["list: the last part is missing", "fresh list after 1: the last part is missing"]
 }
+
+test "nor does one whose only part came in two versions" {
+  incomplete = message("LIST", "1", "ONWARD EK510/08JAN, 0000000007")
+  one = message("FRESH AFTER 1", "1 LAST", "ONWARD EK600/08JAN, 0000000007")
+  other = message("FRESH AFTER 1", "1 LAST", "ONWARD EK600/08JAN, 0000000008")
+  expect desk_of([incomplete, one, other]).expected().keys() == [flight("EK510/08JAN")]
+}

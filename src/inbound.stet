@@ -62,7 +62,7 @@ fn Inbox.unamended(self) -> BagList {
   }
 
   (revision, kind) = @lists.keys().max_by(key => {
-    (@lists[key].is_complete(), not @lists[key].is_empty(), key.0, Int(key.1))
+    (@lists[key].is_complete(), @lists[key].has_any_part(), key.0, Int(key.1))
   }) else return BagList {}
 
   list = @lists[(revision, kind)]

@@ -14,7 +14,8 @@ pub fn Run.tags(self) -> List<Tag> { @ranges.flat_map(range => range.tags()) }
 
 pub fn Series.new() -> Series { Series {} }
 
-pub fn Series.is_empty(self) -> Bool { @slots.is_empty() }
+// A part that came in two versions doesn't count.
+pub fn Series.has_any_part(self) -> Bool { @slots.any((_, slot) => slot is :received(_)) }
 
 pub fn Series.receive(edit self, part: Part) {
   edit slot = @slots.get_or_insert(part.number, :received(part))
@@ -38,7 +39,7 @@ pub fn Series.is_complete(self) -> Bool {
     if part.is_last != (number == @slots.size) { return false }
   }
 
-  not @is_empty()
+  not @slots.is_empty()
 }
 
 // Says what keeps the series from being complete.
