@@ -49,6 +49,10 @@ fn is_airline(first: u8, second: u8) -> Bool {
     and not (first.is_digit() and second.is_digit())
 }
 
+pub fn ends_with_date(word: Str) -> Bool {
+  word.cut_last('/') is (_, some(date)) and parse_date(date) is not none
+}
+
 // Reads a date such as 08JAN. Returns the month's position, from 0, and the day.
 fn parse_date(date: [u8]) -> (Int, Int)? {
   if date.size != 5 { return none }

@@ -1,5 +1,5 @@
 // What a teletype message holds, and how its header, headings and end line are written.
-import ./flight { Flight }
+import ./flight { Flight, ends_with_date }
 import ./tags { Range }
 
 pub type Kind =
@@ -31,7 +31,16 @@ pub data Part {
 
 pub data Message { title: Title, part: Part }
 
-pub fn is_header(words: [Str]) -> Bool { words is ["LIST" | "FRESH" | "AMEND", ..] }
+// A header whose keyword is garbled is still recognized by how it ends. Otherwise it could be
+// skipped, unreported, as the rest of a broken message before it.
+pub fn is_header(words: [Str]) -> Bool {
+  match words {
+    ["LIST" | "FRESH" | "AMEND", ..] => true
+    [.., inbound, "NO" | "AFTER", _, "PART", _] => ends_with_date(inbound)
+    [.., inbound, "PART", _] => ends_with_date(inbound)
+    else => false
+  }
+}
 
 pub fn parse_header(words: [Str]) -> (Title, PartNumber)? {
   [keyword, inbound, .., "PART", part] = words else return none

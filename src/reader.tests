@@ -71,6 +71,34 @@ test "each message with a garbled header is reported once" {
   expect traffic.damage.map(damage => (damage.line_number, damage.title)) == [(1, none), (4, none)]
 }
 
+test "a garbled header is reported even if the message before it has no readable end" {
+  broken = "LIST EK202/07JAN PART 1\n0176100003\n{each("", "EDN PART 1")}\n"
+  header = each("AMNED EK202/07JAN NO 1 PART 1", "1IST EK202/07JAN PART 2", "EK202/07JAN PART 2")
+  traffic = read_traffic("{broken}{header}\n0176100004\nEND PART 2\n{good}")
+  expect traffic.messages == read_traffic(good).messages
+  expect traffic.damage
+    is [Damage { title: some(_), .. }, Damage { line_number: 4, title: none, .. }]
+}
+
+test "whatever happens to one byte of such a header, its message is kept or reported" {
+  broken = "LIST EK202/07JAN PART 1\n0176100003\n{each("", "EDN PART 1")}\n"
+  title = each("LIST EK2/07JAN", "AMEND EK2/07JAN NO 1", "FRESH EK2/07JAN AFTER 1")
+  header = "{title} PART 1"
+  for position in 0..header.size {
+    for byte in " \n/?0AE".bytes {
+      var input = concat([broken, header, "\n0176100004\nEND PART 1\n"])
+      input[broken.size + position] = byte
+      traffic = read_traffic(input)
+      expect traffic.messages.size == 1 or traffic.damage.size >= 2
+    }
+  }
+}
+
+test "an end line that has run into the line above it isn't taken for a header" {
+  line = each("ONWARD EK510/08JAN END PART 1", "0176100001/2?END PART 1")
+  expect read_traffic("LIST EK202/07JAN PART 1\n{line}\n").damage is [Damage { title: some(_), .. }]
+}
+
 test "whatever happens to one byte, the message is kept or reported" (position: u8, byte: u8) {
   var input = copy "AMEND EK2/07JAN NO 1 PART 1\nADD EK5/08JAN\n0176100001/2\nEND PART 1".bytes
   input[Int(position) % input.size] = byte
