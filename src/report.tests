@@ -1,5 +1,5 @@
 // Compares the report with a slow model of SPEC.md, which shares no code with the program. The
-// model knows what was sent and which parts were lost, where the program has to work that out.
+// model knows what was sent and what became of it, where the program has to work that out.
 import random
 import ./fresh
 import ./helpers { message }
@@ -10,10 +10,23 @@ const onward_flights = ["EK510/08JAN", "EK600/08JAN"]
 const tag_count = 8
 
 type Line = heading(word: Text, flight: Text) | tags(first: Int, count: Int)
-type SentPart { lines: List<Line>, is_lost: Bool }
+type Garbling = bad_line | no_end_line | bad_end_line | bad_header
+type Fate = arrives | lost | garbled(Garbling) | sent_again(Garbling) | two_versions
+type SentPart { lines: List<Line>, fate: Fate }
 
-// An inbound flight's list, followed by its amendments.
-type Sent = List<List<SentPart>>
+// A list or an amendment. The revision is the number in its title.
+type Document { title: Text, revision: Int, parts: List<SentPart> }
+
+// An inbound flight's original list and any fresh ones, and its amendments, all from the earliest.
+type Sent { lists: List<Document>, amendments: List<Document> }
+
+// What the desk should make of those.
+type Modeled {
+  mentions: List<Mention> = [],
+  is_complete: Bool = false,
+  revision: Int = 0,
+  skipped: Int = 0,
+}
 
 // One mention of a bag. Its onward flight is empty if it had no heading.
 type Mention { tag: Int, inbound: Text, onward: Text }
@@ -24,64 +37,145 @@ fn random_line(edit rng: random.Rng, is_amendment: Bool) -> Line {
   :heading(word, if word == "DELETE" { "" } else { onward_flights[rng.below(2)] })
 }
 
-fn random_sent(edit rng: random.Rng) -> Sent {
-  List.filled_by(1 + rng.below(4), revision => List.filled_by(1 + rng.below(4), _ => SentPart {
-    lines: List.filled_by(rng.below(4), _ => random_line(edit rng, revision > 0)),
-    is_lost: rng.below(8) == 0,
-  }))
+fn random_fate(edit rng: random.Rng) -> Fate {
+  garbling = Garbling.all[rng.below(4)]
+  match rng.below(24) {
+    0 | 1 => :lost
+    2 => :garbled(garbling)
+    3 => :two_versions
+    4 | 5 => :sent_again(garbling)
+    else => :arrives
+  }
 }
 
-fn arriving_messages(inbound: Str, sent: Sent) -> List<Text> {
+fn random_document(edit rng: random.Rng, title: Str, revision: Int) -> Document {
+  parts = List.filled_by(1 + rng.below(4), _ => SentPart {
+    lines: List.filled_by(rng.below(4), _ => random_line(edit rng, title.starts_with("AMEND"))),
+    fate: random_fate(edit rng),
+  })
+
+  Document { title, revision, parts }
+}
+
+fn random_sent(edit rng: random.Rng) -> Sent {
+  var sent = Sent { lists: [random_document(edit rng, "LIST", 0)], amendments: [] }
+  for n in 0..=rng.below(4) {
+    if n > 0 {
+      sent.amendments.push(random_document(edit rng, "AMEND NO {n}", n))
+    }
+
+    if rng.below(4) == 0 {
+      sent.lists.push(random_document(edit rng, "FRESH AFTER {n}", n))
+    }
+  }
+
+  sent
+}
+
+fn garbled(text: Str, garbling: Garbling) -> Text {
+  match garbling {
+    :bad_line => text.replace("\nEND", "\n017610000\nEND")
+    :no_end_line => "{text.cut_text("\nEND").0}\n"
+    :bad_end_line => text.replace("\nEND", "\nEDN")
+    :bad_header => "X{text}"
+  }
+}
+
+fn arriving_messages(inbound: Str, documents: [Document]) -> List<Text> {
   var messages = List<Text>()
-  for revision, parts in sent {
-    for index, part in parts {
-      if part.is_lost { continue }
+  for document in documents {
+    for index, part in document.parts {
       lines = part.lines.map(line => match line {
         :heading(word, flight) => "{word} {flight}"
         :tags(first, count) => "017610000{first}/{count}"
       })
 
-      title = if revision == 0 { "LIST" } else { "AMEND NO {revision}" }
-      number = if index == parts.size - 1 { "{index + 1} LAST" } else { "{index + 1}" }
-      messages.push(message(title, number, lines.join(","), inbound))
+      number = if index == document.parts.size - 1 { "{index + 1} LAST" } else { "{index + 1}" }
+      text = message(document.title, number, lines.join(","), inbound)
+      messages.append(match part.fate {
+        :arrives => [text]
+        :lost => []
+        :garbled(garbling) => [garbled(text, garbling)]
+        :sent_again(garbling) => [garbled(text, garbling), text]
+        :two_versions => [text, text.replace("\nEND", "\n0176100009\nEND")]
+      })
     }
   }
 
   messages
 }
 
-fn model_mentions(inbound: Str, sent: Sent) -> List<Mention> {
-  var mentions = List<Mention>()
-  for revision, parts in sent {
-    if revision > 0 and sent[..revision + 1].any(all => all.any(part => part.is_lost)) { break }
+fn has_come(part: SentPart) -> Bool { part.fate is :arrives | :sent_again(_) }
 
-    var word = "", onward = ""
-    for part in parts {
-      if part.is_lost {
-        word = ""
-        onward = ""
-        continue
-      }
+fn is_whole(document: Document) -> Bool { document.parts.all(part => has_come(part)) }
 
-      for line in part.lines {
-        match line {
-          :heading(new_word, flight) => {
-            word = new_word
-            onward = flight
-          }
-          :tags(first, count) => for tag in first..first + count {
-            was_listed = mentions.any(mention => mention.tag == tag)
-            if word is "DELETE" | "REROUTE" { mentions.retain(mention => mention.tag != tag) }
-            if revision == 0 or word == "ADD" or (word == "REROUTE" and was_listed) {
-              mentions.push(Mention { tag, inbound, onward })
-            }
+// Whether the desk has seen its title.
+fn is_known(document: Document) -> Bool {
+  document.parts.any(part => part.fate is not (:lost | :garbled(:bad_header)))
+}
+
+fn model(inbound: Str, sent: Sent) -> Modeled {
+  list = sent.lists.last_where(list => is_whole(list))
+    else sent.lists.last_where(list => list.parts.any(part => has_come(part)))
+    else sent.lists.last_where(list => is_known(list))
+    else return Modeled {}
+
+  var modeled = Modeled { is_complete: is_whole(list) }
+  modeled.work_in(inbound, list)
+  for amendment in sent.amendments[list.revision..] {
+    if not (is_whole(list) and is_whole(amendment)) { break }
+    modeled.work_in(inbound, amendment)
+  }
+
+  modeled
+}
+
+fn Modeled.work_in(edit self, inbound: Str, document: Document) {
+  @revision = document.revision
+  var word = "", onward = ""
+  for part in document.parts {
+    if not has_come(part) {
+      word = ""
+      onward = ""
+      continue
+    }
+
+    for line in part.lines {
+      match line {
+        :heading(new_word, flight) => {
+          word = new_word
+          onward = flight
+        }
+        :tags(first, count) => for tag in first..first + count {
+          was_listed = @mentions.any(mention => mention.tag == tag)
+          if word is "DELETE" | "REROUTE" { @mentions.retain(mention => mention.tag != tag) }
+          if not document.title.starts_with("AMEND") or word == "ADD" {
+            @mentions.push(Mention { tag, inbound, onward })
+          } else if word == "" or not was_listed {
+            @skipped += 1
+          } else if word == "REROUTE" {
+            @mentions.push(Mention { tag, inbound, onward })
           }
         }
       }
     }
   }
+}
 
-  mentions
+fn is_waiting(sent: Sent, modeled: Modeled) -> Bool {
+  (sent.lists + sent.amendments).any(document => {
+    is_known(document) and (not modeled.is_complete or document.revision > modeled.revision)
+  })
+}
+
+fn model_status(inbound: Str, modeled: Modeled) -> Text {
+  amendments = match modeled.revision {
+    0 => ""
+    1 => ", with 1 amendment"
+    else => ", with {modeled.revision} amendments"
+  }
+
+  "  {inbound}: {if modeled.is_complete { "" } else { "in" }}complete{amendments}"
 }
 
 fn model_blocks(mentions: [Mention]) -> Text {
@@ -117,34 +211,68 @@ fn bag_blocks(messages: [Text]) -> Text {
   if whole.cut_text("Lists\n") is (blocks, some(_)) { blocks } else { whole + "\n" }
 }
 
-test "the report matches the model, however parts are lost, repeated and shuffled" (seed: u64) {
+fn status_lines(shown: Str) -> List<Text> {
+  shown.lines().filter(line => line.starts_with("  EK")).map(line => "{line}")
+}
+
+fn nameless_damage(messages: [Text]) -> Int {
+  reader.read_traffic(messages.join("")).damage.count(damage => damage.title is none)
+}
+
+test "the report matches the model, however parts are spoiled, repeated and shuffled" (seed: u64) {
   var rng = random.new(seed), messages = List<Text>(), mentions = List<Mention>()
-  for inbound in inbound_flights {
+  var statuses = List<Text>(), skipped = 0, is_any_waiting = false
+  for inbound in inbound_flights[..1 + rng.below(2)] {
     sent = random_sent(edit rng)
-    messages.append(arriving_messages(inbound, sent))
-    mentions.append(model_mentions(inbound, sent))
+    documents = sent.lists + sent.amendments
+    messages.append(arriving_messages(inbound, documents))
+
+    modeled = model(inbound, sent)
+    mentions.append(modeled.mentions)
+    skipped += modeled.skipped
+    if is_waiting(sent, modeled) { is_any_waiting = true }
+    if documents.any(document => is_known(document)) {
+      statuses.push(model_status(inbound, modeled))
+    }
   }
 
   in_order = report(desk_of(messages))
   messages.append(messages.filter(_ => rng.below(4) == 0))
   rng.shuffle(edit messages)
-  expect bag_blocks(messages) == model_blocks(mentions)
-  expect report(desk_of(messages)) == in_order
+  desk = desk_of(messages)
+  blocks = model_blocks(mentions)
+  expect bag_blocks(messages) == blocks
+  expect report(desk) == in_order
+  expect status_lines(in_order) == statuses
+  expect in_order.count("isn't on the list") + in_order.count("has no heading") == skipped
+  expect nameless_damage(messages) == messages.count(text => text.starts_with("X"))
+
+  is_any_in_doubt = blocks.contains("Unassigned") or blocks.contains("Disputed")
+  expect desk.arrivals.any(arrival => not arrival.holdups.is_empty()) == is_any_waiting
+  expect desk.is_settled() == (not is_any_waiting and skipped == 0 and not is_any_in_doubt)
 }
 
 test "a fresh list stands for its list and amendments when later ones come" (seed: u64) {
   var rng = random.new(seed)
   inbound = inbound_flights[0]
-  var sent = random_sent(edit rng)
+  amendments = random_sent(edit rng).amendments
 
   // Every bag starts with a flight, so that most of these lists can be issued.
   lines: List<Line> = [:heading("ONWARD", onward_flights[0]), :tags(0, 1 + rng.below(tag_count))]
-  sent[0] = [SentPart { lines, is_lost: false }]
+  list = Document { title: "LIST", revision: 0, parts: [SentPart { lines, fate: :arrives }] }
 
-  included = 1 + rng.below(sent.size)
-  earlier = arriving_messages(inbound, copy sent[..included])
-  later = arriving_messages(inbound, sent).filter(text => not earlier.has(text))
-  desk = desk_of(earlier)
-  parts = fresh.issue(desk, desk.arrivals[0], 100) catch :held_up(_) | :disputed(_) { return }
-  expect bag_blocks(parts + later) == model_blocks(model_mentions(inbound, sent))
+  included = rng.below(amendments.size + 1)
+  so_far = Sent { lists: [list], amendments: amendments[..included] }
+  modeled = model(inbound, so_far)
+  desk = desk_of(arriving_messages(inbound, so_far.lists + so_far.amendments))
+  if is_waiting(so_far, modeled) {
+    expect fresh.issue(desk, desk.arrivals[0], 100) fails :held_up(_)
+  } else if model_blocks(modeled.mentions).contains("Disputed") {
+    expect fresh.issue(desk, desk.arrivals[0], 100) fails :disputed(_)
+  } else {
+    parts = fresh.issue(desk, desk.arrivals[0], 100)
+    later = arriving_messages(inbound, amendments[included..])
+    expect bag_blocks(parts + later)
+      == model_blocks(model(inbound, Sent { lists: [list], amendments }).mentions)
+  }
 }
