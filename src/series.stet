@@ -1,11 +1,16 @@
 // Puts the parts of one list or amendment together.
+part proofs/series
+
 import ./message { Heading, Part, PartNumber }
 import ./tags { Range, Tag }
 
 // Nothing says which of two different copies is right, so such a part counts as missing.
-type Slot = received(Part) | two_versions
+pub type Slot = received(Part) | two_versions
 
-pub type Series { slots: Map<PartNumber, Slot> = Map() }
+pub type Series { pub readonly slots: Map<PartNumber, Slot> = Map() }
+  claim every number, slot in @slots {
+    if slot is :received(part) { part.number == number }
+  }
 
 // Some tags and the heading that applies to them, if it's known.
 pub data Run { heading: Heading?, ranges: List<Range> }
@@ -15,14 +20,40 @@ pub fn Run.tags(self) -> List<Tag> { @ranges.flat_map(range => range.tags()) }
 pub fn Series.new() -> Series { Series {} }
 
 // A part that came in two versions doesn't count.
-pub fn Series.has_any_part(self) -> Bool { @slots.any((_, slot) => slot is :received(_)) }
+pub fn Series.has_any_part(self) -> Bool {
+  claim result == any _, slot in @slots { slot is :received(_) }
+
+  @slots.any((_, slot) => slot is :received(_))
+}
 
 pub fn Series.receive(edit self, part: Part) {
+  // A repeat changes nothing, and a different copy spoils its part for good.
+  spec before = (old @slots).get(part.number)
+  claim @slots.get(part.number)
+    == if before is none or before == :received(part) { :received(part) } else { :two_versions }
+
+  claim every other: PartNumber {
+    other == part.number or @slots.get(other) == (old @slots).get(other)
+  }
+
   edit slot = @slots.get_or_insert(part.number, :received(part))
   if slot != :received(part) { slot = :two_versions }
 }
 
+// The last part has come, and so has every part before it, in one version, and no other.
+pub spec fn Series.ends_at(self, last: PartNumber) -> Bool {
+  every number: PartNumber {
+    if number <= last {
+      @slots.get(number) is some(:received(part)) and part.is_last == (number == last)
+    } else {
+      not @slots.has(number)
+    }
+  }
+}
+
 pub fn Series.is_complete(self) -> Bool {
+  claim result == any last: PartNumber { @ends_at(last) }
+
   // The last part has come, and so has every part before it, in one version.
   claim if result {
     @slots.get(@slots.size) is some(:received(part)) and part.is_last
@@ -34,18 +65,39 @@ pub fn Series.is_complete(self) -> Bool {
     }
   }
 
+  prove every last: PartNumber {
+    if @ends_at(last) { last == @slots.size }
+  } by {
+    counts_its_parts(self, last)
+  }
+
   for number in 1..=@slots.size {
     some(:received(part)) = @slots.get(number) else return false
     if part.is_last != (number == @slots.size) { return false }
   }
 
+  proof has_room_for(self, @slots.size)
   not @slots.is_empty()
 }
 
 // Says what keeps the series from being complete.
 pub fn Series.faults(self) -> List<Text> {
+  claim result.is_empty() == @is_complete()
+
   var faults = List<Text>(), previous = 0, has_ended = false
-  for number in @slots.keys().sorted() {
+  numbers = @slots.keys().sorted()
+  spec count = max(numbers.size, 1)
+  proof numbers_in_order(self, numbers)
+  for at, number in numbers {
+    invariant previous == if at == 0 { 0 } else { numbers[at - 1] }
+    invariant if faults.is_empty() {
+      previous == at and (at > 0 or not has_ended) and every n in 1..=previous {
+        @slots.get(n) is some(:received(part)) and part.is_last == (has_ended and n == previous)
+      }
+    }
+
+    invariant if @ends_at(count) { faults.is_empty() }
+
     if has_ended {
       faults.push("part {number} is after the last part")
     } else if number - previous == 2 {
@@ -62,6 +114,7 @@ pub fn Series.faults(self) -> List<Text> {
     previous = number
   }
 
+  prove if faults.is_empty() and has_ended { @ends_at(count) }
   if not has_ended { faults.push("the last part is missing") }
   faults
 }

@@ -1,0 +1,66 @@
+part of series
+
+proof fn counts_its_parts(series: Series, last: PartNumber) {
+  require series.ends_at(last)
+  claim last == series.slots.size
+
+  pigeonhole_in_range(series.slots.keys(), number => number, 1, last + 1)
+  has_room_for(series, last)
+}
+
+// A series that has parts 1 to `count` has at least that many, and if it has no more, no others.
+proof fn has_room_for(series: Series, count: Int) {
+  require count >= 0, every number in 1..=count { series.slots.has(number) }
+  claim count <= series.slots.size
+  claim if count == series.slots.size {
+    every number, _ in series.slots { number <= count }
+  }
+
+  keys = series.slots.keys().map(number => Int(number))
+  prove every number in 1..=count { keys.has(number) } by {
+    if series.slots.keys().find(number) is some(at) { prove keys[at] == number }
+  }
+
+  pigeonhole(range_list(1, count + 1), number => number, keys)
+  prove every i, number in series.slots.keys() { keys[i] == number }
+}
+
+proof fn numbers_in_order(series: Series, numbers: [PartNumber]) {
+  require numbers == series.slots.keys().sorted()
+  claim every last: PartNumber {
+    if series.ends_at(last) {
+      last == numbers.size and every i, number in numbers { number == i + 1 }
+    }
+  }
+
+  prove every last: PartNumber {
+    if series.ends_at(last) {
+      last == numbers.size and every i, number in numbers { number == i + 1 }
+    }
+  } by {
+    counts_its_parts(series, last)
+    prove every i in 1..numbers.size { numbers[i - 1] < numbers[i] }
+    rises(numbers)
+  }
+}
+
+proof fn rises(numbers: [PartNumber]) {
+  require every i in 1..numbers.size { numbers[i - 1] < numbers[i] }
+  require every number in numbers { number <= numbers.size }
+  claim every i, number in numbers { number == i + 1 }
+
+  prove every i in 0..numbers.size { numbers[i] >= i + 1 }
+
+  if numbers.size > 0 {
+    prove every i in 0..numbers.size { numbers[i] <= i + 1 } by { stays_low(numbers, i) }
+  }
+}
+
+proof fn stays_low(numbers: [PartNumber], at: Int) {
+  require every i in 1..numbers.size { numbers[i - 1] < numbers[i] }
+  require 0 <= at < numbers.size and numbers[numbers.size - 1] <= numbers.size
+  decreases numbers.size - at
+  claim numbers[at] <= at + 1
+
+  if at + 1 < numbers.size { stays_low(numbers, at + 1) }
+}
