@@ -1,7 +1,7 @@
 // Puts the parts of one list or amendment together.
 part proofs/series
 
-import ./message { Heading, Part, PartNumber }
+import ./message { Heading, Part, PartNumber, Section }
 import ./tags { Range, Tag }
 
 // Nothing says which of two different copies is right, so such a part counts as missing.
@@ -121,18 +121,86 @@ pub fn Series.faults(self) -> List<Text> {
 
 // Returns all the tags that have been received, in the order of their parts.
 pub fn Series.runs(self) -> List<Run> {
-  var parts = @slots.filter_map((_, slot) => if slot is :received(part) { part } else { none })
-  parts.sort_by(part => part.number)
+  claim result == @all_runs()
 
+  parts = @parts()
   var runs = List<Run>()
   for i, heading in inherited_headings(parts) {
+    invariant runs == @runs_up_to(if i == 0 { 0 } else { parts[i - 1].number })
+
+    proof next_part(self, parts, i)
+    spec earlier = runs
+
     runs.push(Run { heading, ranges: parts[i].leading })
-    for section in parts[i].sections {
+    for at, section in parts[i].sections {
+      invariant runs
+        == earlier
+          + [Run { heading, ranges: parts[i].leading }]
+          + section_runs(parts[i].sections[..at])
+
       runs.push(Run { heading: section.heading, ranges: section.ranges })
     }
   }
 
+  proof gap_adds_nothing(
+    self,
+    if parts.size == 0 { 0 } else { parts[parts.size - 1].number },
+    Int.max_value(),
+  )
   runs
+}
+
+pub spec fn Series.all_runs(self) -> [Run] {
+  opaque
+  @runs_up_to(Int.max_value())
+}
+
+// Every tag of every part from 1 to `number` that has come, under the heading that applies to it.
+spec fn Series.runs_up_to(self, number: Int) -> [Run] {
+  if number < 1 { return [] }
+  part = @part(number) else return @runs_up_to(number - 1)
+  @runs_up_to(number - 1)
+    + [Run { heading: @heading_above(number), ranges: part.leading }]
+    + section_runs(part.sections)
+}
+
+spec fn section_runs(sections: [Section]) -> [Run] {
+  sections.map(section => Run { heading: section.heading, ranges: section.ranges })
+}
+
+// The nearest heading in the parts before this one, unless a part on the way to it is missing.
+spec fn Series.heading_above(self, number: Int) -> Heading? {
+  if number <= 1 { return none }
+  previous = try @part(number - 1)
+  if previous.is_last { return none }
+  section = previous.sections.last() else return @heading_above(number - 1)
+  section.heading
+}
+
+spec fn Series.part(self, number: Int) -> Part? {
+  if 1 <= number <= Int.max_value() and @slots.get(number) is some(:received(part)) {
+    part
+  } else {
+    none
+  }
+}
+
+fn Series.parts(self) -> List<Part> {
+  claim @has_in_order(result)
+
+  var parts = @slots.filter_map((_, slot) => if slot is :received(part) { part } else { none })
+  parts.sort_by(part => part.number)
+  parts
+}
+
+spec fn Series.has_in_order(self, parts: [Part]) -> Bool {
+  (every j in 0..parts.size {
+    every i in 0..j { parts[i].number < parts[j].number }
+  })
+    and (every part in parts { @part(part.number) == part })
+    and every number, slot in @slots {
+      slot is :two_versions or any part in parts { part.number == number }
+    }
 }
 
 // Returns, for each part, the heading that applies to the tags above its own first heading.

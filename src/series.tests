@@ -1,5 +1,4 @@
 import ./helpers { flight }
-import ./message { Section }
 
 // Each part begins with one tag. Part n may end with a heading for flight n.
 fn part(number: PartNumber, has_heading: Bool = false, is_last: Bool = false) -> Part {

@@ -64,3 +64,30 @@ proof fn stays_low(numbers: [PartNumber], at: Int) {
 
   if at + 1 < numbers.size { stays_low(numbers, at + 1) }
 }
+
+proof fn gap_adds_nothing(series: Series, from: Int, to: Int) {
+  require 0 <= from <= to
+  require every number in from + 1..=to { series.part(number) is none }
+  decreases to - from
+  claim series.runs_up_to(to) == series.runs_up_to(from)
+
+  if from < to { gap_adds_nothing(series, from, to - 1) }
+}
+
+proof fn next_part(series: Series, parts: [Part], i: Int) {
+  require series.has_in_order(parts), 0 <= i < parts.size
+  claim series.runs_up_to(parts[i].number)
+    == series.runs_up_to(if i == 0 { 0 } else { parts[i - 1].number })
+      + [Run { heading: carried_into(parts, i), ranges: parts[i].leading }]
+      + section_runs(parts[i].sections)
+
+  gap_adds_nothing(series, if i == 0 { 0 } else { parts[i - 1].number }, parts[i].number - 1)
+  same_heading(series, parts, i)
+}
+
+proof fn same_heading(series: Series, parts: [Part], i: Int) {
+  require series.has_in_order(parts), 0 <= i < parts.size
+  claim carried_into(parts, i) == series.heading_above(parts[i].number)
+
+  if i > 0 { same_heading(series, parts, i - 1) }
+}
