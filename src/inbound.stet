@@ -1,8 +1,9 @@
 // Works out one inbound flight's list from all the messages about it.
-import ./bags { Bags }
-import ./message { Kind, Revision, Title }
-import ./series { Series }
-import ./tags { tag_text }
+import ./bags { Bags, changed }
+import ./flight { Flight }
+import ./message { Kind, PartNumber, Revision, Title }
+import ./series { Run, Series }
+import ./tags { Tag, tag_text }
 
 // The lists and amendments that have been received for one inbound flight.
 pub data Inbox {
@@ -41,17 +42,46 @@ pub fn Inbox.assemble(self) -> BagList {
     if base.is_complete and number == result.revision + 1 { not @has_whole_amendment(number) }
   }
 
+  // Each bag is as those amendments leave it, taken one after another.
+  claim result.revision >= base.revision
+  claim every tag: Tag {
+    result.bags.onward.get(tag)
+      == @after_amendments(base.bags.onward.get(tag), base.revision, result.revision, tag)
+  }
+
   var list = @unamended()
   if not list.is_complete { return list }
 
   while list.revision.checked_add(1) is some(next) and @has_whole_amendment(next) {
+    invariant every tag: Tag {
+      list.bags.onward.get(tag)
+        == @after_amendments(base.bags.onward.get(tag), base.revision, list.revision, tag)
+    }
+
     list.amend(next, @amendments[next])
   }
 
   list
 }
 
+// One bag's flights at revision `to`, given those that it had at revision `from`.
+spec fn Inbox.after_amendments(
+  self,
+  flights: [Flight]?,
+  from: Revision,
+  to: Revision,
+  tag: Tag,
+) -> [Flight]? {
+  if to <= from { return flights }
+  amendment = @amendments.get(to) else return flights
+  amended(@after_amendments(flights, from, to - 1, tag), amendment.all_runs(), tag)
+}
+
 fn Inbox.has_whole_amendment(self, number: Revision) -> Bool {
+  claim result
+    == (@amendments.get(number) is some(amendment)
+      and any last: PartNumber { amendment.ends_at(last) })
+
   @amendments.get(number) is some(amendment) and amendment.is_complete()
 }
 
@@ -69,12 +99,38 @@ fn Inbox.unamended(self) -> BagList {
   BagList { bags: listed_bags(list), is_complete: list.is_complete(), revision }
 }
 
+// One bag's flights once these runs of a list have been read, or none if they don't have it.
+spec fn listed(runs: [Run], tag: Tag) -> [Flight]? {
+  claim (result is not none) == any run in runs { run.covers(tag) }
+  claim every flight: Flight {
+    (result is some(flights) and flights.has(flight))
+      == any run in runs { run.covers(tag) and run.heading == :add(flight) }
+  }
+
+  run = try runs.last()
+  earlier = listed(runs[..runs.size - 1], tag)
+  if not run.covers(tag) { return earlier }
+  if run.heading is some(:add(flight)) { changed(earlier, :add(flight)) } else { earlier else [] }
+}
+
 fn listed_bags(list: Series) -> Bags {
+  claim every tag: Tag { result.onward.get(tag) == listed(list.all_runs(), tag) }
+
   var bags = Bags()
-  for run in list.runs() {
-    for tag in run.tags() {
+  runs = list.runs()
+  for done, run in runs {
+    invariant every tag: Tag { bags.onward.get(tag) == listed(runs[..done], tag) }
+
+    tags = run.tags()
+    for at, tag in tags {
+      invariant every bag: Tag {
+        bags.onward.get(bag)
+          == listed(runs[..if tags[..at].has(bag) { done + 1 } else { done }], bag)
+      }
+
       match run.heading {
-        some(heading) => if not bags.apply(heading, tag) { panic("a list only adds bags") }
+        some(:add(flight)) => _ = bags.apply(:add(flight), tag)
+        some(:delete | :reroute(_)) => panic("a list only adds bags")
         none => bags.add_unassigned(tag)
       }
     }
@@ -83,12 +139,37 @@ fn listed_bags(list: Series) -> Bags {
   bags
 }
 
+// One bag's flights once these runs of an amendment have been applied to them.
+spec fn amended(flights: [Flight]?, runs: [Run], tag: Tag) -> [Flight]? {
+  run = runs.last() else return flights
+  earlier = amended(flights, runs[..runs.size - 1], tag)
+  if run.covers(tag) and run.heading is some(heading) { changed(earlier, heading) } else { earlier }
+}
+
 fn BagList.amend(edit self, number: Revision, amendment: Series) {
   proved require @is_complete and amendment.is_complete() and number == @revision + 1
   claim @revision == number and @is_complete
+  claim every tag: Tag {
+    @bags.onward.get(tag) == amended((old @bags).onward.get(tag), amendment.all_runs(), tag)
+  }
 
-  for run in amendment.runs() {
-    for tag in run.tags() {
+  spec before = @bags.onward
+  runs = amendment.runs()
+  for done, run in runs {
+    invariant every tag: Tag {
+      @bags.onward.get(tag) == amended(before.get(tag), runs[..done], tag)
+    }
+
+    tags = run.tags()
+    for at, tag in tags {
+      invariant every bag: Tag {
+        @bags.onward.get(bag) == amended(
+          before.get(bag),
+          runs[..if tags[..at].has(bag) { done + 1 } else { done }],
+          bag,
+        )
+      }
+
       heading = run.heading else {
         @skipped.push("amendment {number} has no heading for {tag_text(tag)}")
         continue

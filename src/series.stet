@@ -15,7 +15,15 @@ pub type Series { pub readonly slots: Map<PartNumber, Slot> = Map() }
 // Some tags and the heading that applies to them, if it's known.
 pub data Run { heading: Heading?, ranges: List<Range> }
 
-pub fn Run.tags(self) -> List<Tag> { @ranges.flat_map(range => range.tags()) }
+pub spec fn Run.covers(self, tag: Tag) -> Bool {
+  any range in @ranges { range.first <= tag < range.first + range.count }
+}
+
+pub fn Run.tags(self) -> List<Tag> {
+  claim every tag: Tag { result.has(tag) == @covers(tag) }
+
+  @ranges.flat_map(range => range.tags())
+}
 
 pub fn Series.new() -> Series { Series {} }
 

@@ -45,12 +45,17 @@ pub fn Range.tags(self) -> List<Tag> {
   // A range expands to exactly its stated count of consecutive tags.
   claim result.size == @count
   claim every i, tag in result { tag == @first + i }
+  claim every tag: Tag { result.has(tag) == (@first <= tag < @first + @count) }
 
   // It never takes in another issuer's bag.
   claim every tag in result { tag / 1_000_000 == @first / 1_000_000 }
 
   var tags = List<Tag>()
   for offset in 0..@count { tags.push(@first + offset) }
+  prove every tag: Tag {
+    if @first <= tag < @first + @count { tags[tag - @first] == tag }
+  }
+
   tags
 }
 
