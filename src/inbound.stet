@@ -1,15 +1,17 @@
 // Works out one inbound flight's list from all the messages about it.
 import ./bags { Bags, changed }
 import ./flight { Flight }
-import ./message { Kind, PartNumber, Revision, Title }
+import ./message { PartNumber, Revision, Title }
 import ./series { Run, Series }
 import ./tags { Tag, tag_text }
 
+// Tells an inbound flight's lists apart. A fresh one is later than the original, even after 0.
+pub data Edition { revision: Revision, is_fresh: Bool }
+
+Edition is Ordered
+
 // The lists and amendments that have been received for one inbound flight.
-pub data Inbox {
-  lists: Map<(Revision, Kind), Series> = Map(),
-  amendments: Map<Revision, Series> = Map(),
-}
+pub data Inbox { lists: Map<Edition, Series> = Map(), amendments: Map<Revision, Series> = Map() }
 
 pub data BagList {
   bags: Bags = Bags(),
@@ -21,9 +23,13 @@ pub data BagList {
 // Returns the series with this title, which is known to exist from then on.
 pub fn Inbox.series(edit self, title: Title) -> edit Series {
   match title.kind {
-    :list | :fresh => @lists.get_or_insert((title.revision, title.kind), Series())
+    :list | :fresh => @lists.get_or_insert(edition_of(title), Series())
     :amendment => @amendments.get_or_insert(title.revision, Series())
   }
+}
+
+fn edition_of(title: Title) -> Edition {
+  Edition { revision: title.revision, is_fresh: title.kind == :fresh }
 }
 
 pub fn Inbox.assemble(self) -> BagList {
@@ -41,6 +47,8 @@ pub fn Inbox.assemble(self) -> BagList {
   claim every number: Revision {
     if base.is_complete and number == result.revision + 1 { not @has_whole_amendment(number) }
   }
+
+  claim @is_source_of(result)
 
   // Each bag is as those amendments leave it, taken one after another.
   claim result.revision >= base.revision
@@ -85,18 +93,43 @@ fn Inbox.has_whole_amendment(self, number: Revision) -> Bool {
   @amendments.get(number) is some(amendment) and amendment.is_complete()
 }
 
-// Starts from the latest complete list or, failing that, the latest of which any part has come.
 fn Inbox.unamended(self) -> BagList {
-  claim if result.is_complete {
-    any (revision, _), list in @lists { revision == result.revision and list.is_complete() }
+  claim if @lists.is_empty() { result == BagList {} }
+  claim @lists.is_empty() or any edition, list in @lists {
+    @starts_from(edition)
+      and result.revision == edition.revision
+      and result.is_complete == list.is_complete()
+      and every tag: Tag { result.bags.onward.get(tag) == listed(list.all_runs(), tag) }
   }
 
-  (revision, kind) = @lists.keys().max_by(key => {
-    (@lists[key].is_complete(), @lists[key].has_any_part(), key.0, Int(key.1))
-  }) else return BagList {}
+  claim if result.is_complete {
+    any edition, list in @lists { edition.revision == result.revision and list.is_complete() }
+  }
 
-  list = @lists[(revision, kind)]
-  BagList { bags: listed_bags(list), is_complete: list.is_complete(), revision }
+  edition = @lists.keys()
+      .max_by(key => (@lists[key].is_complete(), @lists[key].has_any_part(), key))
+    else return BagList {}
+
+  list = @lists[edition]
+  BagList { bags: listed_bags(list), is_complete: list.is_complete(), revision: edition.revision }
+}
+
+// Whether this is the latest complete list or, failing that, the latest of which any part has come.
+spec fn Inbox.starts_from(self, edition: Edition) -> Bool {
+  chosen = @lists.get(edition) else return false
+  every other, list in @lists {
+    progress(list) < progress(chosen)
+      or (progress(list) == progress(chosen) and not is_later(other, edition))
+  }
+}
+
+spec fn progress(list: Series) -> Int {
+  if list.is_complete() { 2 } else if list.has_any_part() { 1 } else { 0 }
+}
+
+spec fn is_later(one: Edition, other: Edition) -> Bool {
+  one.revision > other.revision
+    or (one.revision == other.revision and one.is_fresh and not other.is_fresh)
 }
 
 // One bag's flights once these runs of a list have been read, or none if they don't have it.
@@ -186,17 +219,32 @@ fn BagList.amend(edit self, number: Revision, amendment: Series) {
 
 // Says what `list`, which was assembled from this inbox, still needs to be up to date.
 pub fn Inbox.holdups(self, list: BagList) -> List<Text> {
+  proved require @is_source_of(list)
+  claim result.is_empty() == @is_all_in(list)
+
   var holdups = List<Text>()
   if @lists.is_empty() { holdups.push("the list hasn't come") }
 
-  for (revision, kind) in @lists.keys().sorted_by(key => (key.0, Int(key.1))) {
-    if list.is_complete and revision <= list.revision { continue }
-    name = if kind == :fresh { "fresh list after {revision}" } else { "list" }
-    for fault in @lists[(revision, kind)].faults() { holdups.push("{name}: {fault}") }
+  editions = @lists.keys().sorted()
+  for at, edition in editions {
+    invariant holdups.is_empty()
+      == (editions.size > 0
+        and every i in 0..at { list.is_complete and editions[i].revision <= list.revision })
+
+    if list.is_complete and edition.revision <= list.revision { continue }
+    name = if edition.is_fresh { "fresh list after {edition.revision}" } else { "list" }
+    for fault in @lists[edition].faults() { holdups.push("{name}: {fault}") }
   }
 
   var previous = list.revision
-  for number in @amendments.keys().filter(number => number > list.revision).sorted() {
+  numbers = @amendments.keys().filter(number => number > list.revision).sorted()
+  spec is_list_in = holdups.is_empty()
+  prove is_list_in
+    == (list.is_complete and every edition, _ in @lists { edition.revision <= list.revision })
+  prove numbers.is_empty() == every number, _ in @amendments { number <= list.revision }
+  for at, number in numbers {
+    invariant holdups.is_empty() == (is_list_in and at == 0)
+
     if number - previous == 2 {
       holdups.push("amendment {number - 1} is missing")
     } else if number - previous > 2 {
@@ -209,4 +257,19 @@ pub fn Inbox.holdups(self, list: BagList) -> List<Text> {
   }
 
   holdups
+}
+
+// Whether the list is complete, and includes every list and amendment that's known of.
+pub spec fn Inbox.is_all_in(self, list: BagList) -> Bool {
+  list.is_complete
+    and (every edition, _ in @lists { edition.revision <= list.revision })
+    and every number, _ in @amendments { number <= list.revision }
+}
+
+// The list is complete if any has come whole, and it's no older than those that have.
+pub spec fn Inbox.is_source_of(self, list: BagList) -> Bool {
+  list.is_complete == (any _, series in @lists { series.is_complete() })
+    and every edition, series in @lists {
+      edition.revision <= list.revision or not series.is_complete()
+    }
 }
