@@ -1,4 +1,6 @@
 // Brings every inbound flight's list together, to find the bags expected on each onward flight.
+part proofs/desk
+
 import ./flight { Flight }
 import ./inbound { BagList, Inbox }
 import ./reader { Traffic }
@@ -10,7 +12,37 @@ pub data Arrival { flight: Flight, list: BagList, holdups: List<Text> }
 // The flights whose lists have a bag, and all the onward flights that those name for it.
 pub data Bag { inbound: List<Flight> = [], onward: List<Flight> = [] }
 
-pub data Desk { arrivals: List<Arrival>, bags: Map<Tag, Bag> }
+pub type Desk { pub readonly arrivals: List<Arrival>, pub readonly bags: Map<Tag, Bag> }
+  claim is_merged(@bags, @arrivals)
+
+pub spec fn Arrival.has(self, tag: Tag) -> Bool { @list.bags.onward.has(tag) }
+
+pub spec fn Arrival.sends(self, tag: Tag, flight: Flight) -> Bool {
+  @list.bags.onward.get(tag) is some(flights) and flights.has(flight)
+}
+
+// Whether some list names this flight for the bag, and none names another.
+pub spec fn agree_on(arrivals: [Arrival], tag: Tag, flight: Flight) -> Bool {
+  every named: Flight {
+    (any arrival in arrivals { arrival.sends(tag, named) }) == (named == flight)
+  }
+}
+
+// No bag or flight is lost or invented, and none of a bag's onward flights is repeated.
+spec fn is_merged(bags: Map<Tag, Bag>, arrivals: [Arrival]) -> Bool {
+  (every tag: Tag {
+    bags.has(tag) == any arrival in arrivals { arrival.has(tag) }
+  })
+    and (every tag: Tag, flight: Flight {
+      (bags.get(tag) is some(bag) and bag.onward.has(flight))
+        == any arrival in arrivals { arrival.sends(tag, flight) }
+    })
+    and (every tag: Tag, flight: Flight {
+      (bags.get(tag) is some(bag) and bag.inbound.has(flight))
+        == any arrival in arrivals { arrival.flight == flight and arrival.has(tag) }
+    })
+    and every _, bag in bags { bag.onward.all_distinct(flight => flight) }
+}
 
 pub fn Desk.new(traffic: [Traffic]) -> Desk {
   var inboxes = Map<Flight, Inbox>()
@@ -38,16 +70,47 @@ pub fn Desk.new(traffic: [Traffic]) -> Desk {
 }
 
 fn merged_bags(arrivals: [Arrival]) -> Map<Tag, Bag> {
+  claim is_merged(result, arrivals)
+
   var bags = Map<Tag, Bag>()
-  for arrival in arrivals {
+  for at, arrival in arrivals {
+    invariant is_merged(bags, arrivals[..at])
+
+    spec before = bags
     for tag, flights in arrival.list.bags.onward {
-      edit bag = bags.get_or_insert(tag, Bag {})
-      bag.inbound.push(arrival.flight)
-      for flight in flights { bag.onward.push_unique(flight) }
+      invariant every seen: Tag {
+        if arrival.has(seen) and not _rest.has(seen) {
+          bags.get(seen) is some(bag)
+            and bag.adds_to(
+              before.get(seen) else Bag {},
+              arrival.flight,
+              arrival.list.bags.onward[seen],
+            )
+        } else {
+          bags.get(seen) == before.get(seen)
+        }
+      }
+
+      bags.get_or_insert(tag, Bag {}).add(arrival.flight, flights)
     }
   }
 
   bags
+}
+
+fn Bag.add(edit self, inbound: Flight, onward: [Flight]) {
+  claim @adds_to(old self, inbound, onward)
+
+  @inbound.push(inbound)
+  for flight in onward { @onward.push_unique(flight) }
+}
+
+spec fn Bag.adds_to(self, before: Bag, inbound: Flight, onward: [Flight]) -> Bool {
+  @inbound == before.inbound + [inbound]
+    and (every flight: Flight {
+      @onward.has(flight) == (before.onward.has(flight) or onward.has(flight))
+    })
+    and if before.onward.all_distinct(flight => flight) { @onward.all_distinct(flight => flight) }
 }
 
 // A bag is expected on a flight only if no list names another for it.
@@ -62,11 +125,21 @@ pub fn Desk.expected(self) -> Map<Flight, Set<Tag>> {
       == (@bags.get(tag) is some(bag) and bag.onward == [flight])
   }
 
+  claim every flight: Flight, tag: Tag {
+    (result.get(flight) is some(tags) and tags.has(tag)) == agree_on(@arrivals, tag, flight)
+  }
+
   // No bag is expected on two flights.
   claim every one, its_tags in result {
     every other, other_tags in result {
       one == other or every tag in its_tags { not other_tags.has(tag) }
     }
+  }
+
+  prove every flight: Flight, tag: Tag {
+    (@bags.get(tag) is some(bag) and bag.onward == [flight]) == agree_on(@arrivals, tag, flight)
+  } by {
+    has_one_flight(self, tag, flight)
   }
 
   var expected = Map<Flight, Set<Tag>>()
@@ -84,6 +157,15 @@ pub fn Desk.expected(self) -> Map<Flight, Set<Tag>> {
 
 // Whether every list is up to date and was amended as asked, and every bag has its flight.
 pub fn Desk.is_settled(self) -> Bool {
+  claim result == every arrival in @arrivals {
+    arrival.holdups.is_empty() and arrival.list.skipped.is_empty() and @has_flights_for(arrival)
+  }
+
   @arrivals.all(arrival => arrival.holdups.is_empty() and arrival.list.skipped.is_empty())
     and @bags.all((_, bag) => bag.expected_on() is not none)
+}
+
+// Whether the lists agree on a flight for each of this one's bags.
+pub spec fn Desk.has_flights_for(self, arrival: Arrival) -> Bool {
+  every tag, _ in arrival.list.bags.onward { @bags.get(tag) is some(bag) and bag.onward.size == 1 }
 }
