@@ -1,8 +1,9 @@
 // Brings every inbound flight's list together, to find the bags expected on each onward flight.
 part proofs/desk
 
+import ./filing { file_traffic }
 import ./flight { Flight }
-import ./inbound { BagList, Inbox }
+import ./inbound { BagList }
 import ./reader { Traffic }
 import ./tags { Tag }
 
@@ -45,20 +46,19 @@ spec fn is_merged(bags: Map<Tag, Bag>, arrivals: [Arrival]) -> Bool {
 }
 
 pub fn Desk.new(traffic: [Traffic]) -> Desk {
-  var inboxes = Map<Flight, Inbox>()
-  for batch in traffic {
-    for received in batch.messages {
-      inboxes.get_or_insert(received.title.inbound, Inbox {})
-        .series(received.title)
-        .receive(received.part)
-    }
-
-    // A dropped message still shows that its list or amendment exists, so that's now awaited.
-    for title in batch.damage.filter_map(damage => damage.title) {
-      _ = inboxes.get_or_insert(title.inbound, Inbox {}).series(title)
-    }
+  // Each inbound flight that's named has its list, assembled from the messages about it.
+  spec filed = file_traffic(traffic)
+  claim every flight: Flight {
+    filed.has(flight) == any arrival in result.arrivals { arrival.flight == flight }
   }
 
+  claim every arrival in result.arrivals {
+    filed.get(arrival.flight) is some(inbox)
+      and identical(arrival.list, inbox.assemble())
+      and arrival.holdups.is_empty() == inbox.is_all_in(arrival.list)
+  }
+
+  inboxes = file_traffic(traffic)
   arrivals = inboxes.keys().sorted().map(flight => {
     list = inboxes[flight].assemble()
     holdups = inboxes[flight].holdups(list)

@@ -28,6 +28,14 @@ pub fn Inbox.series(edit self, title: Title) -> edit Series {
   }
 }
 
+pub spec fn Inbox.find(self, title: Title) -> Series? {
+  match title.kind {
+    :list => @lists.get(Edition { revision: title.revision, is_fresh: false })
+    :fresh => @lists.get(Edition { revision: title.revision, is_fresh: true })
+    :amendment => @amendments.get(title.revision)
+  }
+}
+
 fn edition_of(title: Title) -> Edition {
   Edition { revision: title.revision, is_fresh: title.kind == :fresh }
 }

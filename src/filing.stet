@@ -1,0 +1,117 @@
+// Files each message under its inbound flight and its title.
+part proofs/filing
+
+import ./flight { Flight }
+import ./inbound { Inbox }
+import ./message { Message, PartNumber, Title }
+import ./reader { Traffic }
+import ./series { Series, Slot }
+
+pub type Inboxes = Map<Flight, Inbox>
+
+pub fn file_traffic(traffic: [Traffic]) -> Inboxes {
+  claim is_filed(result, all_messages(traffic), all_dropped(traffic))
+
+  var inboxes = Map<Flight, Inbox>()
+  for done, batch in traffic {
+    invariant is_filed(inboxes, all_messages(traffic[..done]), all_dropped(traffic[..done]))
+
+    spec messages = all_messages(traffic[..done])
+    spec dropped = all_dropped(traffic[..done])
+
+    for at, received in batch.messages {
+      invariant is_filed(inboxes, messages + batch.messages[..at], dropped)
+
+      spec before = inboxes
+      file_message(edit inboxes, received)
+      proof message_is_filed(before, inboxes, messages + batch.messages[..at], dropped, received)
+    }
+
+    // A dropped message still shows that its list or amendment exists, so that's now awaited.
+    titles = batch.damage.filter_map(damage => damage.title)
+    for at, title in titles {
+      invariant is_filed(inboxes, messages + batch.messages, dropped + titles[..at])
+
+      spec before = inboxes
+      file_title(edit inboxes, title)
+      proof title_is_filed(
+        before,
+        inboxes,
+        messages + batch.messages,
+        dropped + titles[..at],
+        title,
+      )
+    }
+  }
+
+  inboxes
+}
+
+fn file_message(edit inboxes: Inboxes, received: Message) {
+  claim adds_message(old inboxes, inboxes, received)
+
+  inboxes.get_or_insert(received.title.inbound, Inbox {})
+    .series(received.title)
+    .receive(received.part)
+}
+
+fn file_title(edit inboxes: Inboxes, title: Title) {
+  claim adds_title(old inboxes, inboxes, title)
+  claim every other: Title, number: PartNumber {
+    slot_of(inboxes, other, number) == slot_of(old inboxes, other, number)
+  }
+
+  _ = inboxes.get_or_insert(title.inbound, Inbox {}).series(title)
+}
+
+pub spec fn all_messages(traffic: [Traffic]) -> [Message] {
+  traffic.flat_map(batch => batch.messages)
+}
+
+// The titles of the messages that were dropped as garbled.
+pub spec fn all_dropped(traffic: [Traffic]) -> [Title] {
+  traffic.flat_map(batch => batch.damage.filter_map(damage => damage.title))
+}
+
+// The inboxes hold just what these messages say. Nothing here depends on their order or number.
+pub spec fn is_filed(inboxes: Inboxes, messages: [Message], dropped: [Title]) -> Bool {
+  (every flight, _ in inboxes {
+    any title: Title {
+      title.inbound == flight and series_of(inboxes, title) is not none
+    }
+  })
+    and (every title: Title {
+      (series_of(inboxes, title) is not none)
+        == (dropped.has(title) or any received in messages { received.title == title })
+    })
+    and every title: Title, number: PartNumber {
+      is_slot_for(slot_of(inboxes, title, number), messages, title, number)
+    }
+}
+
+spec fn is_slot_for(slot: Slot?, messages: [Message], title: Title, number: PartNumber) -> Bool {
+  match slot {
+    none => every one in messages { not is_copy(one, title, number) }
+    some(:received(part)) => (any one in messages { is_copy(one, title, number) })
+      and every one in messages {
+        if is_copy(one, title, number) { one.part == part }
+      }
+    some(:two_versions) => any one in messages {
+      any other in messages {
+        is_copy(one, title, number) and is_copy(other, title, number) and one.part != other.part
+      }
+    }
+  }
+}
+
+spec fn is_copy(received: Message, title: Title, number: PartNumber) -> Bool {
+  received.title == title and received.part.number == number
+}
+
+spec fn series_of(inboxes: Inboxes, title: Title) -> Series? {
+  (try inboxes.get(title.inbound)).find(title)
+}
+
+spec fn slot_of(inboxes: Inboxes, title: Title, number: PartNumber) -> Slot? {
+  (try series_of(inboxes, title)).slots.get(number)
+}
