@@ -1,7 +1,7 @@
 // Brings every inbound flight's list together, to find the bags expected on each onward flight.
 part proofs/desk
 
-import ./filing { file_traffic }
+import ./filing { Inboxes, all_dropped, all_messages, file_traffic, is_filed }
 import ./flight { Flight }
 import ./inbound { BagList }
 import ./reader { Traffic }
@@ -46,17 +46,7 @@ spec fn is_merged(bags: Map<Tag, Bag>, arrivals: [Arrival]) -> Bool {
 }
 
 pub fn Desk.new(traffic: [Traffic]) -> Desk {
-  // Each inbound flight that's named has its list, assembled from the messages about it.
-  spec filed = file_traffic(traffic)
-  claim every flight: Flight {
-    filed.has(flight) == any arrival in result.arrivals { arrival.flight == flight }
-  }
-
-  claim every arrival in result.arrivals {
-    filed.get(arrival.flight) is some(inbox)
-      and identical(arrival.list, inbox.assemble())
-      and arrival.holdups.is_empty() == inbox.is_all_in(arrival.list)
-  }
+  claim result.is_built_from(traffic)
 
   inboxes = file_traffic(traffic)
   arrivals = inboxes.keys().sorted().map(flight => {
@@ -66,7 +56,49 @@ pub fn Desk.new(traffic: [Traffic]) -> Desk {
   })
 
   bags = merged_bags(arrivals)
+  prove are_assembled(arrivals, inboxes)
   Desk { arrivals, bags }
+}
+
+pub spec fn Desk.is_built_from(self, traffic: [Traffic]) -> Bool {
+  any inboxes: Inboxes {
+    is_filed(inboxes, all_messages(traffic), all_dropped(traffic))
+      and are_assembled(@arrivals, inboxes)
+  }
+}
+
+// Each inbox has given its flight a list, which is held up unless everything has been worked in.
+spec fn are_assembled(arrivals: [Arrival], inboxes: Inboxes) -> Bool {
+  (every flight, _ in inboxes {
+    any arrival in arrivals { arrival.flight == flight }
+  })
+    and every arrival in arrivals {
+      inboxes.get(arrival.flight) is some(inbox)
+        and inbox.gives(arrival.list)
+        and arrival.holdups.is_empty() == inbox.is_all_in(arrival.list)
+    }
+}
+
+// The order in which messages arrive, and repeats of them, make no difference to the bags.
+pub proof fn order_and_repeats_are_ignored(a: [Traffic], b: [Traffic]) {
+  require filing.has_same_messages(a, b)
+  claim if Desk(a) returns one and Desk(b) returns other { has_same_bags(one, other) }
+
+  if Desk(a) returns one and Desk(b) returns other { same_messages_same_bags(a, one, b, other) }
+}
+
+// They have the same bags, each from the same inbound flights and for the same onward ones.
+pub spec fn has_same_bags(a: Desk, b: Desk) -> Bool {
+  every tag: Tag {
+    match (a.bags.get(tag), b.bags.get(tag)) {
+      (some(one), some(other)) => every flight: Flight {
+        one.inbound.has(flight) == other.inbound.has(flight)
+          and one.onward.has(flight) == other.onward.has(flight)
+      }
+      (none, none) => true
+      else => false
+    }
+  }
 }
 
 fn merged_bags(arrivals: [Arrival]) -> Map<Tag, Bag> {

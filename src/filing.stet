@@ -73,6 +73,13 @@ pub spec fn all_dropped(traffic: [Traffic]) -> [Title] {
   traffic.flat_map(batch => batch.damage.filter_map(damage => damage.title))
 }
 
+// Each has every message that the other has, in any order, any number of times and in any file.
+pub spec fn has_same_messages(a: [Traffic], b: [Traffic]) -> Bool {
+  (every received: Message {
+    all_messages(a).has(received) == all_messages(b).has(received)
+  }) and every title: Title { all_dropped(a).has(title) == all_dropped(b).has(title) }
+}
+
 // The inboxes hold just what these messages say. Nothing here depends on their order or number.
 pub spec fn is_filed(inboxes: Inboxes, messages: [Message], dropped: [Title]) -> Bool {
   (every flight, _ in inboxes {

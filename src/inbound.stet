@@ -1,4 +1,6 @@
 // Works out one inbound flight's list from all the messages about it.
+part proofs/inbound
+
 import ./bags { Bags, changed }
 import ./flight { Flight }
 import ./message { PartNumber, Revision, Title }
@@ -57,13 +59,7 @@ pub fn Inbox.assemble(self) -> BagList {
   }
 
   claim @is_source_of(result)
-
-  // Each bag is as those amendments leave it, taken one after another.
-  claim result.revision >= base.revision
-  claim every tag: Tag {
-    result.bags.onward.get(tag)
-      == @after_amendments(base.bags.onward.get(tag), base.revision, result.revision, tag)
-  }
+  claim @gives(result)
 
   var list = @unamended()
   if not list.is_complete { return list }
@@ -77,7 +73,37 @@ pub fn Inbox.assemble(self) -> BagList {
     list.amend(next, @amendments[next])
   }
 
+  // Without this step, only the longest search finds the proof.
+  prove @is_whole_up_to(base.revision, list.revision)
   list
+}
+
+// Whether this is the list that the inbox stands for, bag by bag.
+pub spec fn Inbox.gives(self, list: BagList) -> Bool {
+  if @lists.is_empty() { return list == BagList {} }
+  any edition, start in @lists {
+    @starts_from(edition) and @gives_from(start, edition.revision, list)
+  }
+}
+
+spec fn Inbox.gives_from(self, start: Series, from: Revision, list: BagList) -> Bool {
+  list.is_complete == start.is_complete()
+    and (if start.is_complete() {
+      @is_whole_up_to(from, list.revision)
+    } else {
+      list.revision == from
+    })
+    and every tag: Tag {
+      list.bags.onward.get(tag)
+        == @after_amendments(listed(start.all_runs(), tag), from, list.revision, tag)
+    }
+}
+
+// Whether the amendments after `from` have all come whole as far as `to`, and the next one hasn't.
+spec fn Inbox.is_whole_up_to(self, from: Revision, to: Revision) -> Bool {
+  from <= to and every number: Revision {
+    if from < number <= to + 1 { @has_whole_amendment(number) == (number <= to) }
+  }
 }
 
 // One bag's flights at revision `to`, given those that it had at revision `from`.

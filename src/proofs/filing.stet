@@ -49,3 +49,67 @@ proof fn title_is_filed(
 
   claim is_filed(after, messages, dropped + [title])
 }
+
+pub proof fn same_messages_same_inboxes(a: [Traffic], b: [Traffic], one: Inboxes, other: Inboxes) {
+  require has_same_messages(a, b)
+  require is_filed(one, all_messages(a), all_dropped(a)),
+    is_filed(other, all_messages(b), all_dropped(b))
+  claim every flight: Flight { one.has(flight) == other.has(flight) }
+  claim every flight, inbox in one { other.get(flight) is some(twin) and inbox.is_like(twin) }
+
+  prove every title: Title {
+    series.are_alike(series_of(one, title), series_of(other, title))
+  } by {
+    prove (series_of(one, title) is none) == (series_of(other, title) is none)
+    prove every number: PartNumber {
+      slot_of(one, title, number) == slot_of(other, title, number)
+    } by {
+      same_slot(
+        slot_of(one, title, number),
+        all_messages(a),
+        slot_of(other, title, number),
+        all_messages(b),
+        title,
+        number,
+      )
+    }
+  }
+
+  prove every flight: Flight { one.has(flight) == other.has(flight) }
+  prove every flight, inbox in one { inbox.is_like(other[flight]) } by {
+    prove every edition: inbound.Edition {
+      series.are_alike(inbox.lists.get(edition), other[flight].lists.get(edition))
+    } by {
+      title = Title {
+        inbound: flight,
+        kind: if edition.is_fresh { :fresh } else { :list },
+        revision: edition.revision,
+      }
+
+      prove series.are_alike(series_of(one, title), series_of(other, title))
+    }
+
+    prove every revision: message.Revision {
+      series.are_alike(inbox.amendments.get(revision), other[flight].amendments.get(revision))
+    } by {
+      title = Title { inbound: flight, kind: :amendment, revision }
+      prove series.are_alike(series_of(one, title), series_of(other, title))
+    }
+  }
+}
+
+proof fn same_slot(
+  one: Slot?,
+  a: [Message],
+  other: Slot?,
+  b: [Message],
+  title: Title,
+  number: PartNumber,
+) {
+  require every received: Message { a.has(received) == b.has(received) }
+  require is_slot_for(one, a, title, number), is_slot_for(other, b, title, number)
+  claim one == other
+
+  prove every received in a { b.has(received) }
+  prove every received in b { a.has(received) }
+}

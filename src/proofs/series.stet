@@ -91,3 +91,28 @@ proof fn same_heading(series: Series, parts: [Part], i: Int) {
 
   if i > 0 { same_heading(series, parts, i - 1) }
 }
+
+pub proof fn same_parts_same_runs(a: Series, b: Series) {
+  require a.is_like(b)
+  claim a.all_runs() == b.all_runs()
+  claim a.is_complete() == b.is_complete() and a.has_any_part() == b.has_any_part()
+
+  same_runs_up_to(a, b, Int.max_value())
+  prove every last: PartNumber { a.ends_at(last) == b.ends_at(last) }
+}
+
+proof fn same_runs_up_to(a: Series, b: Series, number: Int) {
+  require a.is_like(b)
+  claim a.runs_up_to(number) == b.runs_up_to(number)
+  claim a.heading_above(number) == b.heading_above(number)
+
+  if number > 0 { same_runs_up_to(a, b, number - 1) }
+}
+
+pub spec fn Series.is_like(self, other: Series) -> Bool {
+  every number: PartNumber { @slots.get(number) == other.slots.get(number) }
+}
+
+pub spec fn are_alike(a: Series?, b: Series?) -> Bool {
+  if a is some(one) { b is some(other) and one.is_like(other) } else { b is none }
+}
