@@ -16,6 +16,10 @@ pub data Bag { inbound: List<Flight> = [], onward: List<Flight> = [] }
 pub type Desk { pub readonly arrivals: List<Arrival>, pub readonly bags: Map<Tag, Bag> }
   claim is_merged(@bags, @arrivals)
 
+pub spec fn Desk.holds(self, arrival: Arrival) -> Bool {
+  any own in @arrivals { identical(own, arrival) }
+}
+
 pub spec fn Arrival.has(self, tag: Tag) -> Bool { @list.bags.onward.has(tag) }
 
 pub spec fn Arrival.sends(self, tag: Tag, flight: Flight) -> Bool {

@@ -4,6 +4,9 @@ import ./flight { Flight }
 import ./message { PartNumber, Revision, end_line, fresh_header_line, onward_line }
 import ./tags { Range, Tag, abbreviate, tag_text }
 
+// Some bags and their onward flight.
+type Entry = (Flight, Range)
+
 // Why a list can't be issued.
 pub type Refusal = held_up(List<Text>) | unassigned(Tag) | disputed(Tag) | limit_too_small
 
@@ -21,6 +24,7 @@ pub Refusal is Shown {
 // Returns the messages of a fresh list. Whoever receives one will trust it, so a list with any
 // doubt left in it is refused.
 pub fn issue(desk: Desk, arrival: Arrival, limit: Size) -> List<Text> {
+  proved require desk.holds(arrival)
   claim if succeeds {
     every text in result { text.size <= limit }
   }
@@ -28,29 +32,78 @@ pub fn issue(desk: Desk, arrival: Arrival, limit: Size) -> List<Text> {
   claim if not arrival.holdups.is_empty() { fails }
 
   if not arrival.holdups.is_empty() { fail Refusal.held_up(arrival.holdups) }
+  pack(arrival.flight, arrival.list.revision, entries_of(desk, arrival), limit)
+}
+
+// Returns the list's bags as ranges, in the order of their flights and tags.
+fn entries_of(desk: Desk, arrival: Arrival) -> List<Entry> {
+  proved require desk.holds(arrival)
+  claim succeeds == is_beyond_doubt(desk, arrival)
+  claim if succeeds { has_bags_of(result, arrival) }
 
   var tags_by_flight = Map<Flight, List<Tag>>()
-  for tag in arrival.list.bags.onward.keys().sorted() {
+  tags = arrival.list.bags.onward.keys().sorted()
+  for at, tag in tags {
+    invariant every i in 0..at { is_certain(desk, arrival, tags[i]) }
+    invariant every flight: Flight, bag: Tag {
+      (tags_by_flight.get(flight) is some(its_tags) and its_tags.has(bag))
+        == (tags[..at].has(bag) and arrival.sends(bag, flight))
+    }
+
     if arrival.list.bags.onward[tag].is_empty() { fail Refusal.unassigned(tag) }
     flight = desk.bags[tag].expected_on() else fail Refusal.disputed(tag)
+    prove arrival.sends(tag, arrival.list.bags.onward[tag][0])
+    prove every other: Flight { arrival.sends(tag, other) == (other == flight) }
     tags_by_flight.get_or_insert(flight, []).push(tag)
   }
 
-  entries = tags_by_flight.keys().sorted().flat_map(flight => {
-    abbreviate(tags_by_flight[flight]).map(range => (flight, range))
-  })
+  var entries = List<Entry>()
+  flights = tags_by_flight.keys().sorted()
+  for at, flight in flights {
+    invariant every onward: Flight, bag: Tag {
+      sends(entries, bag, onward) == (flights[..at].has(onward) and arrival.sends(bag, onward))
+    }
 
-  pack(arrival.flight, arrival.list.revision, entries, limit)
+    entries.append(entries_for(flight, tags_by_flight[flight]))
+  }
+
+  entries
+}
+
+fn entries_for(flight: Flight, tags: [Tag]) -> List<Entry> {
+  claim every other: Flight, tag: Tag {
+    sends(result, tag, other) == (other == flight and tags.has(tag))
+  }
+
+  abbreviate(tags).map(range => (flight, range))
+}
+
+// The list names a flight for each of its bags, and no list names another.
+pub spec fn is_beyond_doubt(desk: Desk, arrival: Arrival) -> Bool {
+  every tag, _ in arrival.list.bags.onward { is_certain(desk, arrival, tag) }
+}
+
+spec fn is_certain(desk: Desk, arrival: Arrival, tag: Tag) -> Bool {
+  arrival.list.bags.onward.get(tag) is some(flights)
+    and flights.size > 0
+    and desk.bags.get(tag) is some(bag)
+    and bag.onward.size == 1
+}
+
+// They have the same bags on the same flights.
+spec fn has_bags_of(entries: [Entry], arrival: Arrival) -> Bool {
+  every flight: Flight, tag: Tag { sends(entries, tag, flight) == arrival.sends(tag, flight) }
+}
+
+spec fn sends(entries: [Entry], tag: Tag, flight: Flight) -> Bool {
+  any (onward, range) in entries {
+    onward == flight and range.first <= tag < range.first + range.count
+  }
 }
 
 // Fills each part in turn. Every part repeats the heading that it begins under, so that losing one
 // leaves no bag in the next unassigned.
-fn pack(
-  inbound: Flight,
-  revision: Revision,
-  entries: [(Flight, Range)],
-  limit: Size,
-) -> List<Text> {
+fn pack(inbound: Flight, revision: Revision, entries: [Entry], limit: Size) -> List<Text> {
   claim if succeeds {
     every text in result { text.size <= limit }
   }

@@ -63,6 +63,9 @@ pub fn Range.tags(self) -> List<Tag> {
 pub fn abbreviate(tags: [Tag]) -> List<Range> {
   // The ranges expand to the same tags, with none lost or invented.
   claim result.flat_map(range => covered(range)) == tags
+  claim every tag: Tag {
+    tags.has(tag) == any range in result { range.first <= tag < range.first + range.count }
+  }
 
   var ranges = List<Range>()
   for at, tag in tags {
