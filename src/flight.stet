@@ -17,7 +17,19 @@ table Month | code: Str | days: Int {
 
 // The number is kept as a number, so that EK29, EK029 and EK0029 are one flight. Flights sort by
 // these fields in order.
-pub type Flight { airline: (Char, Char), number: Int, suffix: Char, month: Int, day: Int }
+pub type Flight {
+  airline: (Character, Character),
+  number: FlightNumber,
+  suffix: Suffix,
+  month: MonthIndex,
+  day: Day,
+}
+
+type Character = Char where it is 'A'..='Z' | '0'..='9'
+type FlightNumber = Int where 0 <= it <= 9999
+type Suffix = Char where it is 'A'..='Z' | ' '
+type MonthIndex = Int where 0 <= it <= 11
+type Day = Int where 1 <= it <= 31
 
 pub Flight is Ordered
 
@@ -37,7 +49,7 @@ pub fn Flight.parse(word: Str) -> Flight? {
 
   Flight {
     airline: (Char(first), Char(second)),
-    number: try Int.of(try digits.parse_digits(10)),
+    number: try FlightNumber.of(try digits.parse_digits(10)),
     suffix: if has_suffix { Char(last) } else { no_suffix },
     month,
     day,
@@ -54,7 +66,7 @@ pub fn ends_with_date(word: Str) -> Bool {
 }
 
 // Reads a date such as 08JAN. Returns the month's position, from 0, and the day.
-fn parse_date(date: [u8]) -> (Int, Int)? {
+fn parse_date(date: [u8]) -> (MonthIndex, Day)? {
   if date.size != 5 { return none }
   month = try Month.all.first_where(each_month => each_month.code.bytes == date[2..])
   day = try Int.of(try date[..2].parse_digits(10))
@@ -63,6 +75,9 @@ fn parse_date(date: [u8]) -> (Int, Int)? {
 
 pub Flight is Shown {
   fn text(self) -> Text {
+    claim never panics
+    claim result.size <= 13
+
     suffix = if @suffix == no_suffix { "" } else { "{@suffix}" }
     date = "{@day.zero_pad(2)}{Month.all[@month].code}"
     "{@airline.0}{@airline.1}{@number.zero_pad(3)}{suffix}/{date}"

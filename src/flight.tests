@@ -5,6 +5,12 @@ test "a flight is printed as it's usually written" {
   expect "{flight(word)}" == word
 }
 
+test "a flight reads back as it's written" (written: Flight) {
+  is_real = written.day <= Month.all[written.month].days
+    and not (written.airline.0.is_digit() and written.airline.1.is_digit())
+  expect Flight.parse("{written}") == if is_real { written } else { none }
+}
+
 test "leading zeros don't make another flight" {
   expect flight(each("EK29/08JAN", "EK0029/08JAN")) == flight("EK029/08JAN")
 }

@@ -7,6 +7,9 @@ import ./tags { Range, Tag, abbreviate, tag_text }
 // Some bags and their onward flight.
 type Entry = (Flight, Range)
 
+// This has room for the longest header, heading, range and end line together.
+const ample_limit = 150
+
 // Why a list can't be issued.
 pub type Refusal = held_up(List<Text>) | unassigned(Tag) | disputed(Tag) | limit_too_small
 
@@ -30,6 +33,20 @@ pub fn issue(desk: Desk, arrival: Arrival, limit: Size) -> List<Text> {
   }
 
   claim if not arrival.holdups.is_empty() { fails }
+  claim if not is_beyond_doubt(desk, arrival) { fails }
+
+  // Any other list is issued, unless the limit is very small.
+  claim if arrival.holdups.is_empty() and is_beyond_doubt(desk, arrival) and limit >= ample_limit {
+    succeeds
+  }
+
+  // The messages spell out the same bags on the same flights.
+  claim if succeeds {
+    any entries: List<Entry> {
+      has_bags_of(entries, arrival)
+        and spell_out(result, arrival.flight, arrival.list.revision, entries)
+    }
+  }
 
   if not arrival.holdups.is_empty() { fail Refusal.held_up(arrival.holdups) }
   pack(arrival.flight, arrival.list.revision, entries_of(desk, arrival), limit)
@@ -108,26 +125,95 @@ fn pack(inbound: Flight, revision: Revision, entries: [Entry], limit: Size) -> L
     every text in result { text.size <= limit }
   }
 
+  claim if limit >= ample_limit { succeeds }
+  claim if succeeds { spell_out(result, inbound, revision, entries) }
+
   var messages = List<Text>(), number: PartNumber = 1, heading: Flight? = none
   var text = fresh_header_line(inbound, revision, number)
   if not has_room(text, "", number, limit) { fail Refusal.limit_too_small }
 
-  for (flight, range) in entries {
+  spec var finished: [[Entry]] = []
+  spec var current: [Entry] = []
+  for at, (flight, range) in entries {
+    invariant number == messages.size + 1 and finished.size == messages.size
+    invariant finished.flat_map(part => part) + current == entries[..at]
+    invariant heading == current.last()?.0
+    invariant every i, sent in messages {
+      sent.bytes == part_text(inbound, revision, i + 1, finished[i], false)
+    }
+
+    invariant text.bytes == header_text(inbound, revision, number) + body_text(current)
+
     var lines = entry_lines(flight, range, heading)
     if heading is not none and not has_room(text, lines, number, limit) {
       messages.push(text + end_line(number, is_last: false))
       number += 1
       text = fresh_header_line(inbound, revision, number)
       lines = entry_lines(flight, range, heading: none)
+      spec finished = finished + [current]
+      spec current = []
     }
 
     if not has_room(text, lines, number, limit) { fail Refusal.limit_too_small }
     text.add(lines)
     heading = flight
+    spec current = current + [(flight, range)]
   }
 
   messages.push(text + end_line(number, is_last: true))
+  prove are_written(messages, inbound, revision, Split { parts: finished + [current] }, entries)
   messages
+}
+
+spec data Split { parts: List<List<Entry>> }
+
+// The messages are the parts of a fresh list, numbered from 1, that has these entries and no
+// others.
+spec fn spell_out(messages: [Text], inbound: Flight, revision: Revision, entries: [Entry]) -> Bool {
+  any split: Split { are_written(messages, inbound, revision, split, entries) }
+}
+
+spec fn are_written(
+  messages: [Text],
+  inbound: Flight,
+  revision: Revision,
+  split: Split,
+  entries: [Entry],
+) -> Bool {
+  split.parts.flat_map(part => part) == entries
+    and messages.size == split.parts.size
+    and messages.size > 0
+    and every i, text in messages {
+      text.bytes == part_text(inbound, revision, i + 1, split.parts[i], i + 1 == messages.size)
+    }
+}
+
+spec fn part_text(
+  inbound: Flight,
+  revision: Revision,
+  number: Int,
+  entries: [Entry],
+  is_last: Bool,
+) -> [u8] {
+  header_text(inbound, revision, number)
+    + body_text(entries)
+    + if is_last { "END LAST PART {number}\n".bytes } else { "END PART {number}\n".bytes }
+}
+
+spec fn header_text(inbound: Flight, revision: Revision, number: Int) -> [u8] {
+  "FRESH {inbound} AFTER {revision} PART {number}\n".bytes
+}
+
+// Each range has a heading above it, unless the range before it in this part has the same flight.
+spec fn body_text(entries: [Entry]) -> [u8] {
+  (flight, range) = entries.last() else return []
+  earlier = entries[..entries.size - 1]
+  body_text(earlier)
+    + if earlier.last()?.0 == flight {
+      "{range}\n".bytes
+    } else {
+      "ONWARD {flight}\n{range}\n".bytes
+    }
 }
 
 fn entry_lines(flight: Flight, range: Range, heading: Flight?) -> Text {

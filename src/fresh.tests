@@ -47,6 +47,13 @@ test "a list with any doubt in it isn't issued" {
   expect issued(whole + other) fails :disputed(1)
 }
 
+test "the ample limit has room for the longest flights, amendment number and range" {
+  inbound = "G99999A/31DEC"
+  input =
+    message("FRESH AFTER {Int.max_value()}", "1 LAST", "ONWARD {inbound}, 0000000001/999", inbound)
+  expect issued(input, ample_limit) == [input.replace("\n ", "\n")]
+}
+
 type Serial = Int where 0 <= it <= 99
 type Limit = Int where 90 <= it <= 200
 

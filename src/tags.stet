@@ -37,6 +37,8 @@ pub fn Range.parse(word: Str) -> Range {
 
 pub Range is Shown {
   fn text(self) -> Text {
+    claim result.size <= 14
+
     if @count == 1 { tag_text(@first) } else { "{tag_text(@first)}/{@count}" }
   }
 }
