@@ -21,6 +21,17 @@ pub fn tag_text(tag: Tag) -> Text { tag.zero_pad(10) }
 
 // Reads one tag, such as 0176100001, or a range, such as 0176100001/3.
 pub fn Range.parse(word: Str) -> Range {
+  // The range begins at the tag that's written, and has the count that's stated.
+  claim if succeeds {
+    word.size >= 10
+      and parsed_int(word.bytes[..10]) == result.first
+      and if word.size == 10 {
+        result.count == 1
+      } else {
+        word.bytes[10] == '/' and parsed_int(word.bytes[11..]) == result.count
+      }
+  }
+
   (digits, suffix) = word.cut('/')
   if digits.size != 10 { fail RangeError.not_a_tag }
   number = digits.parse_digits(10) else fail RangeError.not_a_tag
@@ -42,6 +53,8 @@ pub Range is Shown {
     if @count == 1 { tag_text(@first) } else { "{tag_text(@first)}/{@count}" }
   }
 }
+
+pub proof fn range_reads_back(range: Range) { claim Range.parse("{range}") == range }
 
 pub fn Range.tags(self) -> List<Tag> {
   // A range expands to exactly its stated count of consecutive tags.
