@@ -20,6 +20,7 @@ pub fn file_traffic(traffic: [Traffic]) -> Inboxes {
     spec dropped = all_dropped(traffic[..done])
 
     for at, received in batch.messages {
+      // The inboxes hold just what the messages so far say.
       invariant is_filed(inboxes, messages + batch.messages[..at], dropped)
 
       spec before = inboxes

@@ -67,10 +67,6 @@ pub fn Range.tags(self) -> List<Tag> {
 
   var tags = List<Tag>()
   for offset in 0..@count { tags.push(@first + offset) }
-  prove every tag: Tag {
-    if @first <= tag < @first + @count { tags[tag - @first] == tag }
-  }
-
   tags
 }
 

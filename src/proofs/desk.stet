@@ -4,13 +4,8 @@ proof fn has_one_flight(desk: Desk, tag: Tag, flight: Flight) {
   claim (desk.bags.get(tag) is some(bag) and bag.onward == [flight])
     == agree_on(desk.arrivals, tag, flight)
 
-  if desk.bags.get(tag) is some(bag) {
-    prove every i in 0..bag.onward.size { bag.onward.has(bag.onward[i]) }
-    if agree_on(desk.arrivals, tag, flight) {
-      prove bag.onward.has(flight)
-      prove every i in 0..bag.onward.size { bag.onward[i] == flight }
-      if bag.onward.size > 1 { prove bag.onward[0] != bag.onward[1] }
-    }
+  if desk.bags.get(tag) is some(bag) and bag.onward.size > 1 {
+    prove bag.onward[0] != bag.onward[1]
   }
 }
 
@@ -42,7 +37,6 @@ proof fn same_messages_same_bags(a: [Traffic], one: Desk, b: [Traffic], other: D
     filing.same_messages_same_inboxes(a, b, ours, theirs)
     filing.same_messages_same_inboxes(b, a, theirs, ours)
     same_inboxes_same_lists(one, ours, other, theirs)
-    same_inboxes_same_lists(other, theirs, one, ours)
     same_lists_same_bags(one, other)
   }
 }

@@ -109,7 +109,4 @@ proof fn same_slot(
   require every received: Message { a.has(received) == b.has(received) }
   require is_slot_for(one, a, title, number), is_slot_for(other, b, title, number)
   claim one == other
-
-  prove every received in a { b.has(received) }
-  prove every received in b { a.has(received) }
 }

@@ -14,11 +14,6 @@ pub proof fn same_parts_same_list(a: Inbox, one: BagList, b: Inbox, other: BagLi
   require a.is_like(b), a.gives(one), b.gives(other)
   claim is_same_list(one, other)
 
-  prove a.lists.is_empty() == b.lists.is_empty() by {
-    if a.lists.keys().first() is some(edition) { prove b.lists.has(edition) }
-    if b.lists.keys().first() is some(edition) { prove a.lists.has(edition) }
-  }
-
   prove every ours: Edition, theirs: Edition {
     if a.starts_from(ours)
         and a.gives_from(a.lists[ours], ours.revision, one)

@@ -17,12 +17,9 @@ proof fn has_room_for(series: Series, count: Int) {
   }
 
   keys = series.slots.keys().map(number => Int(number))
-  prove every number in 1..=count { keys.has(number) } by {
-    if series.slots.keys().find(number) is some(at) { prove keys[at] == number }
-  }
+  prove every number in 1..=count { keys.has(number) }
 
   pigeonhole(range_list(1, count + 1), number => number, keys)
-  prove every i, number in series.slots.keys() { keys[i] == number }
 }
 
 proof fn numbers_in_order(series: Series, numbers: [PartNumber]) {
@@ -39,7 +36,6 @@ proof fn numbers_in_order(series: Series, numbers: [PartNumber]) {
     }
   } by {
     counts_its_parts(series, last)
-    prove every i in 1..numbers.size { numbers[i - 1] < numbers[i] }
     rises(numbers)
   }
 }
@@ -48,21 +44,6 @@ proof fn rises(numbers: [PartNumber]) {
   require every i in 1..numbers.size { numbers[i - 1] < numbers[i] }
   require every number in numbers { number <= numbers.size }
   claim every i, number in numbers { number == i + 1 }
-
-  prove every i in 0..numbers.size { numbers[i] >= i + 1 }
-
-  if numbers.size > 0 {
-    prove every i in 0..numbers.size { numbers[i] <= i + 1 } by { stays_low(numbers, i) }
-  }
-}
-
-proof fn stays_low(numbers: [PartNumber], at: Int) {
-  require every i in 1..numbers.size { numbers[i - 1] < numbers[i] }
-  require 0 <= at < numbers.size and numbers[numbers.size - 1] <= numbers.size
-  decreases numbers.size - at
-  claim numbers[at] <= at + 1
-
-  if at + 1 < numbers.size { stays_low(numbers, at + 1) }
 }
 
 proof fn gap_adds_nothing(series: Series, from: Int, to: Int) {
@@ -82,14 +63,6 @@ proof fn next_part(series: Series, parts: [Part], i: Int) {
       + section_runs(parts[i].sections)
 
   gap_adds_nothing(series, if i == 0 { 0 } else { parts[i - 1].number }, parts[i].number - 1)
-  same_heading(series, parts, i)
-}
-
-proof fn same_heading(series: Series, parts: [Part], i: Int) {
-  require series.has_in_order(parts), 0 <= i < parts.size
-  claim carried_into(parts, i) == series.heading_above(parts[i].number)
-
-  if i > 0 { same_heading(series, parts, i - 1) }
 }
 
 pub proof fn same_parts_same_runs(a: Series, b: Series) {
@@ -98,7 +71,6 @@ pub proof fn same_parts_same_runs(a: Series, b: Series) {
   claim a.is_complete() == b.is_complete() and a.has_any_part() == b.has_any_part()
 
   same_runs_up_to(a, b, Int.max_value())
-  prove every last: PartNumber { a.ends_at(last) == b.ends_at(last) }
 }
 
 proof fn same_runs_up_to(a: Series, b: Series, number: Int) {
