@@ -35,6 +35,17 @@ test "amendments apply in the order of their numbers" {
     == ["1 [EK600/08JAN]", "2 [EK510/08JAN]"]
 }
 
+test "each gap between amendments is named once" {
+  later = [2, 3, 6].map(number => message("AMEND NO {number}", "1 LAST", ""))
+  expect outcome([message("LIST", "1 LAST", "")] + later) == [
+    "amendment 1 is missing",
+    "amendment 2 is waiting",
+    "amendment 3 is waiting",
+    "amendments 4 to 5 are missing",
+    "amendment 6 is waiting",
+  ]
+}
+
 test "an amendment applies whole, and its heading carries across its parts" {
   first = message("AMEND NO 1", "1", "REROUTE EK600/08JAN, 0000000001")
   second = message("AMEND NO 1", "2 LAST", "0000000002")

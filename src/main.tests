@@ -210,6 +210,26 @@ test "a list that's refused doesn't hold back the others" with scenarios {
   })
 }
 
+test "every list is issued, unless one is asked for" with scenarios {
+  one = "FRESH EK030/07JAN AFTER 0 PART 1\nONWARD EK510/08JAN\n0176100001\nEND LAST PART 1\n"
+  other = "FRESH EK202/07JAN AFTER 0 PART 1\nONWARD EK600/08JAN\n0176100002\nEND LAST PART 1\n"
+  with_tool(() => {
+    expect run_command("issue", input: other + one) == CommandResult { stdout: "{one}\n{other}" }
+    expect run_command("issue --inbound EK202/07JAN", input: other + one)
+      == CommandResult { stdout: other }
+  })
+}
+
+test "asking for one list doesn't hide that another disputes its bag" with scenarios {
+  input = message("LIST", "1 LAST", "ONWARD EK510/08JAN, 0176100001")
+    + message("LIST", "1", "ONWARD EK600/08JAN, 0176100001", "EK30/07JAN")
+  reason = "0176100001 is listed for more than one onward flight"
+  with_tool(() => {
+    expect run_command("issue --inbound EK202/07JAN", input: input)
+      == CommandResult { exit_code: 1, stderr: "baglist: EK202/07JAN isn't issued: {reason}\n" }
+  })
+}
+
 test "issuing a list doesn't hide what an amendment skipped" with scenarios {
   input = message("LIST", "1 LAST", "") + message("AMEND NO 1", "1 LAST", "DELETE, 0176100001")
   stdout = "FRESH EK202/07JAN AFTER 1 PART 1\nEND LAST PART 1\n"

@@ -48,8 +48,17 @@ test "a garbled line drops its whole message, and no other" {
   expect traffic.damage is [Damage { line_number: 2, title: some(_), .. }]
 }
 
+test "a heading is read only in its own kind of message, and with nothing after it" {
+  title = each("LIST EK202/07JAN", "FRESH EK202/07JAN AFTER 1", "AMEND EK202/07JAN NO 1")
+  heading = each("ONWARD EK510/08JAN", "ADD EK510/08JAN", "DELETE", "REROUTE EK510/08JAN")
+  more = each("", " 0176100001")
+  traffic = read_traffic("{title} PART 1\n{heading}{more}\n0176100003\nEND PART 1\n")
+  belongs = title.starts_with("AMEND") != heading.starts_with("ONWARD") and more == ""
+  expect (traffic.messages.size, traffic.damage.size) == if belongs { (1, 0) } else { (0, 1) }
+}
+
 test "a message is dropped without its own end line" {
-  end = each("", "END", "END PART 2", "END LAST PART 12", "END LAST PART")
+  end = each("", "END", "END PART 2", "END LAST PART 12", "END LAST PART", "END LSAT PART 1")
   cut_off = "LIST EK202/07JAN PART 1\n0176100003\n{end}\n"
   traffic = read_traffic(each(cut_off + good, good + cut_off))
   expect traffic.messages == read_traffic(good).messages

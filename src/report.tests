@@ -252,6 +252,18 @@ test "the report matches the model, however parts are spoiled, repeated and shuf
   expect desk.is_settled() == (not is_any_waiting and skipped == 0 and not is_any_in_doubt)
 }
 
+test "a bag that's listed for three flights is disputed too" {
+  body = [3, 1, 2].map(number => "ONWARD EK{number}/08JAN, 0176100001").join(",")
+  expect bag_blocks([message("LIST", "1 LAST", body)]) == """
+    No bags are expected on any flight.
+
+    Disputed: 1 bag
+      0176100001 from EK202/07JAN, listed for EK001/08JAN and EK002/08JAN and EK003/08JAN
+
+
+    """
+}
+
 test "a fresh list stands for its list and amendments when later ones come" (seed: u64) {
   var rng = random.new(seed)
   inbound = inbound_flights[0]

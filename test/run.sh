@@ -30,5 +30,13 @@ expect_text out 'Unassigned: 3 bags'
 expect_exit 2 "$PROGRAM" show missing
 expect_text err 'no such file or folder'
 
+# Every write to /dev/full fails, on the systems that have it.
+if [ -c /dev/full ]; then
+  for command in show issue; do
+    expect_exit 3 sh -c '"$@" > /dev/full' sh "$PROGRAM" "$command" first second
+    expect_text err 'the output is incomplete'
+  done
+fi
+
 expect_exit 0 "$PROGRAM" --help
 expect_text out usage
