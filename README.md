@@ -81,17 +81,38 @@ until it's sent again.
 | 3 | The output couldn't be written. |
 
 ## What's proved, and what's tested
-Proved for every input:
-- No bag is expected on two onward flights, and a flight's bags are exactly those that the merged
-  lists name for it alone. Merging the lists and printing them are only tested.
-- The heading carried into a part is the nearest one before it, and none is carried across a missing
-  part. Sorting the parts and pairing tags with their headings are only tested.
-- A range expands to exactly its count of consecutive tags, and abbreviating tags as ranges loses and
-  invents none. Reading and writing a range's text are only tested.
-- No amendment is applied until every part of its list has come, or out of order, or before all of
-  its own parts have come. That it's then applied to each of its tags is only tested.
-- No message of a fresh list is over the limit. That a list is issued at all, and reads back with the
-  same bags, is only tested.
+The proofs begin with the messages as they were read. They end with each flight's set of bags for
+`show`, and with the messages' text for `issue`. They say nothing of a run that panics or runs out
+of memory.
 
-The bags shown are also tested against a separate model, with parts lost, repeated and
-shuffled. A script runs 300,000 bags through both commands.
+Proved for every input:
+- No bag is expected on two onward flights. A flight's bags are exactly those that some list names
+  for it and no list names for another.
+- Each tag of a part that has come gets the nearest heading above it, even from an earlier part, but
+  never across a part that's missing or came in two versions. With no heading, it gets no flight
+  from there.
+- A range is read with the tag and count that are written, and expands to exactly that many
+  consecutive tags. Abbreviating tags loses and invents none, and a range reads back as it's written.
+- A list or an amendment is complete exactly when its last part and all those before it have come,
+  in one version, and no other has. The latest complete list is the one that's amended.
+- No amendment is applied until its list is complete. Then they're applied in order, up to the first
+  that hasn't come whole, and each bag ends up as their headings say.
+- A list counts as up to date exactly when it's complete and no later list or amendment is known of.
+- A fresh list's messages are numbered from 1, spell out the same bags on the same flights, and are
+  within the limit. A list is refused if it isn't up to date, or has an unassigned or disputed bag.
+  Any other is issued if the limit is at least 150.
+- The order of the messages that were read, and repeats of them, make no difference to which bags
+  there are, where they come from or which flights they're listed for.
+
+Checked on every run: a list that held a `DELETE` or `REROUTE` heading would stop the program. The
+reader drops such a message as garbled, which is only tested.
+
+Only tested:
+- Reading text into messages, apart from ranges, and noticing that one is garbled.
+- How a flight is written, and so that a fresh list reads back with the same bags.
+- Printing the report, the wording of what's awaited, and reporting what an amendment skipped.
+- The command line, which lists `issue` is run on, and the exit codes.
+
+The bags shown, each list's state and whether anything needs attention are also compared with a
+separate model. Its traffic has fresh lists, and parts that are lost, garbled, sent again, sent in two
+versions, repeated and shuffled. A script runs 300,000 bags through both commands.
