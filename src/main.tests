@@ -183,6 +183,24 @@ test "a fresh list is issued within the limit, and shows the same bags" with sce
   })
 }
 
+test "parts that were issued at two limits don't pass for a whole list" with scenarios {
+  tags = List.filled_by(6, i => "{1_000_000_000 + i * 2}").join(" ")
+  input = message("LIST", "1 LAST", "ONWARD EK510/08JAN, {tags}")
+  with_tool(() => {
+    // Part 1 has four bags at one limit and five at the other, so neither part here has the fifth.
+    shorter = run_command("issue --limit 112", input: input).stdout
+    longer = run_command("issue --limit 123", input: input).stdout
+    (first, _) = shorter.cut_text("\n\n")
+    (_, some(second)) = longer.cut_text("\n\n") else panic("there are two parts")
+    mixed = "{first}\n{second}"
+
+    shown = run_command("show", input: mixed)
+    expect shown.exit_code == 1 and shown.stdout.contains("EK202/07JAN: incomplete")
+    expect run_command("issue", input: mixed).stdout == ""
+    expect run_command("show", input: input + mixed) == run_command("show", input: input)
+  })
+}
+
 test "the limit is 1,000 characters unless another is given" with scenarios {
   singles = List.filled_by(80, i => "{1_000_000_000 + i * 2}").join(" ")
   body = "ONWARD EK510/08JAN, {singles} 2000000000/2 3000000000/2 4000000000/2 5000000000/2"
