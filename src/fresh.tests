@@ -1,3 +1,4 @@
+import random
 import ./helpers { message }
 import ./reader
 
@@ -69,4 +70,31 @@ test "a fresh list reads back the same" (serials: List<Serial>, limit: Limit) {
 
   // Each part makes sense without the others.
   expect traffic.messages.all(received => received.part.leading.is_empty())
+}
+
+type BagCount = Int where 0 <= it <= 40
+
+test "parts from several limits are a whole list only if they have every bag" (
+  bag_count: BagCount,
+  shortest: Limit,
+  seed: u64,
+) {
+  var rng = random.new(seed)
+  lines = List.filled_by(bag_count, _ => {
+    serial = rng.below(100)
+    "ONWARD EK{serial / 8 % 3}/08JAN, {tag_text(serial)}"
+  })
+
+  input = list(lines.join(","))
+  bags = Desk([reader.read_traffic(input)]).bags
+  issues = List.filled_by(3, i => issued(input, shortest + i * rng.below(20)))
+  for _ in 0..20 {
+    var mixed = ""
+    for index in 0..issues[0].size {
+      if issues[rng.below(3)].get(index) is some(part) { mixed.add(part) }
+    }
+
+    desk = Desk([reader.read_traffic(mixed)])
+    if desk.arrivals.any(arrival => arrival.list.is_complete) { expect desk.bags == bags }
+  }
 }
