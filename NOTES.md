@@ -12,10 +12,9 @@ SPEC.md is a brief, so these were decided here. The owner may want them otherwis
 - **Which copy wins when a part comes in two versions?** Neither. The part counts as missing until
   the wrong copy is taken out of the input, or a later fresh list replaces it.
 - **Does rerouting a bag that isn't on the list add it?** No. That's reported and skipped.
-- **Should a message carry an identifier or a count of its bags?** It has neither, so two accidents
-  can pass for a whole list. One is a message that loses its end line, followed by one with the same
-  part number that loses its header. The other is a fresh list that's issued at two limits, if each
-  part then comes from just one of the two.
+- **Should a message carry an identifier or a count of its bags?** It has neither, so a message that
+  loses its end line, followed by one with the same part number that loses its header, can pass for
+  a whole list.
 
 ## Rules that must always hold
 1. No bag is expected on two onward flights.
@@ -25,6 +24,7 @@ SPEC.md is a brief, so these were decided here. The owner may want them otherwis
 4. An amendment changes nothing until its list is complete, and then amendments apply whole and in
    the order of their numbers.
 5. A fresh list has the same bags on the same flights, and none of its messages is over the limit.
+   Parts that were issued at different limits never pass for a whole list with bags left out.
 6. The order in which messages arrive, and repeats of them, make no difference to the bags shown.
 
 ## Other rules

@@ -64,6 +64,7 @@ A message has a header, then lines of headings or tags, and then an end line.
 | `LIST EK202/07JAN PART 1` | Begins a part of that inbound flight's list. |
 | `AMEND EK202/07JAN NO 3 PART 1` | Begins a part of its third amendment. They're numbered from 1. |
 | `FRESH EK202/07JAN AFTER 3 PART 1` | Begins a part of a list that includes amendments 1 to 3. Later ones apply to it. |
+| `FOLLOWS 0176100020` | Straight after the header of a fresh list's later part, names the tag that the part before it ends with. `issue` always writes it, and a part without it isn't checked. |
 | `ONWARD EK510/08JAN` | In a list, the tags that follow go on that flight. |
 | `ADD EK510/08JAN`, `DELETE`, `REROUTE EK510/08JAN` | In an amendment, what to do with the tags that follow. |
 | `0176100001 0176100005/3` | Tags of ten digits. `/3` makes a range of three, and a count is from 1 to 999. |
@@ -89,18 +90,19 @@ Proved for every input:
 - No bag is expected on two onward flights. A flight's bags are exactly those that some list names
   for it and no list names for another.
 - Each tag of a part that has come gets the nearest heading above it, even from an earlier part, but
-  never across a part that's missing or came in two versions. With no heading, it gets no flight
-  from there.
+  never across a part that's missing or came in two versions, nor into one that doesn't follow on
+  or is after the last. With no heading, it gets no flight from there.
 - A range is read with the tag and count that are written, and expands to exactly that many
   consecutive tags. Abbreviating tags loses and invents none, and a range reads back as it's written.
 - A list or an amendment is complete exactly when its last part and all those before it have come,
-  in one version, and no other has. The latest complete list is the one that's amended.
+  in one version, no other has, and each `FOLLOWS` line names the tag that the part before ends
+  with. The latest complete list is the one that's amended.
 - No amendment is applied until its list is complete. Then they're applied in order, up to the first
   that hasn't come whole, and each bag ends up as their headings say.
 - A list counts as up to date exactly when it's complete and no later list or amendment is known of.
 - A fresh list's messages are numbered from 1, spell out the same bags on the same flights, and are
   within the limit. A list is refused if it isn't up to date, or has an unassigned or disputed bag.
-  Any other is issued if the limit is at least 150.
+  Any other is issued if the limit is at least 160.
 - The order of the messages that were read, and repeats of them, make no difference to which bags
   there are, where they come from or which flights they're listed for.
 
@@ -110,6 +112,7 @@ reader drops such a message as garbled, which is only tested.
 Only tested:
 - Reading text into messages, apart from ranges, and noticing that one is garbled.
 - How a flight is written, and so that a fresh list reads back with the same bags.
+- That parts issued at different limits count as a whole list only if they have all its bags.
 - Printing the report, the wording of what's awaited, and reporting what an amendment skipped.
 - The command line, which lists `issue` is run on, and the exit codes.
 

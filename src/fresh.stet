@@ -1,14 +1,14 @@
 // Writes an inbound flight's amended list out as a fresh, consolidated one.
 import ./desk { Arrival, Desk }
 import ./flight { Flight }
-import ./message { PartNumber, Revision, end_line, fresh_header_line, onward_line }
+import ./message { PartNumber, Revision, end_line, follows_line, fresh_header_line, onward_line }
 import ./tags { Range, Tag, abbreviate, tag_text }
 
 // Some bags and their onward flight.
 type Entry = (Flight, Range)
 
-// This has room for the longest header, heading, range and end line together.
-const ample_limit = 150
+// This has room for the longest header, FOLLOWS line, heading, range and end line together.
+const ample_limit = 160
 
 // Why a list can't be issued.
 pub type Refusal = held_up(List<Text>) | unassigned(Tag) | disputed(Tag) | limit_too_small
@@ -119,7 +119,7 @@ spec fn sends(entries: [Entry], tag: Tag, flight: Flight) -> Bool {
 }
 
 // Fills each part in turn. Every part repeats the heading that it begins under, so that losing one
-// leaves no bag in the next unassigned.
+// leaves no bag in the next unassigned, and names the tag that it follows.
 fn pack(inbound: Flight, revision: Revision, entries: [Entry], limit: Size) -> List<Text> {
   claim if succeeds {
     every text in result { text.size <= limit }
@@ -139,16 +139,18 @@ fn pack(inbound: Flight, revision: Revision, entries: [Entry], limit: Size) -> L
     invariant finished.flat_map(part => part) + current == entries[..at]
     invariant heading == current.last()?.0
     invariant every i, sent in messages {
-      sent.bytes == part_text(inbound, revision, i + 1, finished[i], false)
+      sent.bytes == part_text(inbound, revision, i + 1, before(finished, i), finished[i], false)
     }
 
-    invariant text.bytes == header_text(inbound, revision, number) + body_text(current)
+    invariant text.bytes
+      == header_text(inbound, revision, number, before(finished, finished.size))
+        + body_text(current)
 
     var lines = entry_lines(flight, range, heading)
     if heading is not none and not has_room(text, lines, number, limit) {
       messages.push(text + end_line(number, is_last: false))
       number += 1
-      text = fresh_header_line(inbound, revision, number)
+      text = fresh_header_line(inbound, revision, number) + follows_line(entries[at - 1].1.last())
       lines = entry_lines(flight, range, heading: none)
       spec finished = finished + [current]
       spec current = []
@@ -184,24 +186,37 @@ spec fn are_written(
     and messages.size == split.parts.size
     and messages.size > 0
     and every i, text in messages {
-      text.bytes == part_text(inbound, revision, i + 1, split.parts[i], i + 1 == messages.size)
+      text.bytes == part_text(
+        inbound,
+        revision,
+        i + 1,
+        before(split.parts, i),
+        split.parts[i],
+        i + 1 == messages.size,
+      )
     }
 }
+
+// The entry that the part before this one ends with.
+spec fn before(parts: [[Entry]], index: Int) -> Entry? { (try parts.get(index - 1)).last() }
 
 spec fn part_text(
   inbound: Flight,
   revision: Revision,
   number: Int,
+  previous: Entry?,
   entries: [Entry],
   is_last: Bool,
 ) -> [u8] {
-  header_text(inbound, revision, number)
+  header_text(inbound, revision, number, previous)
     + body_text(entries)
     + if is_last { "END LAST PART {number}\n".bytes } else { "END PART {number}\n".bytes }
 }
 
-spec fn header_text(inbound: Flight, revision: Revision, number: Int) -> [u8] {
-  "FRESH {inbound} AFTER {revision} PART {number}\n".bytes
+spec fn header_text(inbound: Flight, revision: Revision, number: Int, previous: Entry?) -> [u8] {
+  header = "FRESH {inbound} AFTER {revision} PART {number}\n".bytes
+  (_, range) = previous else return header
+  header + "FOLLOWS {tag_text(range.first + range.count - 1)}\n".bytes
 }
 
 // Each range has a heading above it, unless the range before it in this part has the same flight.
@@ -217,6 +232,8 @@ spec fn body_text(entries: [Entry]) -> [u8] {
 }
 
 fn entry_lines(flight: Flight, range: Range, heading: Flight?) -> Text {
+  claim result.size <= 36
+
   if heading == flight { "{range}\n" } else { "{onward_line(flight)}{range}\n" }
 }
 

@@ -26,13 +26,13 @@ test "a fresh list has its amendments worked in, and its tags sorted and abbrevi
   expect issued(input, limit: expected.size - 1).size == 2
 }
 
-test "each part repeats its heading" {
-  input = list("ONWARD EK510/08JAN, 0000000001 0000000003")
-  expect issued(input, limit: 79) == [
-    "FRESH EK202/07JAN AFTER 0 PART 1\nONWARD EK510/08JAN\n0000000001\nEND PART 1\n",
-    "FRESH EK202/07JAN AFTER 0 PART 2\nONWARD EK510/08JAN\n0000000003\nEND LAST PART 2\n",
-  ]
-  expect issued(input, limit: each(0, 78)) fails :limit_too_small
+test "each later part names the tag that it follows, and repeats its heading" {
+  input = list("ONWARD EK510/08JAN, 0000000001 0000000003/2 0000000006")
+  first = "ONWARD EK510/08JAN\n0000000001\n0000000003/2\nEND PART 1\n"
+  second = "FOLLOWS 0000000004\nONWARD EK510/08JAN\n0000000006\nEND LAST PART 2\n"
+  expect issued(input, limit: 98)
+    == ["FRESH EK202/07JAN AFTER 0 PART 1\n{first}", "FRESH EK202/07JAN AFTER 0 PART 2\n{second}"]
+  expect issued(input, limit: each(0, 78, 97)) fails :limit_too_small
 }
 
 test "a list with no bags is one empty part" {
@@ -56,7 +56,7 @@ test "the ample limit has room for the longest flights, amendment number and ran
 }
 
 type Serial = Int where 0 <= it <= 99
-type Limit = Int where 90 <= it <= 200
+type Limit = Int where 109 <= it <= 219
 
 test "a fresh list reads back the same" (serials: List<Serial>, limit: Limit) {
   // These tags lie on both sides of a change of issuer.

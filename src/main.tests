@@ -170,6 +170,7 @@ test "a fresh list is issued within the limit, and shows the same bags" with sce
     END PART 1
 
     FRESH EK202/07JAN AFTER 1 PART 2
+    FOLLOWS 0176100010
     ONWARD EK600/08JAN
     0176100001
     0176100003
@@ -177,7 +178,7 @@ test "a fresh list is issued within the limit, and shows the same bags" with sce
 
     """
   with_tool(() => {
-    expect run_command("issue --limit 100", input: input) == CommandResult { stdout }
+    expect run_command("issue --limit 119", input: input) == CommandResult { stdout }
     expect run_command("show", input: stdout) == run_command("show", input: input)
     expect run_command("show", input: input + stdout) == run_command("show", input: input)
   })

@@ -1,6 +1,6 @@
 // What a teletype message holds, and how its header, headings and end line are written.
 import ./flight { Flight, ends_with_date }
-import ./tags { Range }
+import ./tags { Range, Tag, tag_text }
 
 pub type Kind =
   | list   // an inbound flight's original list
@@ -25,6 +25,7 @@ pub data Section { heading: Heading, ranges: List<Range> }
 pub data Part {
   number: PartNumber,
   is_last: Bool,
+  follows: Tag? = none,       // the tag that the part before should end with, if this one says
   leading: List<Range> = [],  // the tags above this part's first heading
   sections: List<Section> = [],
 }
@@ -55,7 +56,22 @@ pub fn parse_header(words: [Str]) -> (Title, PartNumber)? {
 }
 
 pub fn fresh_header_line(inbound: Flight, revision: Revision, number: PartNumber) -> Text {
+  claim result.size <= 71
+
   "FRESH {inbound} AFTER {revision} PART {number}\n"
+}
+
+// Where a list is split depends on the limit, so part numbers alone can't show that no bag lies
+// between two parts.
+pub fn follows_line(tag: Tag) -> Text {
+  claim result.size == 19
+
+  "FOLLOWS {tag_text(tag)}\n"
+}
+
+pub fn parse_follows(words: [Str]) -> Tag? {
+  ["FOLLOWS", word] = words else return none
+  tags.parse_tag(word)
 }
 
 pub fn onward_line(flight: Flight) -> Text { "ONWARD {flight}\n" }
@@ -81,6 +97,8 @@ pub fn parse_end(words: [Str]) -> (PartNumber, Bool)? {
 }
 
 pub fn end_line(number: PartNumber, is_last: Bool) -> Text {
+  claim result.size <= 34
+
   if is_last { "END LAST PART {number}\n" } else { "END PART {number}\n" }
 }
 

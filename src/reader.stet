@@ -84,6 +84,8 @@ fn Draft.read_line(edit self, words: [Str]) -> Bool {
     for word in words {
       @add_range(Range.parse(word) catch e { fail Unreadable { reason: e.message } })
     }
+  } else if @may_say_what_it_follows() and message.parse_follows(words) is some(tag) {
+    @part.follows = tag
   } else {
     heading = message.parse_heading(words, @title.kind)
       else fail Unreadable { reason: "this isn't a heading for this kind of message" }
@@ -91,6 +93,13 @@ fn Draft.read_line(edit self, words: [Str]) -> Bool {
   }
 
   false
+}
+
+// That line comes straight after the header, in a fresh list's later parts.
+fn Draft.may_say_what_it_follows(self) -> Bool {
+  @title.kind == :fresh
+    and @part.number > 1
+    and @part == Part { number: @part.number, is_last: false }
 }
 
 fn Draft.add_range(edit self, range: Range) {

@@ -1,4 +1,4 @@
-import ./helpers { flight }
+import ./helpers { flight, message }
 
 const good = "LIST EK202/07JAN PART 9\n0176100001\nEND PART 9\n"
 
@@ -55,6 +55,19 @@ test "a heading is read only in its own kind of message, and with nothing after 
   traffic = read_traffic("{title} PART 1\n{heading}{more}\n0176100003\nEND PART 1\n")
   belongs = title.starts_with("AMEND") != heading.starts_with("ONWARD") and more == ""
   expect (traffic.messages.size, traffic.damage.size) == if belongs { (1, 0) } else { (0, 1) }
+}
+
+test "only a fresh list's later part can say which tag it follows, and only at its top" {
+  line = "FOLLOWS 0176100001"
+  expect read_traffic(message("FRESH AFTER 1", "2", line)).messages[0].part.follows == 176100001
+
+  misplaced = each(
+    message("FRESH AFTER 1", "1", line),
+    message(each("LIST", "AMEND NO 1"), "2", line),
+    message("FRESH AFTER 1", "2", "{each(line, "0176100003", "ONWARD EK510/08JAN")}, {line}"),
+    message("FRESH AFTER 1", "2", each("FOLLOWS", "FOLLOWS 176100001", "{line}/2", "{line} 1")),
+  )
+  expect read_traffic(misplaced) is Traffic { messages: [], damage: [_] }
 }
 
 test "a message is dropped without its own end line" {

@@ -48,11 +48,14 @@ pub fn Series.receive(edit self, part: Part) {
   if slot != :received(part) { slot = :two_versions }
 }
 
-// The last part has come, and so has every part before it, in one version, and no other.
+// The last part has come, and so has every part before it, in one version, and no other. Each
+// takes up where the one before it left off.
 pub spec fn Series.ends_at(self, last: PartNumber) -> Bool {
   every number: PartNumber {
     if number <= last {
-      @slots.get(number) is some(:received(part)) and part.is_last == (number == last)
+      @slots.get(number) is some(:received(part))
+        and part.is_last == (number == last)
+        and not @has_break_before(part)
     } else {
       not @slots.has(number)
     }
@@ -81,11 +84,34 @@ pub fn Series.is_complete(self) -> Bool {
 
   for number in 1..=@slots.size {
     some(:received(part)) = @slots.get(number) else return false
-    if part.is_last != (number == @slots.size) { return false }
+    if part.is_last != (number == @slots.size) or @has_break_before(part) { return false }
   }
 
   proof has_room_for(self, @slots.size)
   not @slots.is_empty()
+}
+
+fn Series.has_break_before(self, part: Part) -> Bool {
+  claim result == (@part(part.number - 1) is some(earlier) and not joins(earlier, part))
+
+  part.number > 1
+    and @slots.get(part.number - 1) is some(:received(earlier))
+    and not follows_on(earlier, part)
+}
+
+fn follows_on(earlier: Part, later: Part) -> Bool {
+  claim result == joins(earlier, later)
+
+  tag = later.follows else return true
+  ranges = if earlier.sections.last() is some(section) { section.ranges } else { earlier.leading }
+  ranges.last() is some(range) and range.last() == tag
+}
+
+// If the later part names a tag, the earlier one's last line ends with that tag.
+spec fn joins(earlier: Part, later: Part) -> Bool {
+  tag = later.follows else return true
+  ranges = earlier.sections.last()?.ranges else earlier.leading
+  ranges.last() is some(range) and range.first + range.count == tag + 1
 }
 
 // Says what keeps the series from being complete.
@@ -100,7 +126,9 @@ pub fn Series.faults(self) -> List<Text> {
     invariant previous == if at == 0 { 0 } else { numbers[at - 1] }
     invariant if faults.is_empty() {
       previous == at and (at > 0 or not has_ended) and every n in 1..=previous {
-        @slots.get(n) is some(:received(part)) and part.is_last == (has_ended and n == previous)
+        @slots.get(n) is some(:received(part))
+          and part.is_last == (has_ended and n == previous)
+          and not @has_break_before(part)
       }
     }
 
@@ -115,7 +143,13 @@ pub fn Series.faults(self) -> List<Text> {
     }
 
     match @slots[number] {
-      :received(part) => has_ended = has_ended or part.is_last
+      :received(part) => {
+        if @has_break_before(part) {
+          faults.push("part {number} doesn't follow on from part {number - 1}")
+        }
+
+        has_ended = has_ended or part.is_last
+      }
       :two_versions => faults.push("part {number} came in two versions")
     }
 
@@ -176,11 +210,11 @@ spec fn section_runs(sections: [Section]) -> [Run] {
   sections.map(section => Run { heading: section.heading, ranges: section.ranges })
 }
 
-// The nearest heading in the parts before this one, unless a part on the way to it is missing.
+// The nearest heading in the parts before this one, unless something is missing on the way to it.
 spec fn Series.heading_above(self, number: Int) -> Heading? {
   if number <= 1 { return none }
   previous = try @part(number - 1)
-  if previous.is_last { return none }
+  if previous.is_last or (@part(number) is some(part) and not joins(previous, part)) { return none }
   section = previous.sections.last() else return @heading_above(number - 1)
   section.heading
 }
@@ -238,7 +272,7 @@ fn inherited_headings(parts: [Part]) -> List<Heading?> {
 }
 
 fn continues(earlier: Part, later: Part) -> Bool {
-  later.number - earlier.number == 1 and not earlier.is_last
+  later.number - earlier.number == 1 and not earlier.is_last and follows_on(earlier, later)
 }
 
 // Looks back from a part for the nearest heading, and gives up at a gap.
@@ -246,6 +280,7 @@ spec fn carried_into(parts: [Part], i: Int) -> Heading? {
   if not (0 < i < parts.size) { return none }
   previous = parts[i - 1]
   if previous.is_last or parts[i].number != previous.number + 1 { return none }
+  if not joins(previous, parts[i]) { return none }
   if previous.sections.last() is some(section) {
     section.heading
   } else {

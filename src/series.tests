@@ -36,6 +36,19 @@ test "a heading doesn't carry past the last part" {
   expect headings([part(1, has_heading: true, is_last: true), part(2)]) == [none, none]
 }
 
+test "a part that names another tag than the one before it ends with doesn't follow on" {
+  var first = part(1, has_heading: true)
+  first.sections[0].ranges = [Range { first: 5, count: 3 }]
+  second = Part { ..part(2, is_last: true), follows: 7 }
+  expect series_of([first, second]).is_complete()
+  expect headings([first, second]) == [none, heading(1), heading(1)]
+
+  stray = Part { ..second, follows: each(1, 5, 6, 8) }
+  expect series_of([first, stray]).faults() == ["part 2 doesn't follow on from part 1"]
+  expect headings([first, stray]) == [none, heading(1), none]
+  expect series_of([stray]).faults() == ["part 1 is missing"]
+}
+
 test "a repeated part counts once" {
   series = series_of([part(1), part(2, is_last: true), part(1)])
   expect series.is_complete()

@@ -19,6 +19,11 @@ pub table RangeError | message: Str {
 
 pub fn tag_text(tag: Tag) -> Text { tag.zero_pad(10) }
 
+pub fn parse_tag(digits: Str) -> Tag? {
+  if digits.size != 10 { return none }
+  Tag.of(try digits.parse_digits(10))
+}
+
 // Reads one tag, such as 0176100001, or a range, such as 0176100001/3.
 pub fn Range.parse(word: Str) -> Range {
   // The range begins at the tag that's written, and has the count that's stated.
@@ -33,9 +38,7 @@ pub fn Range.parse(word: Str) -> Range {
   }
 
   (digits, suffix) = word.cut('/')
-  if digits.size != 10 { fail RangeError.not_a_tag }
-  number = digits.parse_digits(10) else fail RangeError.not_a_tag
-  first = Tag.of(number) else fail RangeError.not_a_tag
+  first = parse_tag(digits) else fail RangeError.not_a_tag
 
   count_digits = suffix else "1"
   if count_digits.size > 3 { fail RangeError.bad_count }
@@ -55,6 +58,8 @@ pub Range is Shown {
 }
 
 pub proof fn range_reads_back(range: Range) { claim Range.parse("{range}") == range }
+
+pub fn Range.last(self) -> Tag { @first + @count - 1 }
 
 pub fn Range.tags(self) -> List<Tag> {
   // A range expands to exactly its stated count of consecutive tags.
