@@ -160,6 +160,17 @@ test "a garbled part counts as missing until it's sent again" with scenarios {
   })
 }
 
+test "resending a part doesn't hide that the next message lost its header" with scenarios {
+  // The line dropped out from the middle of the last part to the middle of the amendment.
+  cut_off = "LIST EK202/07JAN PART 3\n0176100010\n{each("", "ONW\n")}"
+  headless = "REROUTE EK510/08JAN\n".repeat(each(0, 1)) + "0176100002\nEND LAST PART 1\n"
+  command = each("show", "issue")
+  with_tool(() => {
+    input = first_part + second_part() + cut_off + headless + last_part()
+    expect run_command(command, input: input).exit_code == 1
+  })
+}
+
 test "a fresh list is issued within the limit, and shows the same bags" with scenarios {
   input = first_part + second_part() + last_part() + reroute()
   stdout = """
