@@ -127,3 +127,37 @@ test "whatever happens to one byte, the message is kept or reported" (position: 
   traffic = read_traffic(input)
   expect traffic.messages.size == 1 or not traffic.damage.is_empty()
 }
+
+type LineFate = intact | lost | noise
+type SmallNumber = Int where 1 <= it <= 3
+type Spoiled { number: SmallNumber, header: LineFate, body: LineFate, end: LineFate }
+
+fn as_received(line: Str, fate: LineFate) -> Text {
+  match fate {
+    :intact => "{line}\n"
+    :lost => ""
+    :noise => "#?#\n"
+  }
+}
+
+test "an end line that no header accounts for is reported without a title" (sent: List<Spoiled>) {
+  var input = "", unended: Int? = none, is_any_unaccounted = false
+  for one in sent {
+    input.add(as_received("LIST EK202/07JAN PART {one.number}", one.header))
+    input.add(as_received("0176100001", one.body))
+    input.add(as_received("END PART {one.number}", one.end))
+
+    if one.header == :intact { unended = one.number }
+    if one.end == :intact {
+      if unended != one.number { is_any_unaccounted = true }
+      unended = none
+    }
+
+    is_reported = read_traffic(input).damage.any(damage => damage.title is none)
+    if is_any_unaccounted { expect is_reported }
+  }
+
+  if sent.all(one => one.header == :intact) {
+    expect read_traffic(input).damage.all(damage => damage.title is not none)
+  }
+}
