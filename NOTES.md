@@ -47,6 +47,9 @@ SPEC.md is a brief, so these were decided here. The owner may want them otherwis
 - Each part of a fresh list repeats the heading that it begins under.
 - A garbled message that has been replaced is still reported, but doesn't change the exit code. One
   with an unreadable header always gives exit code 1, and holds up no list, as it names none.
+- An end line with another part number than the header above it counts as a second message with an
+  unreadable header, though it may just be that a digit is garbled.
 - A header is recognized by its first word, or by ending with a flight's date and a part number. If
-  both are garbled, and the message before has no readable end line, the two count as one message.
+  both are garbled, and the message before has no readable end line and the same part number, the
+  two count as one message.
 - Nothing can show that the latest amendment was lost altogether, so its list looks up to date.

@@ -10,7 +10,11 @@ pub data Damage { line_number: Int, title: Title?, reason: Text }
 
 pub data Traffic { messages: List<Message> = [], damage: List<Damage> = [] }
 
-type State = between_messages | reading(Draft) | skipping_damage
+type State =
+  | between_messages
+  | reading(Draft)
+  | skipping_damage(PartNumber?)  // with the number in its header, if that was readable
+
 type Draft { title: Title, part: Part, header_line: Int }
 type Unreadable { reason: Text }
 
@@ -28,18 +32,32 @@ fn Reader.read_line(edit self, words: [Str], line_number: Int) {
   if words.is_empty() { return }
   if message.is_header(words) { return @start_message(words, line_number) }
 
+  open = @open_part()
   is_end = words[0] == "END"
-  match replace(edit @state, if is_end { :between_messages } else { :skipping_damage }) {
+  match replace(edit @state, if is_end { :between_messages } else { :skipping_damage(open) }) {
     :between_messages => @report(line_number, none, "this line isn't a header")
-    :skipping_damage => {}
+    :skipping_damage(_) => {}
     :reading(draft) => @continue_message(draft, words, line_number)
+  }
+
+  // This may be all that shows of a second message, which resending the first wouldn't replace.
+  if open is some(begun) and message.parse_end(words) is some((ended, _)) and ended != begun {
+    @report(line_number, none, "part {ended} ends here, but has no header")
+  }
+}
+
+fn Reader.open_part(self) -> PartNumber? {
+  match @state {
+    :between_messages => none
+    :reading(draft) => draft.part.number
+    :skipping_damage(number) => number
   }
 }
 
 fn Reader.start_message(edit self, words: [Str], line_number: Int) {
   @drop_unfinished()
   (title, number) = message.parse_header(words) else {
-    @state = :skipping_damage
+    @state = :skipping_damage(none)
     return @report(line_number, none, "the header is garbled")
   }
 

@@ -71,11 +71,18 @@ test "only a fresh list's later part can say which tag it follows, and only at i
 }
 
 test "a message is dropped without its own end line" {
-  end = each("", "END", "END PART 2", "END LAST PART 12", "END LAST PART", "END LSAT PART 1")
+  end = each("", "END", "END LAST PART", "END LSAT PART 1")
   cut_off = "LIST EK202/07JAN PART 1\n0176100003\n{end}\n"
   traffic = read_traffic(each(cut_off + good, good + cut_off))
   expect traffic.messages == read_traffic(good).messages
   expect traffic.damage is [Damage { title: some(_), .. }]
+}
+
+test "another part's end line drops the message, and is reported by itself too" {
+  cut_off = "LIST EK202/07JAN PART 1\n0176100003\n{each("END PART 2", "END LAST PART 12")}\n"
+  traffic = read_traffic(each(cut_off + good, good + cut_off))
+  expect traffic.messages == read_traffic(good).messages
+  expect traffic.damage is [Damage { title: some(_), .. }, Damage { title: none, .. }]
 }
 
 test "each message with a garbled header is reported once" {
