@@ -160,6 +160,16 @@ test "a garbled part counts as missing until it's sent again" with scenarios {
   })
 }
 
+test "a garbled part that's numbered after the last one hasn't been replaced" with scenarios {
+  whole = first_part + second_part() + last_part() + reroute()
+  garbled = message(each("LIST", "AMEND NO 1"), "4 LAST", "017610002")
+  with_tool(() => {
+    shown = run_command("show", input: whole + garbled)
+    expect shown.exit_code == 1 and shown.stdout.contains("part 4 is after the last part")
+    expect run_command("issue", input: whole + garbled).stdout == ""
+  })
+}
+
 test "resending a part doesn't hide that the next message lost its header" with scenarios {
   // The line dropped out from the middle of the last part to the middle of the amendment.
   cut_off = "LIST EK202/07JAN PART 3\n0176100010\n{each("", "ONW\n")}"
