@@ -39,6 +39,27 @@ test "a garbled amendment is awaited until it's sent again" {
   expect desk_of([received, message("AMEND NO 1", "1 LAST", "DELETE")]).is_settled()
 }
 
+type SmallNumber = Int where 1 <= it <= 4
+
+test "a desk is settled exactly when every garbled part has been replaced" (
+  is_amendment: Bool,
+  part_count: SmallNumber,
+  garbled: List<SmallNumber>,
+) {
+  title = if is_amendment { "AMEND NO 1" } else { "LIST" }
+  var messages = garbled.map(number => message(title, "{number}", "#?#"))
+  if is_amendment { messages.push(message("LIST", "1 LAST", "")) }
+  for number in 1..=part_count {
+    messages.push(
+      message(title, if number == part_count { "{number} LAST" } else { "{number}" }, "")
+    )
+  }
+
+  is_replaced = garbled.all(number => number <= part_count)
+  expect desk_of(messages).is_settled() == is_replaced
+  expect desk_of(messages.reversed()).is_settled() == is_replaced
+}
+
 test "a fresh list of which nothing readable has come doesn't hide an incomplete list's bags" {
   incomplete = message("LIST", "1", "ONWARD EK510/08JAN, 0000000007")
   desk = desk_of([incomplete, message("FRESH AFTER 1", "1 LAST", "ONWRAD EK600/08JAN")])
