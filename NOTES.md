@@ -35,7 +35,7 @@ SPEC.md is a brief, so these were decided here. The owner may want them otherwis
 - A message can't begin in one file and end in the next.
 - A range can't run past serial number 999999, the last six digits, into another issuer's tags.
 - An incomplete list's bags are shown as far as they've come, without its amendments.
-- A part numbered after the last one makes its list or amendment incomplete.
+- A part numbered after the last one makes its list or amendment incomplete, even if it's garbled.
 - A bag that's unassigned in one place and under a heading in another takes that heading's flight.
   But a list is issued only if it names a flight for each of its own bags.
 - An amendment changes only its own inbound flight's list. Adding a bag that's listed for another
@@ -48,7 +48,8 @@ SPEC.md is a brief, so these were decided here. The owner may want them otherwis
 - A garbled message that has been replaced is still reported, but doesn't change the exit code. One
   with an unreadable header always gives exit code 1, and holds up no list, as it names none.
 - An end line with another part number than the header above it counts as a second message with an
-  unreadable header, though it may just be that a digit is garbled.
+  unreadable header, though it may just be that a digit is garbled. The lower of the two parts is
+  awaited.
 - A header is recognized by its first word, or by ending with a flight's date and a part number. If
   both are garbled, and the message before has no readable end line and the same part number, the
   two count as one message.

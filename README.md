@@ -95,8 +95,8 @@ Proved for every input:
 - A range is read with the tag and count that are written, and expands to exactly that many
   consecutive tags. Abbreviating tags loses and invents none, and a range reads back as it's written.
 - A list or an amendment is complete exactly when its last part and all those before it have come,
-  in one version, no other has, and each `FOLLOWS` line names the tag that the part before ends
-  with. The latest complete list is the one that's amended.
+  in one version, no other has come even garbled, and each `FOLLOWS` line names the tag that the
+  part before ends with. The latest complete list is the one that's amended.
 - No amendment is applied until its list is complete. Then they're applied in order, up to the first
   that hasn't come whole, and each bag ends up as their headings say.
 - A list counts as up to date exactly when it's complete and no later list or amendment is known of.

@@ -35,7 +35,8 @@ test "a heading doesn't carry into another inbound flight's part" {
 
 test "a garbled amendment is awaited until it's sent again" {
   received = list_for("EK510/08JAN", "EK202/07JAN") + message("AMEND NO 1", "1 LAST", "DELTE")
-  expect desk_of([received]).arrivals[0].holdups == ["amendment 1: the last part is missing"]
+  expect desk_of([received]).arrivals[0].holdups
+    == ["amendment 1: part 1 is missing", "amendment 1: the last part is missing"]
   expect desk_of([received, message("AMEND NO 1", "1 LAST", "DELETE")]).is_settled()
 }
 
@@ -60,12 +61,23 @@ test "a desk is settled exactly when every garbled part has been replaced" (
   expect desk_of(messages.reversed()).is_settled() == is_replaced
 }
 
+test "a garbled digit in a part number doesn't hold up a list once the part is sent again" {
+  (begun, ended) = each((7, 1), (1, 7))
+  garbled = "LIST EK202/07JAN PART {begun}\nEND LAST PART {ended}\n"
+  expect desk_of([garbled]).arrivals[0].holdups
+    == ["list: part 1 is missing", "list: the last part is missing"]
+  expect desk_of([garbled, message("LIST", "1 LAST", "")]).is_settled()
+}
+
 test "a fresh list of which nothing readable has come doesn't hide an incomplete list's bags" {
   incomplete = message("LIST", "1", "ONWARD EK510/08JAN, 0000000007")
   desk = desk_of([incomplete, message("FRESH AFTER 1", "1 LAST", "ONWRAD EK600/08JAN")])
   expect desk.bags[7].onward == [flight("EK510/08JAN")]
-  expect desk.arrivals[0].holdups
-    == ["list: the last part is missing", "fresh list after 1: the last part is missing"]
+  expect desk.arrivals[0].holdups == [
+    "list: the last part is missing",
+    "fresh list after 1: part 1 is missing",
+    "fresh list after 1: the last part is missing",
+  ]
 }
 
 test "nor does one whose only part came in two versions" {

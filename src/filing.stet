@@ -3,7 +3,7 @@ part proofs/filing
 
 import ./flight { Flight }
 import ./inbound { Inbox }
-import ./message { Message, PartNumber, Title }
+import ./message { Header, Message, PartNumber, Title }
 import ./reader { Traffic }
 import ./series { Series, Slot }
 
@@ -28,19 +28,19 @@ pub fn file_traffic(traffic: [Traffic]) -> Inboxes {
       proof message_is_filed(before, inboxes, messages + batch.messages[..at], dropped, received)
     }
 
-    // A dropped message still shows that its list or amendment exists, so that's now awaited.
-    titles = batch.damage.filter_map(damage => damage.title)
-    for at, title in titles {
-      invariant is_filed(inboxes, messages + batch.messages, dropped + titles[..at])
+    // A dropped message still shows that its part exists, so that's now awaited.
+    headers = batch.damage.filter_map(damage => damage.header)
+    for at, header in headers {
+      invariant is_filed(inboxes, messages + batch.messages, dropped + headers[..at])
 
       spec before = inboxes
-      file_title(edit inboxes, title)
-      proof title_is_filed(
+      file_header(edit inboxes, header)
+      proof header_is_filed(
         before,
         inboxes,
         messages + batch.messages,
-        dropped + titles[..at],
-        title,
+        dropped + headers[..at],
+        header,
       )
     }
   }
@@ -56,33 +56,32 @@ fn file_message(edit inboxes: Inboxes, received: Message) {
     .receive(received.part)
 }
 
-fn file_title(edit inboxes: Inboxes, title: Title) {
-  claim adds_title(old inboxes, inboxes, title)
-  claim every other: Title, number: PartNumber {
-    slot_of(inboxes, other, number) == slot_of(old inboxes, other, number)
-  }
+fn file_header(edit inboxes: Inboxes, header: Header) {
+  claim adds_header(old inboxes, inboxes, header)
 
-  _ = inboxes.get_or_insert(title.inbound, Inbox {}).series(title)
+  inboxes.get_or_insert(header.title.inbound, Inbox {})
+    .series(header.title)
+    .receive_garbled(header.number)
 }
 
 pub spec fn all_messages(traffic: [Traffic]) -> [Message] {
   traffic.flat_map(batch => batch.messages)
 }
 
-// The titles of the messages that were dropped as garbled.
-pub spec fn all_dropped(traffic: [Traffic]) -> [Title] {
-  traffic.flat_map(batch => batch.damage.filter_map(damage => damage.title))
+// The headers of the messages that were dropped as garbled.
+pub spec fn all_dropped(traffic: [Traffic]) -> [Header] {
+  traffic.flat_map(batch => batch.damage.filter_map(damage => damage.header))
 }
 
 // Each has every message that the other has, in any order, any number of times and in any file.
 pub spec fn has_same_messages(a: [Traffic], b: [Traffic]) -> Bool {
   (every received: Message {
     all_messages(a).has(received) == all_messages(b).has(received)
-  }) and every title: Title { all_dropped(a).has(title) == all_dropped(b).has(title) }
+  }) and every header: Header { all_dropped(a).has(header) == all_dropped(b).has(header) }
 }
 
 // The inboxes hold just what these messages say. Nothing here depends on their order or number.
-pub spec fn is_filed(inboxes: Inboxes, messages: [Message], dropped: [Title]) -> Bool {
+pub spec fn is_filed(inboxes: Inboxes, messages: [Message], dropped: [Header]) -> Bool {
   (every flight, _ in inboxes {
     any title: Title {
       title.inbound == flight and series_of(inboxes, title) is not none
@@ -90,16 +89,24 @@ pub spec fn is_filed(inboxes: Inboxes, messages: [Message], dropped: [Title]) ->
   })
     and (every title: Title {
       (series_of(inboxes, title) is not none)
-        == (dropped.has(title) or any received in messages { received.title == title })
+        == ((any header in dropped { header.title == title })
+          or any received in messages { received.title == title })
     })
     and every title: Title, number: PartNumber {
-      is_slot_for(slot_of(inboxes, title, number), messages, title, number)
+      is_slot_for(slot_of(inboxes, title, number), messages, dropped, title, number)
     }
 }
 
-spec fn is_slot_for(slot: Slot?, messages: [Message], title: Title, number: PartNumber) -> Bool {
+spec fn is_slot_for(
+  slot: Slot?,
+  messages: [Message],
+  dropped: [Header],
+  title: Title,
+  number: PartNumber,
+) -> Bool {
   match slot {
-    none => every one in messages { not is_copy(one, title, number) }
+    none | some(:garbled) => (every one in messages { not is_copy(one, title, number) })
+      and (slot is not none) == dropped.has(Header { title, number })
     some(:received(part)) => (any one in messages { is_copy(one, title, number) })
       and every one in messages {
         if is_copy(one, title, number) { one.part == part }

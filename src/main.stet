@@ -52,10 +52,10 @@ fn read_source(path: Path?, name: Str) -> Traffic {
   traffic
 }
 
-// A dropped message that has a title holds up its list until it's replaced. Nothing can tell
-// whether one without a title has been.
+// A dropped message that has a header holds up its list until it's replaced. Nothing can tell
+// whether one without a header has been.
 fn has_nameless_damage(traffic: [Traffic]) -> Bool {
-  traffic.any(batch => batch.damage.any(damage => damage.title is none))
+  traffic.any(batch => batch.damage.any(damage => damage.header is none))
 }
 
 fn print_output(output: Str) {

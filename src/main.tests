@@ -131,6 +131,7 @@ test "a message can't begin in one file and end in the next" with scenarios {
 
     Lists
       EK202/07JAN: incomplete
+        list: part 1 is missing
         list: the last part is missing
 
     """

@@ -14,6 +14,9 @@ pub data Title {
   revision: Revision,  // an amendment's number, or how many amendments a list includes
 }
 
+// Names one part of a list or an amendment.
+pub data Header { title: Title, number: PartNumber }
+
 pub type Revision = Int where it >= 0
 pub type PartNumber = Int where it >= 1
 
@@ -43,7 +46,7 @@ pub fn is_header(words: [Str]) -> Bool {
   }
 }
 
-pub fn parse_header(words: [Str]) -> (Title, PartNumber)? {
+pub fn parse_header(words: [Str]) -> Header? {
   [keyword, inbound, .., "PART", part] = words else return none
   (kind, revision) = match (keyword, words[2..words.size - 2]) {
     ("LIST", []) => (Kind.list, 0)
@@ -52,7 +55,8 @@ pub fn parse_header(words: [Str]) -> (Title, PartNumber)? {
     else => return none
   }
 
-  (Title { inbound: try Flight.parse(inbound), kind, revision }, try parse_ordinal(part))
+  title = Title { inbound: try Flight.parse(inbound), kind, revision }
+  Header { title, number: try parse_ordinal(part) }
 }
 
 pub fn fresh_header_line(inbound: Flight, revision: Revision, number: PartNumber) -> Text {

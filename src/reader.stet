@@ -2,11 +2,11 @@
 //
 // A message with any unreadable line is dropped whole. That line might have been a heading, and
 // keeping the tags below it would send them to the flight above it.
-import ./message { Message, Part, PartNumber, Section, Title }
+import ./message { Header, Message, Part, PartNumber, Section, Title }
 import ./tags { Range, RangeError }
 
-// A message that was dropped. It has no title if its header was unreadable too.
-pub data Damage { line_number: Int, title: Title?, reason: Text }
+// A message that was dropped. It has no header if that was unreadable too.
+pub data Damage { line_number: Int, header: Header?, reason: Text }
 
 pub data Traffic { messages: List<Message> = [], damage: List<Damage> = [] }
 
@@ -56,7 +56,7 @@ fn Reader.open_part(self) -> PartNumber? {
 
 fn Reader.start_message(edit self, words: [Str], line_number: Int) {
   @drop_unfinished()
-  (title, number) = message.parse_header(words) else {
+  Header { title, number } = message.parse_header(words) else {
     @state = :skipping_damage(none)
     return @report(line_number, none, "the header is garbled")
   }
@@ -68,7 +68,7 @@ fn Reader.start_message(edit self, words: [Str], line_number: Int) {
 // The caller has set the state that follows if this line ends the message or spoils it.
 fn Reader.continue_message(edit self, take draft: Draft, words: [Str], line_number: Int) {
   is_finished = draft.read_line(words) catch e {
-    return @report(line_number, draft.title, e.reason)
+    return @report(line_number, draft.header(), e.reason)
   }
 
   if is_finished {
@@ -80,20 +80,27 @@ fn Reader.continue_message(edit self, take draft: Draft, words: [Str], line_numb
 
 fn Reader.drop_unfinished(edit self) {
   if replace(edit @state, :between_messages) is :reading(draft) {
-    @report(draft.header_line, draft.title, "this message has no end line")
+    @report(draft.header_line, draft.header(), "this message has no end line")
   }
 }
 
-fn Reader.report(edit self, line_number: Int, title: Title?, reason: Str) {
-  @traffic.damage.push(Damage { line_number, title, reason })
+fn Reader.report(edit self, line_number: Int, header: Header?, reason: Str) {
+  @traffic.damage.push(Damage { line_number, header, reason })
 }
+
+fn Draft.header(self) -> Header { Header { title: @title, number: @part.number } }
 
 // Returns true if this line ends the message.
 fn Draft.read_line(edit self, words: [Str]) -> Bool {
   if words[0] == "END" {
     (number, is_last) = message.parse_end(words)
       else fail Unreadable { reason: "the end line is garbled" }
-    if number != @part.number { fail Unreadable { reason: "the end line is another part's" } }
+    if number != @part.number {
+      // Either number may be the garbled one, so only the lower part is sure to exist.
+      @part.number = min(@part.number, number)
+      fail Unreadable { reason: "the end line is another part's" }
+    }
+
     @part.is_last = is_last
     return true
   }

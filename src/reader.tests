@@ -45,7 +45,7 @@ test "a garbled line drops its whole message, and no other" {
   line = each("ONWRAD EK600/08JAN", "ONWARD EK600", "DELETE", "017610000", "0176100002 X", "É")
   traffic = read_traffic("LIST EK202/07JAN PART 1\n{line}\n0176100003\nEND PART 1\n{good}")
   expect traffic.messages == read_traffic(good).messages
-  expect traffic.damage is [Damage { line_number: 2, title: some(_), .. }]
+  expect traffic.damage is [Damage { line_number: 2, header: some(_), .. }]
 }
 
 test "a heading is read only in its own kind of message, and with nothing after it" {
@@ -75,14 +75,14 @@ test "a message is dropped without its own end line" {
   cut_off = "LIST EK202/07JAN PART 1\n0176100003\n{end}\n"
   traffic = read_traffic(each(cut_off + good, good + cut_off))
   expect traffic.messages == read_traffic(good).messages
-  expect traffic.damage is [Damage { title: some(_), .. }]
+  expect traffic.damage is [Damage { header: some(_), .. }]
 }
 
 test "another part's end line drops the message, and is reported by itself too" {
   cut_off = "LIST EK202/07JAN PART 1\n0176100003\n{each("END PART 2", "END LAST PART 12")}\n"
   traffic = read_traffic(each(cut_off + good, good + cut_off))
   expect traffic.messages == read_traffic(good).messages
-  expect traffic.damage is [Damage { title: some(_), .. }, Damage { title: none, .. }]
+  expect traffic.damage is [Damage { header: some(_), .. }, Damage { header: none, .. }]
 }
 
 test "each message with a garbled header is reported once" {
@@ -97,7 +97,7 @@ test "each message with a garbled header is reported once" {
   garbled = "{header}\n0176100003\nEND PART 1\n"
   traffic = read_traffic(garbled + garbled + good)
   expect traffic.messages == read_traffic(good).messages
-  expect traffic.damage.map(damage => (damage.line_number, damage.title)) == [(1, none), (4, none)]
+  expect traffic.damage.map(damage => (damage.line_number, damage.header)) == [(1, none), (4, none)]
 }
 
 test "a garbled header is reported even if the message before it has no readable end" {
@@ -106,7 +106,7 @@ test "a garbled header is reported even if the message before it has no readable
   traffic = read_traffic("{broken}{header}\n0176100004\nEND PART 2\n{good}")
   expect traffic.messages == read_traffic(good).messages
   expect traffic.damage
-    is [Damage { title: some(_), .. }, Damage { line_number: 4, title: none, .. }]
+    is [Damage { header: some(_), .. }, Damage { line_number: 4, header: none, .. }]
 }
 
 test "whatever happens to one byte of such a header, its message is kept or reported" {
@@ -125,7 +125,8 @@ test "whatever happens to one byte of such a header, its message is kept or repo
 
 test "an end line that has run into the line above it isn't taken for a header" {
   line = each("ONWARD EK510/08JAN END PART 1", "0176100001/2?END PART 1")
-  expect read_traffic("LIST EK202/07JAN PART 1\n{line}\n").damage is [Damage { title: some(_), .. }]
+  expect read_traffic("LIST EK202/07JAN PART 1\n{line}\n").damage
+    is [Damage { header: some(_), .. }]
 }
 
 test "whatever happens to one byte, the message is kept or reported" (position: u8, byte: u8) {
@@ -147,7 +148,7 @@ fn as_received(line: Str, fate: LineFate) -> Text {
   }
 }
 
-test "an end line that no header accounts for is reported without a title" (sent: List<Spoiled>) {
+test "an end line that no header accounts for is reported as nameless" (sent: List<Spoiled>) {
   var input = "", unended: Int? = none, is_any_unaccounted = false
   for one in sent {
     input.add(as_received("LIST EK202/07JAN PART {one.number}", one.header))
@@ -160,11 +161,11 @@ test "an end line that no header accounts for is reported without a title" (sent
       unended = none
     }
 
-    is_reported = read_traffic(input).damage.any(damage => damage.title is none)
+    is_reported = read_traffic(input).damage.any(damage => damage.header is none)
     if is_any_unaccounted { expect is_reported }
   }
 
   if sent.all(one => one.header == :intact) {
-    expect read_traffic(input).damage.all(damage => damage.title is not none)
+    expect read_traffic(input).damage.all(damage => damage.header is not none)
   }
 }

@@ -216,7 +216,7 @@ fn status_lines(shown: Str) -> List<Text> {
 }
 
 fn nameless_damage(messages: [Text]) -> Int {
-  reader.read_traffic(messages.join("")).damage.count(damage => damage.title is none)
+  reader.read_traffic(messages.join("")).damage.count(damage => damage.header is none)
 }
 
 test "the report matches the model, however parts are spoiled, repeated and shuffled" (seed: u64) {

@@ -4,8 +4,9 @@ part proofs/series
 import ./message { Heading, Part, PartNumber, Section }
 import ./tags { Range, Tag }
 
-// Nothing says which of two different copies is right, so such a part counts as missing.
-pub type Slot = received(Part) | two_versions
+// Nothing says which of two different copies is right, so such a part counts as missing. So does
+// one that has only come garbled.
+pub type Slot = received(Part) | two_versions | garbled
 
 pub type Series { pub readonly slots: Map<PartNumber, Slot> = Map() }
   claim every number, slot in @slots {
@@ -27,7 +28,7 @@ pub fn Run.tags(self) -> List<Tag> {
 
 pub fn Series.new() -> Series { Series {} }
 
-// A part that came in two versions doesn't count.
+// A part that came garbled or in two versions doesn't count.
 pub fn Series.has_any_part(self) -> Bool {
   claim result == any _, slot in @slots { slot is :received(_) }
 
@@ -38,14 +39,32 @@ pub fn Series.receive(edit self, part: Part) {
   // A repeat changes nothing, and a different copy spoils its part for good.
   spec before = (old @slots).get(part.number)
   claim @slots.get(part.number)
-    == if before is none or before == :received(part) { :received(part) } else { :two_versions }
+    == if before is none | some(:garbled) or before == :received(part) {
+      :received(part)
+    } else {
+      :two_versions
+    }
 
   claim every other: PartNumber {
     other == part.number or @slots.get(other) == (old @slots).get(other)
   }
 
   edit slot = @slots.get_or_insert(part.number, :received(part))
-  if slot != :received(part) { slot = :two_versions }
+  if slot is :garbled {
+    slot = :received(part)
+  } else if slot != :received(part) {
+    slot = :two_versions
+  }
+}
+
+pub fn Series.receive_garbled(edit self, number: PartNumber) {
+  // It shows that its part exists, and spoils no readable copy.
+  claim @slots.get(number) == ((old @slots).get(number) else :garbled)
+  claim every other: PartNumber {
+    other == number or @slots.get(other) == (old @slots).get(other)
+  }
+
+  if not @slots.has(number) { @slots[number] = :garbled }
 }
 
 // The last part has come, and so has every part before it, in one version, and no other. Each
@@ -151,6 +170,7 @@ pub fn Series.faults(self) -> List<Text> {
         has_ended = has_ended or part.is_last
       }
       :two_versions => faults.push("part {number} came in two versions")
+      :garbled => faults.push("part {number} is missing")
     }
 
     previous = number
@@ -241,7 +261,7 @@ spec fn Series.has_in_order(self, parts: [Part]) -> Bool {
   })
     and (every part in parts { @part(part.number) == part })
     and every number, slot in @slots {
-      slot is :two_versions or any part in parts { part.number == number }
+      slot is not :received(_) or any part in parts { part.number == number }
     }
 }
 

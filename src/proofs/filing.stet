@@ -16,10 +16,22 @@ spec fn adds_message(before: Inboxes, after: Inboxes, received: Message) -> Bool
     slot_of(after, title, number)
       == if not is_copy(received, title, number) {
         earlier
-      } else if earlier is none or earlier == :received(received.part) {
+      } else if earlier is none | some(:garbled) or earlier == :received(received.part) {
         :received(received.part)
       } else {
         :two_versions
+      }
+  }
+}
+
+spec fn adds_header(before: Inboxes, after: Inboxes, header: Header) -> Bool {
+  adds_title(before, after, header.title) and every title: Title, number: PartNumber {
+    earlier = slot_of(before, title, number)
+    slot_of(after, title, number)
+      == if earlier is none and title == header.title and number == header.number {
+        :garbled
+      } else {
+        earlier
       }
   }
 }
@@ -28,26 +40,22 @@ proof fn message_is_filed(
   before: Inboxes,
   after: Inboxes,
   messages: [Message],
-  dropped: [Title],
+  dropped: [Header],
   received: Message,
 ) {
   require is_filed(before, messages, dropped), adds_message(before, after, received)
   claim is_filed(after, messages + [received], dropped)
 }
 
-proof fn title_is_filed(
+proof fn header_is_filed(
   before: Inboxes,
   after: Inboxes,
   messages: [Message],
-  dropped: [Title],
-  title: Title,
+  dropped: [Header],
+  header: Header,
 ) {
-  require is_filed(before, messages, dropped), adds_title(before, after, title)
-  require every other: Title, number: PartNumber {
-    slot_of(after, other, number) == slot_of(before, other, number)
-  }
-
-  claim is_filed(after, messages, dropped + [title])
+  require is_filed(before, messages, dropped), adds_header(before, after, header)
+  claim is_filed(after, messages, dropped + [header])
 }
 
 pub proof fn same_messages_same_inboxes(a: [Traffic], b: [Traffic], one: Inboxes, other: Inboxes) {
@@ -64,14 +72,7 @@ pub proof fn same_messages_same_inboxes(a: [Traffic], b: [Traffic], one: Inboxes
     prove every number: PartNumber {
       slot_of(one, title, number) == slot_of(other, title, number)
     } by {
-      same_slot(
-        slot_of(one, title, number),
-        all_messages(a),
-        slot_of(other, title, number),
-        all_messages(b),
-        title,
-        number,
-      )
+      same_slot(slot_of(one, title, number), a, slot_of(other, title, number), b, title, number)
     }
   }
 
@@ -100,13 +101,14 @@ pub proof fn same_messages_same_inboxes(a: [Traffic], b: [Traffic], one: Inboxes
 
 proof fn same_slot(
   one: Slot?,
-  a: [Message],
+  a: [Traffic],
   other: Slot?,
-  b: [Message],
+  b: [Traffic],
   title: Title,
   number: PartNumber,
 ) {
-  require every received: Message { a.has(received) == b.has(received) }
-  require is_slot_for(one, a, title, number), is_slot_for(other, b, title, number)
+  require has_same_messages(a, b)
+  require is_slot_for(one, all_messages(a), all_dropped(a), title, number)
+  require is_slot_for(other, all_messages(b), all_dropped(b), title, number)
   claim one == other
 }
