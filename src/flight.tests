@@ -29,3 +29,14 @@ test "a date that doesn't exist is refused" {
   date = each("", "/", "/8JAN", "/00JAN", "/30FEB", "/31APR", "/08JAM", "/08JAN27", "/0ÉAN")
   expect Flight.parse("EK510{date}") is none
 }
+
+test "every day of a leap year is a date, and they sort as the calendar does" {
+  var dates = List<Flight>()
+  for at, month in "JAN FEB MAR APR MAY JUN JUL AUG SEP OCT NOV DEC".words().list() {
+    days = [31, 29, 31, 30, 31, 30, 31, 31, 30, 31, 30, 31][at]
+    for day in 1..=days { dates.push(flight("EK510/{day.zero_pad(2)}{month}")) }
+    expect Flight.parse("EK510/{days + 1}{month}") is none
+  }
+
+  expect dates.is_sorted()
+}
