@@ -12,9 +12,14 @@ SPEC.md is a brief, so these were decided here. The owner may want them otherwis
 - **Which copy wins when a part comes in two versions?** Neither. The part counts as missing until
   the wrong copy is taken out of the input, or a later fresh list replaces it.
 - **Does rerouting a bag that isn't on the list add it?** No. That's reported and skipped.
-- **Should a message carry an identifier or a count of its bags?** It has neither, so a message that
-  loses its end line, followed by one with the same part number that loses its header, can pass for
-  a whole list.
+- **Should senders end each message with a checksum?** Without one, damage that leaves every line
+  readable passes with exit code 0, and can lose a bag or put it on the wrong flight. That's a lost
+  line, a changed digit, or one dropout that joins the start of a message to the end of another with
+  the same part number. Requiring one would catch these, but refuse all traffic in today's format.
+- **Should a fresh list be checked against what it replaces?** It isn't. A whole one wins silently,
+  even if the original and its amendments are in the input and say otherwise. Reporting that would
+  catch a damaged fresh list, but also flag one that's meant as a correction. Nor can `FOLLOWS` always
+  tell apart two issues with the same amendment number that were made from different bags.
 
 ## Rules that must always hold
 1. No bag is expected on two onward flights.
@@ -44,6 +49,7 @@ SPEC.md is a brief, so these were decided here. The owner may want them otherwis
   the list. The rest of the amendment applies, and the list can still be issued.
 - The latest complete list, original or fresh, is the one that's amended. If none is complete, the
   latest of which a part has come, readable and in one version, is shown.
+- An incomplete fresh list holds nothing up if the amendments that it includes have all been applied.
 - Each part of a fresh list repeats the heading that it begins under.
 - A garbled message that has been replaced is still reported, but doesn't change the exit code. One
   with an unreadable header always gives exit code 1, and holds up no list, as it names none.

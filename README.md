@@ -71,7 +71,8 @@ A message has a header, then lines of headings or tags, and then an end line.
 | `END PART 1`, `END LAST PART 1` | Ends the part, and says whether it's the last. |
 
 A message with a garbled line is dropped whole, and reported on standard error. It counts as missing
-until it's sent again.
+until it's sent again. Damage that leaves every line readable, such as a lost line or a changed
+digit, can go unnoticed.
 
 ## Exit codes
 | Code | Meaning |
@@ -80,6 +81,7 @@ until it's sent again.
 | 1 | There's output, if any was possible, but something is missing, garbled, unassigned, disputed, skipped or refused. |
 | 2 | The command line is wrong, or a file can't be read. |
 | 3 | The output couldn't be written. |
+| 141 | The output's reader went away, as after `\| head`. |
 
 ## What's proved, and what's tested
 The proofs begin with the messages as they were read. They end with each flight's set of bags for
@@ -99,7 +101,8 @@ Proved for every input:
   part before ends with. The latest complete list is the one that's amended.
 - No amendment is applied until its list is complete. Then they're applied in order, up to the first
   that hasn't come whole, and each bag ends up as their headings say.
-- A list counts as up to date exactly when it's complete and no later list or amendment is known of.
+- A list counts as up to date exactly when it's complete and includes every amendment that's known
+  of, whether from a part of that amendment or from a fresh list's header.
 - A fresh list's messages are numbered from 1, spell out the same bags on the same flights, and are
   within the limit. A list is refused if it isn't up to date, or has an unassigned or disputed bag.
   Any other is issued if the limit is at least 160.
