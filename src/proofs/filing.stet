@@ -76,7 +76,6 @@ pub proof fn same_messages_same_inboxes(a: [Traffic], b: [Traffic], one: Inboxes
     }
   }
 
-  prove every flight: Flight { one.has(flight) == other.has(flight) }
   prove every flight, inbox in one { inbox.is_like(other[flight]) } by {
     prove every edition: inbound.Edition {
       series.are_alike(inbox.lists.get(edition), other[flight].lists.get(edition))
