@@ -206,6 +206,18 @@ test "a fresh list is issued within the limit, and shows the same bags" with sce
   })
 }
 
+test "a fresh list that has lost a bag is reported, and isn't issued" with scenarios {
+  input = message("LIST", "1 LAST", "ONWARD EK510/08JAN, 0176100001/3")
+    + message("FRESH AFTER 0", "1 LAST", "ONWARD EK510/08JAN, 0176100001/2")
+  remark = "fresh list after 0 changes 0176100003 from EK510/08JAN to unlisted"
+  with_tool(() => {
+    shown = run_command("show", input: input)
+    expect shown.exit_code == 1 and shown.stdout.ends_with("complete\n    {remark}\n")
+    expect run_command("issue", input: input)
+      == CommandResult { exit_code: 1, stderr: "baglist: EK202/07JAN isn't issued: {remark}\n" }
+  })
+}
+
 test "parts that were issued at two limits don't pass for a whole list" with scenarios {
   tags = List.filled_by(6, i => "{1_000_000_000 + i * 2}").join(" ")
   input = message("LIST", "1 LAST", "ONWARD EK510/08JAN, {tags}")
