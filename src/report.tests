@@ -162,6 +162,37 @@ fn Modeled.work_in(edit self, inbound: Str, document: Document) {
   }
 }
 
+// What the fresh list in use changes, against the earliest list that can be brought as far.
+fn model_changes(inbound: Str, sent: Sent) -> List<Text> {
+  at = sent.lists.find_last_where(list => is_whole(list)) else return []
+  in_use = sent.lists[at]
+  for earlier in sent.lists[..at] {
+    documents = [earlier] + sent.amendments[earlier.revision..in_use.revision]
+    if not documents.all(document => is_whole(document)) { continue }
+
+    var lines = List<Text>()
+    for tag in 0..tag_count {
+      (from, to) = (model_side(inbound, documents, tag), model_side(inbound, [in_use], tag))
+      change = "changes 017610000{tag} from {from} to {to}"
+      if from != to {
+        lines.push("    fresh list after {in_use.revision} {change}")
+      }
+    }
+
+    return lines
+  }
+
+  []
+}
+
+fn model_side(inbound: Str, documents: [Document], tag: Int) -> Text {
+  var modeled = Modeled {}
+  for document in documents { modeled.work_in(inbound, document) }
+  own = modeled.mentions.filter(mention => mention.tag == tag)
+  to = onward_flights.filter(flight => own.any(mention => mention.onward == flight))
+  if own.is_empty() { "unlisted" } else if to.is_empty() { "unassigned" } else { to.join(" and ") }
+}
+
 fn is_waiting(sent: Sent, modeled: Modeled) -> Bool {
   (sent.lists + sent.amendments).any(document => {
     is_known(document) and (not modeled.is_complete or document.revision > modeled.revision)
@@ -211,8 +242,11 @@ fn bag_blocks(messages: [Text]) -> Text {
   if whole.cut_text("Lists\n") is (blocks, some(_)) { blocks } else { whole + "\n" }
 }
 
+fn is_change(line: Str) -> Bool { line.starts_with("    fresh") and line.contains(" changes ") }
+
+// Each list's state, and what its fresh list changes.
 fn status_lines(shown: Str) -> List<Text> {
-  shown.lines().filter(line => line.starts_with("  EK")).map(line => "{line}")
+  shown.lines().filter(line => line.starts_with("  EK") or is_change(line)).map(line => "{line}")
 }
 
 fn nameless_damage(messages: [Text]) -> Int {
@@ -233,6 +267,7 @@ test "the report matches the model, however parts are spoiled, repeated and shuf
     if is_waiting(sent, modeled) { is_any_waiting = true }
     if documents.any(document => is_known(document)) {
       statuses.push(model_status(inbound, modeled))
+      statuses.append(model_changes(inbound, sent))
     }
   }
 
@@ -247,9 +282,30 @@ test "the report matches the model, however parts are spoiled, repeated and shuf
   expect in_order.count("isn't on the list") + in_order.count("has no heading") == skipped
   expect nameless_damage(messages) == messages.count(text => text.starts_with("X"))
 
-  is_any_in_doubt = blocks.contains("Unassigned") or blocks.contains("Disputed")
+  is_any_in_doubt = blocks.contains("Unassigned")
+    or blocks.contains("Disputed")
+    or statuses.any(line => is_change(line))
   expect desk.arrivals.any(arrival => not arrival.holdups.is_empty()) == is_any_waiting
   expect desk.is_settled() == (not is_any_waiting and skipped == 0 and not is_any_in_doubt)
+}
+
+test "every bag that a fresh list changes is reported, and stops it being issued" (seed: u64) {
+  var rng = random.new(seed)
+  inbound = inbound_flights[0]
+
+  // Most draws have nothing to compare.
+  for _ in 0..10 {
+    sent = random_sent(edit rng)
+    desk = desk_of(arriving_messages(inbound, sent.lists + sent.amendments))
+    changes = model_changes(inbound, sent)
+    shown = report(desk)
+    expect status_lines(shown).filter(line => is_change(line)) == changes
+    if changes.is_empty() { continue }
+
+    expect shown.ends_with("{changes.join("\n")}\n")
+    expect not desk.is_settled()
+    expect fresh.issue(desk, desk.arrivals[0], 1000) fails _
+  }
 }
 
 test "a bag that's listed for three flights is disputed too" {
