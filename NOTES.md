@@ -15,6 +15,7 @@ None.
 6. The order in which messages arrive, and repeats of them, make no difference to the bags shown.
 7. A checked message with one digit changed to another is never used, and every message that `issue`
    writes passes its check.
+8. A fresh list never differs unreported from the list that it's compared with.
 
 ## Other rules
 - A list is known by its inbound flight and date. Dates have no year, and a tag is one bag throughout
@@ -35,6 +36,8 @@ None.
   but isn't on the list. The rest of the amendment applies, and the list can still be issued.
 - The latest complete list, original or fresh, is the one that's amended. If none is complete, the
   latest of which a part has come, readable and in one version, is shown.
+- A fresh list's changes are reported even if a later amendment undoes them. `issue` gives them as
+  its reason ahead of any other. What was skipped by the amendments that it includes isn't reported.
 - An incomplete fresh list holds nothing up if the amendments that it includes have all been applied.
 - Each part of a fresh list repeats the heading that it begins under.
 - The limit includes the check, and counts a line's end as one character, so leave room if the

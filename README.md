@@ -46,7 +46,8 @@ Bags with no heading are shown under `Unassigned`, and bags listed for two fligh
 `Lists` names any missing parts and waiting amendments.
 
 `./baglist issue traffic.txt` prints this, in as many parts as `--limit` requires (1,000 characters
-each by default). It refuses a list that's waiting for something, or has an unassigned or disputed bag.
+each by default). It refuses a list that's waiting for something, has an unassigned or disputed bag,
+or differs from the list that it replaces.
 
     FRESH EK202/07JAN AFTER 1 PART 1
     ONWARD EK510/08JAN
@@ -74,11 +75,22 @@ A message with a garbled line is dropped whole, and reported on standard error. 
 until it's sent again. Damage that leaves every line readable, such as a lost line or a changed
 digit, can go unnoticed.
 
+## A fresh list that differs
+If the list in use is a complete fresh one, it's compared with the earliest complete list that
+complete amendments bring to the same amendment number. The original is earlier than `AFTER 0`. With
+no such list, nothing is compared. The fresh list decides the bags, but each one that differs gets a
+line under `Lists`:
+
+    fresh list after 0 changes 0176100003 from EK510/08JAN to unlisted
+
+`show` then exits with 1, and `issue` refuses that list, until the wrong messages are taken out of
+the input.
+
 ## Exit codes
 | Code | Meaning |
 |-|-|
 | 0 | All is well. |
-| 1 | There's output, if any was possible, but something is missing, garbled, unassigned, disputed, skipped or refused. |
+| 1 | There's output, if any was possible, but something is missing, garbled, unassigned, disputed, skipped, changed by a fresh list or refused. |
 | 2 | The command line is wrong, or a file can't be read. |
 | 3 | The output couldn't be written. |
 | 141 | The output's reader went away, as after `\| head`. |

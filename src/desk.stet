@@ -3,12 +3,12 @@ part proofs/desk
 
 import ./filing { Inboxes, all_dropped, all_messages, file_traffic, is_filed }
 import ./flight { Flight }
-import ./inbound { BagList }
+import ./inbound { BagList, Change }
 import ./reader { Traffic }
 import ./tags { Tag }
 
-// An inbound flight, its list, and what that list is waiting for.
-pub data Arrival { flight: Flight, list: BagList, holdups: List<Text> }
+// An inbound flight, its list, what that's waiting for, and what it has changed if it's fresh.
+pub data Arrival { flight: Flight, list: BagList, holdups: List<Text>, changes: List<Change> }
 
 // The flights whose lists have a bag, and all the onward flights that those name for it.
 pub data Bag { inbound: List<Flight> = [], onward: List<Flight> = [] }
@@ -56,7 +56,7 @@ pub fn Desk.new(traffic: [Traffic]) -> Desk {
   arrivals = inboxes.keys().sorted().map(flight => {
     list = inboxes[flight].assemble()
     holdups = inboxes[flight].holdups(list)
-    Arrival { flight, list, holdups }
+    Arrival { flight, list, holdups, changes: inboxes[flight].changes() }
   })
 
   bags = merged_bags(arrivals)
@@ -72,6 +72,7 @@ pub spec fn Desk.is_built_from(self, traffic: [Traffic]) -> Bool {
 }
 
 // Each inbox has given its flight a list, which is held up unless everything has been worked in.
+// What a fresh list changes goes with it.
 spec fn are_assembled(arrivals: [Arrival], inboxes: Inboxes) -> Bool {
   (every flight, _ in inboxes {
     any arrival in arrivals { arrival.flight == flight }
@@ -80,6 +81,7 @@ spec fn are_assembled(arrivals: [Arrival], inboxes: Inboxes) -> Bool {
       inboxes.get(arrival.flight) is some(inbox)
         and inbox.gives(arrival.list)
         and arrival.holdups.is_empty() == inbox.is_all_in(arrival.list)
+        and inbox.has_changes(arrival.changes)
     }
 }
 
@@ -191,14 +193,22 @@ pub fn Desk.expected(self) -> Map<Flight, Set<Tag>> {
   expected
 }
 
-// Whether every list is up to date and was amended as asked, and every bag has its flight.
+// Whether every list is up to date, was amended as asked and agrees with the one that it replaces,
+// and every bag has its flight.
 pub fn Desk.is_settled(self) -> Bool {
   claim result == every arrival in @arrivals {
-    arrival.holdups.is_empty() and arrival.list.skipped.is_empty() and @has_flights_for(arrival)
+    arrival.holdups.is_empty()
+      and arrival.list.skipped.is_empty()
+      and arrival.changes.is_empty()
+      and @has_flights_for(arrival)
   }
 
-  @arrivals.all(arrival => arrival.holdups.is_empty() and arrival.list.skipped.is_empty())
+  @arrivals.all(arrival => arrival.has_no_remarks())
     and @bags.all((_, bag) => bag.expected_on() is not none)
+}
+
+fn Arrival.has_no_remarks(self) -> Bool {
+  @holdups.is_empty() and @list.skipped.is_empty() and @changes.is_empty()
 }
 
 // Whether the lists agree on a flight for each of this one's bags.

@@ -84,6 +84,10 @@ pub Flight is Shown {
   }
 }
 
+pub fn flight_names(flights: [Flight]) -> Text {
+  flights.sorted().map(flight => "{flight}").join(" and ")
+}
+
 // This is how the command line reads a flight.
 pub Flight is FromText {
   misfit = "must be a flight and its date, such as EK202/07JAN"

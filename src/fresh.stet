@@ -1,6 +1,7 @@
 // Writes an inbound flight's amended list out as a fresh, consolidated one.
 import ./desk { Arrival, Desk }
 import ./flight { Flight }
+import ./inbound { Change }
 import ./message { PartNumber, Revision, end_line, follows_line, fresh_header_line, onward_line }
 import ./tags { Range, Tag, abbreviate, tag_text }
 
@@ -11,11 +12,17 @@ type Entry = (Flight, Range)
 const ample_limit = 160
 
 // Why a list can't be issued.
-pub type Refusal = held_up(List<Text>) | unassigned(Tag) | disputed(Tag) | limit_too_small
+pub type Refusal =
+  | changed(List<Change>)
+  | held_up(List<Text>)
+  | unassigned(Tag)
+  | disputed(Tag)
+  | limit_too_small
 
 pub Refusal is Shown {
   fn text(self) -> Text {
     match self {
+      :changed(changes) => changes.map(change => "{change}").join("; ")
       :held_up(holdups) => holdups.join("; ")
       :unassigned(tag) => "it has no onward flight for {tag_text(tag)}"
       :disputed(tag) => "{tag_text(tag)} is listed for more than one onward flight"
@@ -32,11 +39,15 @@ pub fn issue(desk: Desk, arrival: Arrival, limit: Size) -> List<Text> {
     every text in result { text.size <= limit }
   }
 
+  claim if not arrival.changes.is_empty() { fails }
   claim if not arrival.holdups.is_empty() { fails }
   claim if not is_beyond_doubt(desk, arrival) { fails }
 
   // Any other list is issued, unless the limit is very small.
-  claim if arrival.holdups.is_empty() and is_beyond_doubt(desk, arrival) and limit >= ample_limit {
+  claim if arrival.changes.is_empty()
+      and arrival.holdups.is_empty()
+      and is_beyond_doubt(desk, arrival)
+      and limit >= ample_limit {
     succeeds
   }
 
@@ -48,6 +59,8 @@ pub fn issue(desk: Desk, arrival: Arrival, limit: Size) -> List<Text> {
     }
   }
 
+  // This comes first, so that no other refusal hides a change.
+  if not arrival.changes.is_empty() { fail Refusal.changed(arrival.changes) }
   if not arrival.holdups.is_empty() { fail Refusal.held_up(arrival.holdups) }
   pack(arrival.flight, arrival.list.revision, entries_of(desk, arrival), limit)
 }

@@ -1,8 +1,8 @@
 // Works out one inbound flight's list from all the messages about it.
-part proofs/inbound
+part comparison, proofs/inbound
 
 import ./bags { Bags, changed }
-import ./flight { Flight }
+import ./flight { Flight, flight_names }
 import ./message { PartNumber, Revision, Title }
 import ./series { Run, Series }
 import ./tags { Tag, tag_text }
@@ -140,10 +140,17 @@ fn Inbox.unamended(self) -> BagList {
     any edition, list in @lists { edition.revision == result.revision and list.is_complete() }
   }
 
-  edition = @lists.keys()
-      .max_by(key => (@lists[key].is_complete(), @lists[key].has_any_part(), key))
-    else return BagList {}
+  edition = @edition_in_use() else return BagList {}
+  @as_sent(edition)
+}
 
+fn Inbox.edition_in_use(self) -> Edition? {
+  claim if result is some(edition) { @starts_from(edition) } else { @lists.is_empty() }
+
+  @lists.keys().max_by(key => (@lists[key].is_complete(), @lists[key].has_any_part(), key))
+}
+
+fn Inbox.as_sent(self, edition: Edition) -> BagList {
   list = @lists[edition]
   BagList { bags: listed_bags(list), is_complete: list.is_complete(), revision: edition.revision }
 }

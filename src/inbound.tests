@@ -9,13 +9,18 @@ fn add_1() -> Text {
   message("AMEND NO 2", "1 LAST", "ADD EK600/08JAN, 0000000001")
 }
 
-// Returns each bag with its flights, and then what's awaited and what was skipped.
-fn outcome(messages: [Text]) -> List<Text> {
+fn inbox_of(messages: [Text]) -> Inbox {
   var inbox = Inbox {}
   for received in reader.read_traffic(messages.join("")).messages {
     inbox.series(received.title).receive(received.part)
   }
 
+  inbox
+}
+
+// Returns each bag with its flights, and then what's awaited and what was skipped.
+fn outcome(messages: [Text]) -> List<Text> {
+  inbox = inbox_of(messages)
   list = inbox.assemble()
   bags = list.bags.onward.map((tag, flights) => "{tag} {flights}")
   bags.sorted() + inbox.holdups(list) + list.skipped
@@ -96,4 +101,32 @@ test "an amendment's number can be as large as any" {
   expect outcome([message("FRESH AFTER {largest}", "1 LAST", "")]) == []
   expect outcome([message("LIST", "1 LAST", ""), message("AMEND NO {largest}", "1 LAST", "")])
     == ["amendments 1 to {largest - 1} are missing", "amendment {largest} is waiting"]
+}
+
+fn changes(messages: [Text]) -> List<Text> {
+  inbox_of(messages).changes().map(change => "{change}")
+}
+
+fn fresh_after(revision: Int, tags: Str) -> Text {
+  message("FRESH AFTER {revision}", "1 LAST", "ONWARD EK510/08JAN, {tags}")
+}
+
+test "a fresh list is compared with the earliest list that can be brought as far" {
+  wrong = fresh_after(0, "0000000001/3")
+  latest = fresh_after(1, "0000000002")
+  expect changes([part_1(), part_2(), wrong, delete_1(), latest]) == []
+  expect changes([part_1(), wrong, delete_1(), latest])
+    == ["fresh list after 1 changes 0000000003 from EK510/08JAN to unlisted"]
+  expect changes([part_1(), part_2(), wrong, latest]) == []
+}
+
+test "a bag's flights are compared in any order, and named in order" {
+  (early, late) = ("ONWARD EK510/08JAN, 0000000002", "ONWARD EK600/08JAN, 0000000002")
+  original = message("LIST", "1 LAST", "0000000001, {late}, {early}")
+  expect changes([original, message("FRESH AFTER 0", "1 LAST", "0000000001, {early}, {late}")])
+    == []
+  expect changes([original, message("FRESH AFTER 0", "1 LAST", "0000000002")]) == [
+    "fresh list after 0 changes 0000000001 from unassigned to unlisted",
+    "fresh list after 0 changes 0000000002 from EK510/08JAN and EK600/08JAN to unassigned",
+  ]
 }

@@ -218,6 +218,32 @@ test "a fresh list that has lost a bag is reported, and isn't issued" with scena
   })
 }
 
+test "a fresh list that differs still decides the bags, and is amended" with scenarios {
+  input = message("LIST", "1 LAST", "ONWARD EK510/08JAN, 0176100001/3")
+    + message("AMEND NO 1", "1 LAST", "REROUTE EK600/08JAN, 0176100002")
+    + message("FRESH AFTER 1", "1 LAST", "ONWARD EK510/08JAN, 0176100001/2, 0176100009")
+    + message("AMEND NO 2", "1 LAST", "ADD EK600/08JAN, 0176100020")
+  stdout = """
+    EK510/08JAN: 3 bags
+      0176100001 from EK202/07JAN
+      0176100002 from EK202/07JAN
+      0176100009 from EK202/07JAN
+
+    EK600/08JAN: 1 bag
+      0176100020 from EK202/07JAN
+
+    Lists
+      EK202/07JAN: complete, with 2 amendments
+        fresh list after 1 changes 0176100002 from EK600/08JAN to EK510/08JAN
+        fresh list after 1 changes 0176100003 from EK510/08JAN to unlisted
+        fresh list after 1 changes 0176100009 from unlisted to EK510/08JAN
+
+    """
+  with_tool(() => {
+    expect run_command("show", input: input) == CommandResult { exit_code: 1, stdout }
+  })
+}
+
 test "parts that were issued at two limits don't pass for a whole list" with scenarios {
   tags = List.filled_by(6, i => "{1_000_000_000 + i * 2}").join(" ")
   input = message("LIST", "1 LAST", "ONWARD EK510/08JAN, {tags}")

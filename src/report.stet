@@ -1,6 +1,6 @@
 // The report that `baglist show` prints.
 import ./desk { Arrival, Desk }
-import ./flight { Flight }
+import ./flight { flight_names }
 import ./tags { Tag, tag_text }
 
 pub fn report(desk: Desk) -> Text {
@@ -34,10 +34,6 @@ fn bag_block(desk: Desk, title: Str, tags: [Tag]) -> Text {
   block
 }
 
-fn flight_names(flights: [Flight]) -> Text {
-  flights.sorted().map(flight => "{flight}").join(" and ")
-}
-
 fn arrival_lines(arrival: Arrival) -> Text {
   list = arrival.list
   var lines = "  {arrival.flight}: {if list.is_complete { "complete" } else { "incomplete" }}"
@@ -47,5 +43,6 @@ fn arrival_lines(arrival: Arrival) -> Text {
 
   lines.add("\n")
   for remark in arrival.holdups + list.skipped { lines.add("    {remark}\n") }
+  for change in arrival.changes { lines.add("    {change}\n") }
   lines
 }
