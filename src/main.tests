@@ -161,6 +161,19 @@ test "a garbled part counts as missing until it's sent again" with scenarios {
   })
 }
 
+test "a part that's resent another way keeps its bags" with scenarios {
+  first = message("FRESH AFTER 0", "1", "ONWARD EK510/08JAN, 0176100001/3")
+  second = message("FRESH AFTER 0", "2 LAST", "ONWARD EK600/08JAN, 0176100007")
+  resent = each(
+    first.replace("0176100001/3", "0176100001 0176100002\n0176100003"),
+    second.replace("ONWARD", "FOLLOWS 0176100003\nONWARD"),
+  )
+  with_tool(() => {
+    stdout = run_command("show", input: first + second).stdout
+    expect run_command("show", input: first + second + resent) == CommandResult { stdout }
+  })
+}
+
 test "a garbled part that's numbered after the last one hasn't been replaced" with scenarios {
   whole = first_part + second_part() + last_part() + reroute()
   garbled = message(each("LIST", "AMEND NO 1"), "4 LAST", "017610002")
