@@ -1,4 +1,6 @@
-import ./helpers { flight }
+import random
+import ./helpers { flight, message }
+import ./reader
 
 // Each part begins with one tag. Part n may end with a heading for flight n.
 fn part(number: PartNumber, has_heading: Bool = false, is_last: Bool = false) -> Part {
@@ -76,4 +78,84 @@ type SmallNumber = Int where 1 <= it <= 3
 test "a series is complete exactly when it has no faults" (parts: List<(SmallNumber, Bool)>) {
   series = series_of(parts.map(((number, is_last)) => part(number, is_last: is_last)))
   expect series.is_complete() == series.faults().is_empty()
+}
+
+// What a part says, however it's written: its leading tags, and those under one heading.
+type Meaning { leading: List<Tag>, onward: Int, headed: List<Tag>, is_last: Bool }
+
+// Some of these runs are too long for one range, and some cross into another issuer's tags.
+fn random_tags(edit rng: random.Rng) -> List<Tag> {
+  var drawn = List<Tag>()
+  for _ in 0..rng.below(3) {
+    first = [998_999, 999_997][rng.below(2)] + rng.below(3)
+    for offset in 0..[1, 2, 3, 1002][rng.below(4)] { drawn.push(first + offset) }
+  }
+
+  drawn
+}
+
+fn grouped_at_random(edit rng: random.Rng, written: [Tag]) -> Text {
+  odds = [1, 3, 1000][rng.below(3)]
+  var text = "", start = 0
+  for at, tag in written {
+    count = at + 1 - start
+    can_go_on = written.get(at + 1) == tag + 1 and tag != 999_999 and count < 999
+    if can_go_on and rng.below(odds) > 0 { continue }
+    text.add("{written[start].zero_pad(10)}/{count}{[" ", ","][rng.below(2)]}")
+    start = at + 1
+  }
+
+  text
+}
+
+fn random_copy(edit rng: random.Rng, meaning: Meaning, follows: Tag?) -> Part {
+  top = if follows is some(tag) { "FOLLOWS {tag.zero_pad(10)}" } else { "" }
+  leading = grouped_at_random(edit rng, meaning.leading)
+  headed = grouped_at_random(edit rng, meaning.headed)
+  body = "{top}, {leading}, ONWARD EK{meaning.onward}/08JAN, {headed}"
+  text = message("FRESH AFTER 0", if meaning.is_last { "2 LAST" } else { "2" }, body)
+  reader.read_traffic(text).messages[0].part
+}
+
+fn sometimes_altered(edit rng: random.Rng, meaning: Meaning) -> Meaning {
+  match rng.below(20) {
+    0 => Meaning { ..meaning, leading: random_tags(edit rng) }
+    1 => Meaning { ..meaning, headed: meaning.headed.reversed() }
+    2 => Meaning { ..meaning, headed: meaning.headed + meaning.headed }
+    3 => Meaning { ..meaning, leading: [], headed: meaning.leading + meaning.headed }
+    4 => Meaning { ..meaning, onward: meaning.onward + 1 }
+    5 => Meaning { ..meaning, is_last: not meaning.is_last }
+    else => meaning
+  }
+}
+
+test "copies are one version exactly when they say the same" (seed: u64) {
+  var rng = random.new(seed)
+  (leading, headed) = (random_tags(edit rng), random_tags(edit rng))
+  meaning = Meaning { leading, onward: 2, headed, is_last: true }
+  var meanings = List.filled_by(1 + rng.below(3), _ => sometimes_altered(edit rng, meaning))
+  meanings.insert(rng.below(meanings.size + 1), meaning)
+
+  first = reader.read_traffic(message("FRESH AFTER 0", "1", "ONWARD EK1/08JAN, 0000000007"))
+  var series = series_of([first.messages[0].part]), named = Set<Tag>()
+  for one in meanings {
+    follows: Tag? = match rng.below(5) {
+      0 => 8
+      1 | 2 => 7
+      else => none
+    }
+
+    if follows is some(tag) { named.add(tag) }
+    series.receive(random_copy(edit rng, one, follows))
+  }
+
+  if named.size > 1 or meanings.any(one => one != meaning) {
+    expect series.faults() == ["part 2 came in two versions", "the last part is missing"]
+  } else if named.has(8) {
+    expect series.faults() == ["part 2 doesn't follow on from part 1"]
+  } else {
+    expect series.is_complete()
+    expect series.runs()[2..].map(run => (run.heading, run.tags()))
+      == [(heading(1), leading), (heading(2), headed)]
+  }
 }
