@@ -16,6 +16,8 @@ None.
 7. A checked message with one digit changed to another is never used, and every message that `issue`
    writes passes its check.
 8. A fresh list never differs unreported from the list that it's compared with.
+9. Resending a part with the same meaning, in any order, never loses a bag or its flight, unless its
+   `FOLLOWS` line shows a break.
 
 ## Other rules
 - A list is known by its inbound flight and date. Dates have no year, and a tag is one bag throughout
@@ -27,6 +29,7 @@ None.
 - An incomplete list's bags are shown as far as they've come, without its amendments.
 - A part that comes in two versions counts as missing until the wrong copy is taken out of the
   input, or a later fresh list replaces it.
+- A `FOLLOWS` line shows a break if the part before ends with a heading, whatever tag is above that.
 - A part numbered after the last one makes its list or amendment incomplete, even if it's garbled.
 - A bag that's unassigned in one place and under a heading in another takes that heading's flight.
   But a list is issued only if it names a flight for each of its own bags.

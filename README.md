@@ -75,6 +75,10 @@ A message with a garbled line is dropped whole, and reported on standard error. 
 until it's sent again. Damage that leaves every line readable, such as a lost line or a changed
 digit, can go unnoticed.
 
+Copies of a part are one version if they differ only in how the same tags, in the same order, are
+grouped into ranges, or in one lacking `FOLLOWS`. A `FOLLOWS` line in any copy counts. Any other
+difference makes two versions, and neither is used.
+
 ## A fresh list that differs
 If the list in use is a complete fresh one, it's compared with the earliest complete list that
 complete amendments bring to the same amendment number. The original is earlier than `AFTER 0`. With

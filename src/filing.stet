@@ -5,7 +5,7 @@ import ./flight { Flight }
 import ./inbound { Inbox }
 import ./message { Header, Message, PartNumber, Title }
 import ./reader { Traffic }
-import ./series { Series, Slot }
+import ./series { Series, Slot, says_all_of, with_copy }
 
 pub type Inboxes = Map<Flight, Inbox>
 
@@ -107,13 +107,18 @@ spec fn is_slot_for(
   match slot {
     none | some(:garbled) => (every one in messages { not is_copy(one, title, number) })
       and (slot is not none) == dropped.has(Header { title, number })
-    some(:received(part)) => (any one in messages { is_copy(one, title, number) })
+    some(:received(part)) => (any one in messages {
+      is_copy(one, title, number) and one.part == part
+    })
       and every one in messages {
-        if is_copy(one, title, number) { one.part == part }
+        if is_copy(one, title, number) { says_all_of(part, one.part) }
       }
     some(:two_versions) => any one in messages {
       any other in messages {
-        is_copy(one, title, number) and is_copy(other, title, number) and one.part != other.part
+        is_copy(one, title, number)
+          and is_copy(other, title, number)
+          and not says_all_of(one.part, other.part)
+          and not says_all_of(other.part, one.part)
       }
     }
   }

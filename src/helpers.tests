@@ -1,6 +1,13 @@
 import ./flight { Flight }
+import ./tags { Range, Tags }
 
 pub fn flight(word: Str) -> Flight { Flight.parse(word) else panic("{word} isn't a flight") }
+
+pub fn tags_of(line: Str) -> Tags {
+  var written = Tags()
+  for word in line.words() { written.add(Range.parse(word)) }
+  written
+}
 
 // Writes a message in short, as in `message("AMEND NO 1", "2 LAST", "DELETE")`.
 // The body's lines are separated by commas.

@@ -1,6 +1,6 @@
 // What a teletype message holds, and how its header, headings and end line are written.
 import ./flight { Flight, ends_with_date }
-import ./tags { Range, Tag, tag_text }
+import ./tags { Tag, Tags, tag_text }
 
 pub type Kind =
   | list   // an inbound flight's original list
@@ -23,13 +23,13 @@ pub type PartNumber = Int where it >= 1
 // A list's ONWARD heading is `add`, since a list adds its bags to nothing.
 pub type Heading = add(Flight) | delete | reroute(Flight)
 
-pub data Section { heading: Heading, ranges: List<Range> }
+pub data Section { heading: Heading, tags: Tags = Tags() }
 
 pub data Part {
   number: PartNumber,
   is_last: Bool,
-  follows: Tag? = none,       // the tag that the part before should end with, if this one says
-  leading: List<Range> = [],  // the tags above this part's first heading
+  follows: Tag? = none,    // the tag that the part before should end with, if this one says
+  leading: Tags = Tags(),  // the tags above this part's first heading
   sections: List<Section> = [],
 }
 

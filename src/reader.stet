@@ -114,7 +114,7 @@ fn Draft.read_line(edit self, words: [Str]) -> Bool {
   } else {
     heading = message.parse_heading(words, @title.kind)
       else fail Unreadable { reason: "this isn't a heading for this kind of message" }
-    @part.sections.push(Section { heading, ranges: [] })
+    @part.sections.push(Section { heading })
   }
 
   false
@@ -129,8 +129,8 @@ fn Draft.may_say_what_it_follows(self) -> Bool {
 
 fn Draft.add_range(edit self, range: Range) {
   if edit @part.sections.last() is some(section) {
-    section.ranges.push(range)
+    section.tags.add(range)
   } else {
-    @part.leading.push(range)
+    @part.leading.add(range)
   }
 }

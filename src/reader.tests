@@ -1,4 +1,4 @@
-import ./helpers { flight, message }
+import ./helpers { flight, message, tags_of }
 
 const good = "LIST EK202/07JAN PART 9\n0176100001\nEND PART 9\n"
 
@@ -10,12 +10,12 @@ test "a message has a title, leading tags and sections" {
     0176100005 0176100007/3
     END LAST PART 2
     """)
-  ranges = [Range.parse("0176100005"), Range.parse("0176100007/3")]
+  headed = tags_of("0176100005 0176100007/3")
   part = Part {
     number: 2,
     is_last: true,
-    leading: [Range.parse("0176100001/2")],
-    sections: [Section { heading: :add(flight("EK510/08JAN")), ranges }],
+    leading: tags_of("0176100001/2"),
+    sections: [Section { heading: :add(flight("EK510/08JAN")), tags: headed }],
   }
 
   title = Title { inbound: flight("EK202/07JAN"), kind: :list, revision: 0 }

@@ -36,25 +36,41 @@ pub fn Series.has_any_part(self) -> Bool {
 }
 
 pub fn Series.receive(edit self, part: Part) {
-  // A repeat changes nothing, and a different copy spoils its part for good.
-  spec before = (old @slots).get(part.number)
-  claim @slots.get(part.number)
-    == if before is none | some(:garbled) or before == :received(part) {
-      :received(part)
-    } else {
-      :two_versions
-    }
-
+  claim @slots.get(part.number) == with_copy((old @slots).get(part.number), part)
   claim every other: PartNumber {
     other == part.number or @slots.get(other) == (old @slots).get(other)
   }
 
   edit slot = @slots.get_or_insert(part.number, :received(part))
-  if slot is :garbled {
-    slot = :received(part)
-  } else if slot != :received(part) {
-    slot = :two_versions
+  match slot {
+    :garbled => slot = :received(part)
+    :two_versions => {}
+    :received(held) => if not is_resend(held, part) {
+      slot = :two_versions
+    } else if held.follows is none and part.follows is not none {
+      slot = :received(part)
+    }
   }
+}
+
+fn is_resend(held: Part, part: Part) -> Bool {
+  if held.follows is some(one) and part.follows is some(other) and one != other { return false }
+  held.is_last == part.is_last and held.leading == part.leading and held.sections == part.sections
+}
+
+// A copy of the same version can only add its FOLLOWS line, and any other spoils its part for good.
+pub spec fn with_copy(slot: Slot?, part: Part) -> Slot {
+  match slot {
+    none | some(:garbled) => :received(part)
+    some(:received(held)) if says_all_of(held, part) => :received(held)
+    some(:received(held)) if says_all_of(part, held) => :received(part)
+    else => :two_versions
+  }
+}
+
+// They're the same, except that `other` may lack the FOLLOWS line.
+pub spec fn says_all_of(part: Part, other: Part) -> Bool {
+  other == part or other == Part { ..part, follows: none }
 }
 
 pub fn Series.receive_garbled(edit self, number: PartNumber) {
@@ -122,15 +138,15 @@ fn follows_on(earlier: Part, later: Part) -> Bool {
   claim result == joins(earlier, later)
 
   tag = later.follows else return true
-  ranges = if earlier.sections.last() is some(section) { section.ranges } else { earlier.leading }
-  ranges.last() is some(range) and range.last() == tag
+  ending = if earlier.sections.last() is some(section) { section.tags } else { earlier.leading }
+  ending.ranges.last() is some(range) and range.last() == tag
 }
 
 // If the later part names a tag, the earlier one's last line ends with that tag.
 spec fn joins(earlier: Part, later: Part) -> Bool {
   tag = later.follows else return true
-  ranges = earlier.sections.last()?.ranges else earlier.leading
-  ranges.last() is some(range) and range.first + range.count == tag + 1
+  ending = earlier.sections.last()?.tags else earlier.leading
+  ending.ranges.last() is some(range) and range.first + range.count == tag + 1
 }
 
 // Says what keeps the series from being complete.
@@ -193,14 +209,14 @@ pub fn Series.runs(self) -> List<Run> {
     proof next_part(self, parts, i)
     spec earlier = runs
 
-    runs.push(Run { heading, ranges: parts[i].leading })
+    runs.push(Run { heading, ranges: parts[i].leading.ranges })
     for at, section in parts[i].sections {
       invariant runs
         == earlier
-          + [Run { heading, ranges: parts[i].leading }]
+          + [Run { heading, ranges: parts[i].leading.ranges }]
           + section_runs(parts[i].sections[..at])
 
-      runs.push(Run { heading: section.heading, ranges: section.ranges })
+      runs.push(Run { heading: section.heading, ranges: section.tags.ranges })
     }
   }
 
@@ -222,12 +238,12 @@ spec fn Series.runs_up_to(self, number: Int) -> [Run] {
   if number < 1 { return [] }
   part = @part(number) else return @runs_up_to(number - 1)
   @runs_up_to(number - 1)
-    + [Run { heading: @heading_above(number), ranges: part.leading }]
+    + [Run { heading: @heading_above(number), ranges: part.leading.ranges }]
     + section_runs(part.sections)
 }
 
 spec fn section_runs(sections: [Section]) -> [Run] {
-  sections.map(section => Run { heading: section.heading, ranges: section.ranges })
+  sections.map(section => Run { heading: section.heading, ranges: section.tags.ranges })
 }
 
 // The nearest heading in the parts before this one, unless something is missing on the way to it.

@@ -1,5 +1,5 @@
 import random
-import ./helpers { flight, message }
+import ./helpers { flight, message, tags_of }
 import ./reader
 
 // Each part begins with one tag. Part n may end with a heading for flight n.
@@ -7,8 +7,8 @@ fn part(number: PartNumber, has_heading: Bool = false, is_last: Bool = false) ->
   Part {
     number,
     is_last,
-    leading: [Range { first: 1, count: 1 }],
-    sections: if has_heading { [Section { heading: heading(number), ranges: [] }] } else { [] },
+    leading: tags_of("0000000001"),
+    sections: if has_heading { [Section { heading: heading(number) }] } else { [] },
   }
 }
 
@@ -40,7 +40,7 @@ test "a heading doesn't carry past the last part" {
 
 test "a part that names another tag than the one before it ends with doesn't follow on" {
   var first = part(1, has_heading: true)
-  first.sections[0].ranges = [Range { first: 5, count: 3 }]
+  first.sections[0].tags = tags_of("0000000005/3")
   second = Part { ..part(2, is_last: true), follows: 7 }
   expect series_of([first, second]).is_complete()
   expect headings([first, second]) == [none, heading(1), heading(1)]

@@ -75,6 +75,37 @@ pub fn Range.tags(self) -> List<Tag> {
   tags
 }
 
+// Some tags in order. They're held in the longest ranges that they allow, whatever ranges they
+// came in, so `==` compares the tags and not how they were written.
+pub type Tags { pub readonly ranges: List<Range> = [] }
+  claim are_longest(@ranges)
+
+pub fn Tags.new() -> Tags { Tags {} }
+
+pub fn Tags.add(edit self, range: Range) {
+  claim spelled_out(@ranges) == spelled_out(old @ranges) + covered(range)
+
+  var joined = 0
+  if @ranges.last() is some(last) and last.can_extend_to(range.first) {
+    joined = min(range.count, max_count - last.count)
+    @ranges[@ranges.size - 1] = Range { first: last.first, count: last.count + joined }
+  }
+
+  if joined < range.count {
+    @ranges.push(Range { first: range.first + joined, count: range.count - joined })
+  }
+}
+
+pub proof fn grouping_is_ignored(a: Tags, b: Tags) {
+  claim (a == b) == (spelled_out(a.ranges) == spelled_out(b.ranges))
+}
+
+spec fn are_longest(ranges: [Range]) -> Bool {
+  every i in 1..ranges.size { not ranges[i - 1].can_extend_to(ranges[i].first) }
+}
+
+spec fn spelled_out(ranges: [Range]) -> [Int] { ranges.flat_map(range => covered(range)) }
+
 // Abbreviates each run of consecutive tags, as far as a range can reach.
 pub fn abbreviate(tags: [Tag]) -> List<Range> {
   // The ranges expand to the same tags, with none lost or invented.

@@ -14,13 +14,7 @@ spec fn adds_message(before: Inboxes, after: Inboxes, received: Message) -> Bool
   adds_title(before, after, received.title) and every title: Title, number: PartNumber {
     earlier = slot_of(before, title, number)
     slot_of(after, title, number)
-      == if not is_copy(received, title, number) {
-        earlier
-      } else if earlier is none | some(:garbled) or earlier == :received(received.part) {
-        :received(received.part)
-      } else {
-        :two_versions
-      }
+      == if is_copy(received, title, number) { with_copy(earlier, received.part) } else { earlier }
   }
 }
 

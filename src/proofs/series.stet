@@ -59,7 +59,7 @@ proof fn next_part(series: Series, parts: [Part], i: Int) {
   require series.has_in_order(parts), 0 <= i < parts.size
   claim series.runs_up_to(parts[i].number)
     == series.runs_up_to(if i == 0 { 0 } else { parts[i - 1].number })
-      + [Run { heading: carried_into(parts, i), ranges: parts[i].leading }]
+      + [Run { heading: carried_into(parts, i), ranges: parts[i].leading.ranges }]
       + section_runs(parts[i].sections)
 
   gap_adds_nothing(series, if i == 0 { 0 } else { parts[i - 1].number }, parts[i].number - 1)
