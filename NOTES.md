@@ -47,6 +47,8 @@ None.
   circuit sends CR LF. 150 is enough for a list of up to a million bags, and 172 for any.
 - A message with a wrong check is dropped as garbled, and a malformed check is a garbled end line. A
   message that's garbled in another way too is reported for that, and not for its check.
+- A dropped message is awaited under its header as received. If the damage was to the flight or the
+  amendment's number there, a resend doesn't replace it, and it has to be taken out of the input.
 - A garbled message that has been replaced is still reported, but doesn't change the exit code. One
   with an unreadable header always gives exit code 1, and holds up no list, as it names none.
 - An end line with another part number than the header above it counts as a second message with an

@@ -70,14 +70,31 @@ A message has a header, then lines of headings or tags, and then an end line.
 | `ADD EK510/08JAN`, `DELETE`, `REROUTE EK510/08JAN` | In an amendment, what to do with the tags that follow. |
 | `0176100001 0176100005/3` | Tags of ten digits. `/3` makes a range of three, and a count is from 1 to 999. |
 | `END PART 1`, `END LAST PART 1` | Ends the part, and says whether it's the last. |
+| `END PART 2 CHECK 04711` | Any end line may finish with a check of exactly five digits. |
 
-A message with a garbled line is dropped whole, and reported on standard error. It counts as missing
-until it's sent again. Damage that leaves every line readable, such as a lost line or a changed
-digit, can go unnoticed.
+A message with a garbled line or a wrong check is dropped whole, and reported on standard error. It
+counts as missing until it's sent again.
 
 Copies of a part are one version if they differ only in how the same tags, in the same order, are
-grouped into ranges, or in one lacking `FOLLOWS`. A `FOLLOWS` line in any copy counts. Any other
-difference makes two versions, and neither is used.
+grouped into ranges, in their checks, or in one lacking `FOLLOWS`. A `FOLLOWS` line in any copy
+counts. Any other difference makes two versions, and neither is used.
+
+## Checks
+Take the message's words from its header up to but excluding `CHECK`, as written, in capitals, joined
+by single spaces. Start from 0. For each character, multiply by 256, add its ASCII code, and keep the
+remainder on dividing by 99991. Write the result as five digits. This gives 02631:
+
+    LIST EK202/07JAN PART 1 ONWARD EK510/08JAN 0176100001/3 END LAST PART 1
+
+A check always catches one changed digit. This damage can still pass:
+- In a message with no check, anything that leaves every line readable: a lost line, a changed digit,
+  or a dropout that joins two messages with the same part number. The same goes for a message that
+  has also lost the whole of its `CHECK` and digits.
+- In a checked message, a lost line or other wider damage that happens to give the same check, as
+  about one case in 100,000 does.
+- A message that's lost altogether, if nothing else shows that it was sent, such as the latest
+  amendment.
+- A mistake made before the check was worked out, or a change by someone who works it out again.
 
 ## A fresh list that differs
 If the list in use is a complete fresh one, it's compared with the earliest complete list that

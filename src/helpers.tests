@@ -17,3 +17,11 @@ pub fn message(title: Str, part: Str, body: Str, inbound: Str = "EK202/07JAN") -
   header = "{keyword} {inbound} {revision else ""} PART {number}"
   "{header}\n{body.replace(",", "\n")}\nEND {last else ""} PART {number}\n"
 }
+
+// Adds a check to one message, as README.md says to, and without the program's code.
+pub fn checked(text: Str) -> Text {
+  var sum = 0
+  words = text.upper_ascii().words().list().join(" ")
+  for byte in words.bytes { sum = (sum * 256 + Int(byte)) % 99991 }
+  "{text.trim_end()} CHECK {sum.zero_pad(5)}\n"
+}

@@ -174,6 +174,58 @@ test "a part that's resent another way keeps its bags" with scenarios {
   })
 }
 
+test "copies of a part may differ in their checks" with scenarios {
+  one_range = "LIST EK202/07JAN PART 1\nONWARD EK510/08JAN\n0176100001/3\nEND LAST PART 1"
+  in_full = one_range.replace("/3", " 0176100002\n0176100003")
+  first = "FRESH EK202/07JAN AFTER 0 PART 1\nONWARD EK510/08JAN\n0176100001/2\nEND PART 1"
+  second = "FRESH EK202/07JAN AFTER 0 PART 2\nONWARD EK600/08JAN\n0176100007\nEND LAST PART 2"
+  following = second.replace("ONWARD", "FOLLOWS 0176100002\nONWARD")
+  (once, input) = each(
+    (one_range, "{one_range} CHECK 02631\n{in_full} CHECK 21027\n"),
+    ("{first}\n{second}", "{second}\n{first} CHECK 59204\n{following} CHECK 98217\n"),
+  )
+  with_tool(() => {
+    stdout = run_command("show", input: once).stdout
+    expect run_command("show", input: input) == CommandResult { stdout }
+  })
+}
+
+test "a part with a wrong check counts as missing" with scenarios {
+  input = "LIST EK202/07JAN PART 1\nONWARD EK510/08JAN\n0176100001\nEND PART 1 CHECK 02995\n"
+    + "LIST EK202/07JAN PART 2\n0176100002\n0176100003\nEND PART 2 CHECK 30170\n"
+    + "LIST EK202/07JAN PART 3\n0176100004\nEND LAST PART 3 CHECK 62225\n"
+  stdout = """
+    EK510/08JAN: 1 bag
+      0176100001 from EK202/07JAN
+
+    Unassigned: 1 bag
+      0176100004 from EK202/07JAN
+
+    Lists
+      EK202/07JAN: incomplete
+        list: part 2 is missing
+
+    """
+  stderr = "baglist: -:8: message dropped: the check doesn't match\n"
+  with_tool(() => {
+    expect run_command("show", input: input) == CommandResult { exit_code: 1, stdout, stderr }
+  })
+}
+
+test "a resend replaces a part with a wrong check" with scenarios {
+  list = message("LIST", "1 LAST", "ONWARD EK510/08JAN, 0176100001/3")
+  amendment = "AMEND EK202/07JAN NO 1 PART 1\nREROUTE EK600/08JAN\n0176100002\nEND LAST PART 1"
+  sent = "{amendment} CHECK 20563\n"
+  input = list
+    + sent.replace("0176100002", "0176100003")
+    + sent.lower_ascii().replace(" ", "  ").replace("\n", " \r\n\r\n")
+  stderr = "baglist: -:8: message dropped: the check doesn't match\n"
+  with_tool(() => {
+    stdout = run_command("show", input: list + amendment).stdout
+    expect run_command("show", input: input) == CommandResult { stdout, stderr }
+  })
+}
+
 test "a garbled part that's numbered after the last one hasn't been replaced" with scenarios {
   whole = first_part + second_part() + last_part() + reroute()
   garbled = message(each("LIST", "AMEND NO 1"), "4 LAST", "017610002")

@@ -1,4 +1,5 @@
 // What a teletype message holds, and how its header, headings and end line are written.
+import ./check { Check, parse_check }
 import ./flight { Flight, ends_with_date }
 import ./tags { Tag, Tags, tag_text }
 
@@ -34,6 +35,10 @@ pub data Part {
 }
 
 pub data Message { title: Title, part: Part }
+
+// An end line repeats its part's number, so that the start of one part and the end of another can't
+// pass for a whole part.
+pub data End { number: PartNumber, is_last: Bool, check: Check? }
 
 // A header whose keyword is garbled is still recognized by how it ends. Otherwise it could be
 // skipped, unreported, as the rest of a broken message before it.
@@ -90,14 +95,19 @@ pub fn parse_heading(words: [Str], kind: Kind) -> Heading? {
   }
 }
 
-// Returns the part's number, and whether it's the last. The end line repeats the number so that
-// the start of one part and the end of another can't pass for a whole part.
-pub fn parse_end(words: [Str]) -> (PartNumber, Bool)? {
-  match words {
-    ["END", "PART", number] => (try parse_ordinal(number), false)
-    ["END", "LAST", "PART", number] => (try parse_ordinal(number), true)
-    else => none
+pub fn parse_end(words: [Str]) -> End? {
+  (before_check, stated): ([Str], Check?) = match words {
+    [.., "CHECK", digits] => (words[..words.size - 2], try parse_check(digits))
+    else => (words, none)
   }
+
+  (number, is_last) = match before_check {
+    ["END", "PART", number] => (number, false)
+    ["END", "LAST", "PART", number] => (number, true)
+    else => return none
+  }
+
+  End { number: try parse_ordinal(number), is_last, check: stated }
 }
 
 pub fn end_line(number: PartNumber, is_last: Bool) -> Text {

@@ -2,6 +2,7 @@
 //
 // A message with any unreadable line is dropped whole. That line might have been a heading, and
 // keeping the tags below it would send them to the flight above it.
+import ./check { check_of }
 import ./message { Header, Message, Part, PartNumber, Section, Title }
 import ./tags { Range, RangeError }
 
@@ -15,7 +16,13 @@ type State =
   | reading(Draft)
   | skipping_damage(PartNumber?)  // with the number in its header, if that was readable
 
-type Draft { title: Title, part: Part, header_line: Int }
+type Draft {
+  title: Title,
+  part: Part,
+  header_line: Int,
+  text: Text,  // its words so far, as its check covers them
+}
+
 type Unreadable { reason: Text }
 
 type Reader { state: State = :between_messages, traffic: Traffic = Traffic {} }
@@ -41,8 +48,8 @@ fn Reader.read_line(edit self, words: [Str], line_number: Int) {
   }
 
   // This may be all that shows of a second message, which resending the first wouldn't replace.
-  if open is some(begun) and message.parse_end(words) is some((ended, _)) and ended != begun {
-    @report(line_number, none, "part {ended} ends here, but has no header")
+  if open is some(begun) and message.parse_end(words) is some(end) and end.number != begun {
+    @report(line_number, none, "part {end.number} ends here, but has no header")
   }
 }
 
@@ -62,7 +69,7 @@ fn Reader.start_message(edit self, words: [Str], line_number: Int) {
   }
 
   part = Part { number, is_last: false }
-  @state = :reading(Draft { title, part, header_line: line_number })
+  @state = :reading(Draft { title, part, header_line: line_number, text: words.join(" ") })
 }
 
 // The caller has set the state that follows if this line ends the message or spoils it.
@@ -93,18 +100,11 @@ fn Draft.header(self) -> Header { Header { title: @title, number: @part.number }
 // Returns true if this line ends the message.
 fn Draft.read_line(edit self, words: [Str]) -> Bool {
   if words[0] == "END" {
-    (number, is_last) = message.parse_end(words)
-      else fail Unreadable { reason: "the end line is garbled" }
-    if number != @part.number {
-      // Either number may be the garbled one, so only the lower part is sure to exist.
-      @part.number = min(@part.number, number)
-      fail Unreadable { reason: "the end line is another part's" }
-    }
-
-    @part.is_last = is_last
+    @read_end(words)
     return true
   }
 
+  @add_text(words)
   if words[0][0].is_digit() {
     for word in words {
       @add_range(Range.parse(word) catch e { fail Unreadable { reason: e.message } })
@@ -118,6 +118,29 @@ fn Draft.read_line(edit self, words: [Str]) -> Bool {
   }
 
   false
+}
+
+fn Draft.read_end(edit self, words: [Str]) {
+  end = message.parse_end(words) else fail Unreadable { reason: "the end line is garbled" }
+  if end.number != @part.number {
+    // Either number may be the garbled one, so only the lower part is sure to exist.
+    @part.number = min(@part.number, end.number)
+    fail Unreadable { reason: "the end line is another part's" }
+  }
+
+  if end.check is some(stated) {
+    @add_text(words[..words.size - 2])
+    if stated != check_of(@text) { fail Unreadable { reason: "the check doesn't match" } }
+  }
+
+  @part.is_last = end.is_last
+}
+
+fn Draft.add_text(edit self, words: [Str]) {
+  for word in words {
+    @text.push(' ')
+    @text.add(word)
+  }
 }
 
 // That line comes straight after the header, in a fresh list's later parts.

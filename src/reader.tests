@@ -1,4 +1,4 @@
-import ./helpers { flight, message, tags_of }
+import ./helpers { checked, flight, message, tags_of }
 
 const good = "LIST EK202/07JAN PART 9\n0176100001\nEND PART 9\n"
 
@@ -134,6 +134,58 @@ test "whatever happens to one byte, the message is kept or reported" (position: 
   input[Int(position) % input.size] = byte
   traffic = read_traffic(input)
   expect traffic.messages.size == 1 or not traffic.damage.is_empty()
+}
+
+test "a check covers the words as written, but not their case or spacing" {
+  plain = "LIST EK202/07JAN PART 1\nONWARD EK510/08JAN\n0176100001/3\nEND LAST PART 1"
+  sent = "{plain} CHECK 02631\n"
+  respaced = sent.lower_ascii().replace(" ", " \t").replace("\n", " \r\n\r\n")
+  expect read_traffic(each(sent, respaced)) == read_traffic(plain)
+
+  respelled = each(sent.replace("EK510", "EK0510"), sent.replace("/3", "/03"))
+  expect read_traffic(respelled).messages == []
+  expect read_traffic(checked(respelled.cut_text(" CHECK").0)) == read_traffic(plain)
+}
+
+test "a wrong or malformed check drops its message, and no other" {
+  (ending, reason) = each(
+    (each("02632", "00000", "99999"), "the check doesn't match"),
+    (
+      each("", "2631", "002631", "+2631", "O2631", "02631 1", "02631 CHECK 02631"),
+      "the end line is garbled",
+    ),
+  )
+  sent = "LIST EK202/07JAN PART 1\nONWARD EK510/08JAN\n0176100001/3\nEND LAST PART 1 CHECK"
+  traffic = read_traffic("{sent} {ending}\n{checked(good)}")
+  expect traffic.messages == read_traffic(good).messages
+  expect traffic.damage is [Damage { line_number: 4, header: some(_), .. }]
+  expect traffic.damage[0].reason == reason
+}
+
+fn checked_samples() -> List<Text> {
+  [
+    message("LIST", "01", "0176100001/003,ONWARD 6E0051/08JAN,0176100007 0176100009"),
+    message("FRESH AFTER 12", "2 LAST", "FOLLOWS 0176100002,ONWARD EK600/08JAN,0176100007/25"),
+    message("AMEND NO 3", "10 LAST", "DELETE,0176100001,REROUTE EK600/18JAN,0176100002"),
+  ].map(text => checked(text))
+}
+
+test "a checked message with one digit changed is never used" {
+  sent = each(checked_samples())
+  expect read_traffic(sent) is Traffic { messages: [_], damage: [] }
+  for at, byte in sent.bytes {
+    for digit in "0123456789".bytes {
+      if not byte.is_digit() or digit == byte { continue }
+      traffic = read_traffic(concat([sent.bytes[..at], [digit], sent.bytes[at + 1..]]))
+      expect traffic.messages == [] and not traffic.damage.is_empty()
+    }
+  }
+}
+
+test "a checked message that has lost a line is dropped" {
+  sent = each(checked_samples())
+  line = each(sent.lines())
+  expect read_traffic(sent.replace("{line}\n", "")) is Traffic { messages: [], damage: [_] }
 }
 
 type LineFate = intact | lost | noise
