@@ -55,7 +55,7 @@ or differs from the list that it replaces.
     0176100020
     ONWARD EK600/08JAN
     0176100001
-    END LAST PART 1
+    END LAST PART 1 CHECK 33956
 
 ## Messages
 A message has a header, then lines of headings or tags, and then an end line.
@@ -70,7 +70,7 @@ A message has a header, then lines of headings or tags, and then an end line.
 | `ADD EK510/08JAN`, `DELETE`, `REROUTE EK510/08JAN` | In an amendment, what to do with the tags that follow. |
 | `0176100001 0176100005/3` | Tags of ten digits. `/3` makes a range of three, and a count is from 1 to 999. |
 | `END PART 1`, `END LAST PART 1` | Ends the part, and says whether it's the last. |
-| `END PART 2 CHECK 04711` | Any end line may finish with a check of exactly five digits. |
+| `END PART 2 CHECK 04711` | Any end line may finish with a check of exactly five digits. `issue` always writes one. |
 
 A message with a garbled line or a wrong check is dropped whole, and reported on standard error. It
 counts as missing until it's sent again.

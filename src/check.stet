@@ -2,6 +2,9 @@
 
 const modulus = 99_991
 
+// What `with_check` adds to a message.
+pub const check_size = " CHECK 00000\n".size
+
 // Any five digits make a well-formed check, even if no message could have it.
 pub type Check = Int where 0 <= it <= 99_999
 
@@ -37,4 +40,16 @@ pub proof fn changed_digit_changes_check(sent: [u8], received: [u8], at: Int) {
 pub fn parse_check(digits: Str) -> Check? {
   if digits.size != 5 { return none }
   Check.of(try digits.parse_digits(10))
+}
+
+// Finishes a message whose end line has been written as far as its part number.
+pub fn with_check(text: Str) -> Text {
+  claim result.bytes == checked_text(text.bytes)
+  claim result.size == text.size + check_size
+
+  "{text} CHECK {check_of(text).zero_pad(5)}\n"
+}
+
+pub spec fn checked_text(text: [u8]) -> [u8] {
+  text + " CHECK ".bytes + zero_padded(checksum(text), 5) + "\n".bytes
 }

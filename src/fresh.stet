@@ -1,15 +1,16 @@
 // Writes an inbound flight's amended list out as a fresh, consolidated one.
+import ./check { check_size, checked_text, with_check }
 import ./desk { Arrival, Desk }
 import ./flight { Flight }
 import ./inbound { Change }
-import ./message { PartNumber, Revision, end_line, follows_line, fresh_header_line, onward_line }
+import ./message { PartNumber, Revision, end_words, follows_line, fresh_header_line, onward_line }
 import ./tags { Range, Tag, abbreviate, tag_text }
 
 // Some bags and their onward flight.
 type Entry = (Flight, Range)
 
-// This has room for the longest header, FOLLOWS line, heading, range and end line together.
-const ample_limit = 160
+// This has room for the longest header, FOLLOWS line, heading, range, end line and check together.
+const ample_limit = 172
 
 // Why a list can't be issued.
 pub type Refusal =
@@ -161,7 +162,7 @@ fn pack(inbound: Flight, revision: Revision, entries: [Entry], limit: Size) -> L
 
     var lines = entry_lines(flight, range, heading)
     if heading is not none and not has_room(text, lines, number, limit) {
-      messages.push(text + end_line(number, is_last: false))
+      messages.push(with_check(text + end_words(number, is_last: false)))
       number += 1
       text = fresh_header_line(inbound, revision, number) + follows_line(entries[at - 1].1.last())
       lines = entry_lines(flight, range, heading: none)
@@ -175,7 +176,7 @@ fn pack(inbound: Flight, revision: Revision, entries: [Entry], limit: Size) -> L
     spec current = current + [(flight, range)]
   }
 
-  messages.push(text + end_line(number, is_last: true))
+  messages.push(with_check(text + end_words(number, is_last: true)))
   prove are_written(messages, inbound, revision, Split { parts: finished + [current] }, entries)
   messages
 }
@@ -221,9 +222,8 @@ spec fn part_text(
   entries: [Entry],
   is_last: Bool,
 ) -> [u8] {
-  header_text(inbound, revision, number, previous)
-    + body_text(entries)
-    + if is_last { "END LAST PART {number}\n".bytes } else { "END PART {number}\n".bytes }
+  end = if is_last { "END LAST PART {number}".bytes } else { "END PART {number}".bytes }
+  checked_text(header_text(inbound, revision, number, previous) + body_text(entries) + end)
 }
 
 spec fn header_text(inbound: Flight, revision: Revision, number: Int, previous: Entry?) -> [u8] {
@@ -252,5 +252,5 @@ fn entry_lines(flight: Flight, range: Range, heading: Flight?) -> Text {
 
 // Any part might turn out to be the last, so this leaves room for that longer end line.
 fn has_room(text: Str, more: Str, number: PartNumber, limit: Size) -> Bool {
-  text.size + more.size + end_line(number, is_last: true).size <= limit
+  text.size + more.size + end_words(number, is_last: true).size + check_size <= limit
 }

@@ -1,5 +1,5 @@
 import random
-import ./helpers { message }
+import ./helpers { checked, message }
 import ./reader
 
 // Issues the list of the first inbound flight.
@@ -19,7 +19,7 @@ test "a fresh list has its amendments worked in, and its tags sorted and abbrevi
     0000000006
     ONWARD EK600/08JAN
     0000000001/4
-    END LAST PART 1
+    END LAST PART 1 CHECK 99339
 
     """
   expect issued(input, limit: expected.size) == [expected]
@@ -30,13 +30,16 @@ test "each later part names the tag that it follows, and repeats its heading" {
   input = list("ONWARD EK510/08JAN, 0000000001 0000000003/2 0000000006")
   first = "ONWARD EK510/08JAN\n0000000001\n0000000003/2\nEND PART 1\n"
   second = "FOLLOWS 0000000004\nONWARD EK510/08JAN\n0000000006\nEND LAST PART 2\n"
-  expect issued(input, limit: 98)
-    == ["FRESH EK202/07JAN AFTER 0 PART 1\n{first}", "FRESH EK202/07JAN AFTER 0 PART 2\n{second}"]
-  expect issued(input, limit: each(0, 78, 97)) fails :limit_too_small
+  expect issued(input, limit: 110)
+    == [
+      "FRESH EK202/07JAN AFTER 0 PART 1\n{first}",
+      "FRESH EK202/07JAN AFTER 0 PART 2\n{second}",
+    ].map(text => checked(text))
+  expect issued(input, limit: each(0, 90, 109)) fails :limit_too_small
 }
 
 test "a list with no bags is one empty part" {
-  expect issued(list("")) == ["FRESH EK202/07JAN AFTER 0 PART 1\nEND LAST PART 1\n"]
+  expect issued(list("")) == [checked("FRESH EK202/07JAN AFTER 0 PART 1\nEND LAST PART 1\n")]
 }
 
 test "a list with any doubt in it isn't issued" {
@@ -52,11 +55,20 @@ test "the ample limit has room for the longest flights, amendment number and ran
   inbound = "G99999A/31DEC"
   input =
     message("FRESH AFTER {Int.max_value()}", "1 LAST", "ONWARD {inbound}, 0000000001/999", inbound)
-  expect issued(input, ample_limit) == [input.replace("\n ", "\n")]
+  expect issued(input, ample_limit) == [checked(input.replace("\n ", "\n"))]
+}
+
+test "no line can be lost from a fresh list unnoticed" {
+  body = List.filled_by(246, n => "ONWARD EK{n % 3}/08JAN, {tag_text(n)}").join(",")
+  lines = issued(list(body)).join("").lines().map(line => "{line}\n")
+  for lost in 0..lines.size {
+    desk = Desk([reader.read_traffic(lines[..lost].join("") + lines[lost + 1..].join(""))])
+    expect not desk.is_settled()
+  }
 }
 
 type Serial = Int where 0 <= it <= 99
-type Limit = Int where 109 <= it <= 219
+type Limit = Int where 121 <= it <= 231
 
 test "a fresh list reads back the same" (serials: List<Serial>, limit: Limit) {
   // These tags lie on both sides of a change of issuer.
@@ -65,6 +77,7 @@ test "a fresh list reads back the same" (serials: List<Serial>, limit: Limit) {
   messages = issued(input, limit)
   traffic = reader.read_traffic(messages.join(""))
   expect traffic.damage == []
+  expect messages.all(text => text == checked(text.cut_text(" CHECK").0))
   expect Desk([traffic]).is_settled()
   expect Desk([traffic]).bags == Desk([reader.read_traffic(input)]).bags
 

@@ -1,6 +1,6 @@
 // These tests run the real main on a simulated machine.
 import server/scenarios { CommandResult, run_command, start_command, write_file }
-import ./helpers { message }
+import ./helpers { checked, message }
 
 const first_part = """
   LIST EK202/07JAN PART 1
@@ -254,18 +254,18 @@ test "a fresh list is issued within the limit, and shows the same bags" with sce
     ONWARD EK510/08JAN
     0176100002
     0176100009/2
-    END PART 1
+    END PART 1 CHECK 34691
 
     FRESH EK202/07JAN AFTER 1 PART 2
     FOLLOWS 0176100010
     ONWARD EK600/08JAN
     0176100001
     0176100003
-    END LAST PART 2
+    END LAST PART 2 CHECK 71755
 
     """
   with_tool(() => {
-    expect run_command("issue --limit 119", input: input) == CommandResult { stdout }
+    expect run_command("issue --limit 131", input: input) == CommandResult { stdout }
     expect run_command("show", input: stdout) == run_command("show", input: input)
     expect run_command("show", input: input + stdout) == run_command("show", input: input)
   })
@@ -309,13 +309,51 @@ test "a fresh list that differs still decides the bags, and is amended" with sce
   })
 }
 
+test "a fresh list that differs doesn't hold back another flight's" with scenarios {
+  input = message("LIST", "1 LAST", "ONWARD EK510/08JAN, 0176100001/3")
+    + message("FRESH AFTER 0", "1 LAST", "ONWARD EK510/08JAN, 0176100001/2")
+    + message("LIST", "1 LAST", "ONWARD EK600/08JAN, 0157200001", "QR1002/07JAN")
+  with_tool(() => {
+    issued = run_command("issue", input: input)
+    expect issued.exit_code == 1 and issued.stderr.contains("EK202/07JAN isn't issued")
+    expect issued.stdout == """
+      FRESH QR1002/07JAN AFTER 0 PART 1
+      ONWARD EK600/08JAN
+      0157200001
+      END LAST PART 1 CHECK 32501
+
+      """
+  })
+}
+
+test "every part is issued with a check, within the limit" with scenarios {
+  body = "ONWARD EK510/08JAN, 0176100001/2, ONWARD EK600/08JAN, 0176100007"
+  stdout = """
+    FRESH EK202/07JAN AFTER 0 PART 1
+    ONWARD EK510/08JAN
+    0176100001/2
+    END PART 1 CHECK 59204
+
+    FRESH EK202/07JAN AFTER 0 PART 2
+    FOLLOWS 0176100002
+    ONWARD EK600/08JAN
+    0176100007
+    END LAST PART 2 CHECK 98217
+
+    """
+  with_tool(() => {
+    expect run_command("issue --limit 115", input: message("LIST", "1 LAST", body))
+      == CommandResult { stdout }
+  })
+}
+
 test "parts that were issued at two limits don't pass for a whole list" with scenarios {
   tags = List.filled_by(6, i => "{1_000_000_000 + i * 2}").join(" ")
   input = message("LIST", "1 LAST", "ONWARD EK510/08JAN, {tags}")
   with_tool(() => {
     // Part 1 has four bags at one limit and five at the other, so neither part here has the fifth.
-    shorter = run_command("issue --limit 112", input: input).stdout
-    longer = run_command("issue --limit 123", input: input).stdout
+    shorter = run_command("issue --limit 124", input: input).stdout
+    longer = run_command("issue --limit 135", input: input).stdout
     (first, _) = shorter.cut_text("\n\n")
     (_, some(second)) = longer.cut_text("\n\n") else panic("there are two parts")
     mixed = "{first}\n{second}"
@@ -328,8 +366,8 @@ test "parts that were issued at two limits don't pass for a whole list" with sce
 }
 
 test "the limit is 1,000 characters unless another is given" with scenarios {
-  singles = List.filled_by(80, i => "{1_000_000_000 + i * 2}").join(" ")
-  body = "ONWARD EK510/08JAN, {singles} 2000000000/2 3000000000/2 4000000000/2 5000000000/2"
+  singles = List.filled_by(79, i => "{1_000_000_000 + i * 2}").join(" ")
+  body = "ONWARD EK510/08JAN, {singles} 2000000000 3000000000/20 4000000000/2 5000000000/2"
   with_tool(() => {
     full = run_command("issue", input: message("LIST", "1 LAST", body))
     expect full.stdout.size == 1000 and not full.stdout.contains("PART 2")
@@ -342,7 +380,7 @@ test "the limit is 1,000 characters unless another is given" with scenarios {
 
 test "a list that's refused doesn't hold back the others" with scenarios {
   input = first_part + message("LIST", "1 LAST", "", "EK30/07JAN")
-  stdout = "FRESH EK030/07JAN AFTER 0 PART 1\nEND LAST PART 1\n"
+  stdout = checked("FRESH EK030/07JAN AFTER 0 PART 1\nEND LAST PART 1")
   stderr = "baglist: EK202/07JAN isn't issued: list: the last part is missing\n"
   with_tool(() => {
     expect run_command("issue", input: input) == CommandResult { exit_code: 1, stdout, stderr }
@@ -355,8 +393,9 @@ test "a list that's refused doesn't hold back the others" with scenarios {
 }
 
 test "every list is issued, unless one is asked for" with scenarios {
-  one = "FRESH EK030/07JAN AFTER 0 PART 1\nONWARD EK510/08JAN\n0176100001\nEND LAST PART 1\n"
-  other = "FRESH EK202/07JAN AFTER 0 PART 1\nONWARD EK600/08JAN\n0176100002\nEND LAST PART 1\n"
+  one = checked("FRESH EK030/07JAN AFTER 0 PART 1\nONWARD EK510/08JAN\n0176100001\nEND LAST PART 1")
+  other =
+    checked("FRESH EK202/07JAN AFTER 0 PART 1\nONWARD EK600/08JAN\n0176100002\nEND LAST PART 1")
   with_tool(() => {
     expect run_command("issue", input: other + one) == CommandResult { stdout: "{one}\n{other}" }
     expect run_command("issue --inbound EK202/07JAN", input: other + one)
@@ -376,7 +415,7 @@ test "asking for one list doesn't hide that another disputes its bag" with scena
 
 test "issuing a list doesn't hide what an amendment skipped" with scenarios {
   input = message("LIST", "1 LAST", "") + message("AMEND NO 1", "1 LAST", "DELETE, 0176100001")
-  stdout = "FRESH EK202/07JAN AFTER 1 PART 1\nEND LAST PART 1\n"
+  stdout = checked("FRESH EK202/07JAN AFTER 1 PART 1\nEND LAST PART 1")
   stderr = "baglist: EK202/07JAN: amendment 1 changes 0176100001, which isn't on the list\n"
   with_tool(() => {
     expect run_command("issue", input: input) == CommandResult { exit_code: 1, stdout, stderr }

@@ -110,10 +110,11 @@ pub fn parse_end(words: [Str]) -> End? {
   End { number: try parse_ordinal(number), is_last, check: stated }
 }
 
-pub fn end_line(number: PartNumber, is_last: Bool) -> Text {
-  claim result.size <= 34
+// An end line as far as its check.
+pub fn end_words(number: PartNumber, is_last: Bool) -> Text {
+  claim result.size <= 33
 
-  if is_last { "END LAST PART {number}\n" } else { "END PART {number}\n" }
+  if is_last { "END LAST PART {number}" } else { "END PART {number}" }
 }
 
 fn parse_number(word: Str) -> Revision? { Revision.of(try word.parse_digits(10)) }

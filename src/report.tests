@@ -334,11 +334,11 @@ test "a fresh list stands for its list and amendments when later ones come" (see
   modeled = model(inbound, so_far)
   desk = desk_of(arriving_messages(inbound, so_far.lists + so_far.amendments))
   if is_waiting(so_far, modeled) {
-    expect fresh.issue(desk, desk.arrivals[0], 100) fails :held_up(_)
+    expect fresh.issue(desk, desk.arrivals[0], 112) fails :held_up(_)
   } else if model_blocks(modeled.mentions).contains("Disputed") {
-    expect fresh.issue(desk, desk.arrivals[0], 100) fails :disputed(_)
+    expect fresh.issue(desk, desk.arrivals[0], 112) fails :disputed(_)
   } else {
-    parts = fresh.issue(desk, desk.arrivals[0], 100)
+    parts = fresh.issue(desk, desk.arrivals[0], 112)
     later = arriving_messages(inbound, amendments[included..])
     expect bag_blocks(parts + later)
       == model_blocks(model(inbound, Sent { lists: [list], amendments }).mentions)
