@@ -138,7 +138,7 @@ Proved for every input:
   of, whether from a part of that amendment or from a fresh list's header.
 - A fresh list's messages are numbered from 1, spell out the same bags on the same flights, and are
   within the limit. A list is refused if it isn't up to date, or has an unassigned or disputed bag.
-  Any other is issued if the limit is at least 160.
+  Any other is issued if the limit is at least 172, or 150 for a list of up to a million bags.
 - The order of the messages that were read, and repeats of them, make no difference to which bags
   there are, where they come from or which flights they're listed for.
 

@@ -12,6 +12,10 @@ type Entry = (Flight, Range)
 // This has room for the longest header, FOLLOWS line, heading, range, end line and check together.
 const ample_limit = 172
 
+// A list has no more parts than bags, so up to this many, its part numbers leave room in less.
+const usual_bags = 1_000_000
+const usual_ample_limit = 150
+
 // Why a list can't be issued.
 pub type Refusal =
   | changed(List<Change>)
@@ -48,7 +52,7 @@ pub fn issue(desk: Desk, arrival: Arrival, limit: Size) -> List<Text> {
   claim if arrival.changes.is_empty()
       and arrival.holdups.is_empty()
       and is_beyond_doubt(desk, arrival)
-      and limit >= ample_limit {
+      and is_ample(limit, arrival.list.bags.onward.size) {
     succeeds
   }
 
@@ -66,11 +70,16 @@ pub fn issue(desk: Desk, arrival: Arrival, limit: Size) -> List<Text> {
   pack(arrival.flight, arrival.list.revision, entries_of(desk, arrival), limit)
 }
 
+spec fn is_ample(limit: Int, bags: Int) -> Bool {
+  limit >= ample_limit or (limit >= usual_ample_limit and bags <= usual_bags)
+}
+
 // Returns the list's bags as ranges, in the order of their flights and tags.
 fn entries_of(desk: Desk, arrival: Arrival) -> List<Entry> {
   proved require desk.holds(arrival)
   claim succeeds == is_beyond_doubt(desk, arrival)
   claim if succeeds { has_bags_of(result, arrival) }
+  claim if succeeds { result.size <= arrival.list.bags.onward.size }
 
   var tags_by_flight = Map<Flight, List<Tag>>()
   tags = arrival.list.bags.onward.keys().sorted()
@@ -102,6 +111,7 @@ fn entries_of(desk: Desk, arrival: Arrival) -> List<Entry> {
 }
 
 fn entries_for(flight: Flight, tags: [Tag]) -> List<Entry> {
+  claim result.size <= tags.size
   claim every other: Flight, tag: Tag {
     sends(result, tag, other) == (other == flight and tags.has(tag))
   }
@@ -139,7 +149,7 @@ fn pack(inbound: Flight, revision: Revision, entries: [Entry], limit: Size) -> L
     every text in result { text.size <= limit }
   }
 
-  claim if limit >= ample_limit { succeeds }
+  claim if is_ample(limit, entries.size) { succeeds }
   claim if succeeds { spell_out(result, inbound, revision, entries) }
 
   var messages = List<Text>(), number: PartNumber = 1, heading: Flight? = none

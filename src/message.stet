@@ -66,6 +66,7 @@ pub fn parse_header(words: [Str]) -> Header? {
 
 pub fn fresh_header_line(inbound: Flight, revision: Revision, number: PartNumber) -> Text {
   claim result.size <= 71
+  claim if number <= 1_000_000 { result.size <= 59 }
 
   "FRESH {inbound} AFTER {revision} PART {number}\n"
 }
@@ -113,6 +114,7 @@ pub fn parse_end(words: [Str]) -> End? {
 // An end line as far as its check.
 pub fn end_words(number: PartNumber, is_last: Bool) -> Text {
   claim result.size <= 33
+  claim if number <= 1_000_000 { result.size <= 21 }
 
   if is_last { "END LAST PART {number}" } else { "END PART {number}" }
 }
