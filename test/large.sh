@@ -25,3 +25,15 @@ test "$(grep -c '^EK.*: 5,800 bags$' shown)" = 50
 awk 'BEGIN { RS = "" } length($0) + 1 > 1000 { exit 1 }' fresh
 "$PROGRAM" show fresh > shown_again
 cmp shown shown_again
+
+# All of the input is read, from a file or a pipe: an amendment after 20 MB of blank lines applies.
+{
+  printf 'LIST EK202/07JAN PART 1\nONWARD EK510/08JAN\n0176100001\nEND LAST PART 1\n'
+  head -c 20971520 /dev/zero | tr '\0' '\n'
+  printf 'AMEND EK202/07JAN NO 1 PART 1\nREROUTE EK600/08JAN\n0176100001\nEND LAST PART 1\n'
+} > padded
+
+"$PROGRAM" show padded > shown
+grep -qx 'EK600/08JAN: 1 bag' shown
+cat padded | "$PROGRAM" issue > fresh
+grep -qx 'ONWARD EK600/08JAN' fresh
