@@ -39,8 +39,9 @@ None.
   but isn't on the list. The rest of the amendment applies, and the list can still be issued.
 - The latest complete list, original or fresh, is the one that's amended. If none is complete, the
   latest of which a part has come, readable and in one version, is shown.
-- A fresh list's changes are reported even if a later amendment undoes them. `issue` gives them as
-  its reason ahead of any other. What was skipped by the amendments that it includes isn't reported.
+- A fresh list's changes are reported even if a later amendment undoes them. `issue` names the first
+  and counts the rest, ahead of any other reason to refuse. What was skipped by the amendments that a
+  fresh list includes isn't reported.
 - An incomplete fresh list holds nothing up if the amendments that it includes have all been applied.
 - Each part of a fresh list repeats the heading that it begins under.
 - The limit includes the check, and counts a line's end as one character, so leave room if the

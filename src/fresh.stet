@@ -18,7 +18,7 @@ const usual_ample_limit = 150
 
 // Why a list can't be issued.
 pub type Refusal =
-  | changed(List<Change>)
+  | changed(first: Change, others: Size)
   | held_up(List<Text>)
   | unassigned(Tag)
   | disputed(Tag)
@@ -27,7 +27,8 @@ pub type Refusal =
 pub Refusal is Shown {
   fn text(self) -> Text {
     match self {
-      :changed(changes) => changes.map(change => "{change}").join("; ")
+      :changed(first, 0) => "{first}"
+      :changed(first, others) => "{first}, and {others.with_noun("other bag", "other bags")}"
       :held_up(holdups) => holdups.join("; ")
       :unassigned(tag) => "it has no onward flight for {tag_text(tag)}"
       :disputed(tag) => "{tag_text(tag)} is listed for more than one onward flight"
@@ -65,7 +66,10 @@ pub fn issue(desk: Desk, arrival: Arrival, limit: Size) -> List<Text> {
   }
 
   // This comes first, so that no other refusal hides a change.
-  if not arrival.changes.is_empty() { fail Refusal.changed(arrival.changes) }
+  if arrival.changes.first() is some(first) {
+    fail Refusal.changed(first, arrival.changes.size - 1)
+  }
+
   if not arrival.holdups.is_empty() { fail Refusal.held_up(arrival.holdups) }
   pack(arrival.flight, arrival.list.revision, entries_of(desk, arrival), limit)
 }

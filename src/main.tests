@@ -304,8 +304,11 @@ test "a fresh list that differs still decides the bags, and is amended" with sce
         fresh list after 1 changes 0176100009 from unlisted to EK510/08JAN
 
     """
+  first = "fresh list after 1 changes 0176100002 from EK600/08JAN to EK510/08JAN"
+  stderr = "baglist: EK202/07JAN isn't issued: {first}, and 2 other bags\n"
   with_tool(() => {
     expect run_command("show", input: input) == CommandResult { exit_code: 1, stdout }
+    expect run_command("issue", input: input) == CommandResult { exit_code: 1, stderr }
   })
 }
 
