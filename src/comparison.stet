@@ -24,18 +24,31 @@ pub fn Inbox.changes(self) -> List<Change> {
   differences(fresh.revision, @bags_after(earliest, fresh.revision), listed_bags(@lists[fresh]))
 }
 
-// These are all the bags that differ, if two lists are compared, and otherwise there are none.
+// They're what differs between the two lists that are compared, or none if there aren't two.
 pub spec fn Inbox.has_changes(self, changes: [Change]) -> Bool {
-  every tag: Tag {
-    (any change in changes { change.tag == tag }) == any earliest: Edition, fresh: Edition {
-      @starts_from(fresh)
-        and @is_earliest_leading_to(earliest, fresh)
-        and not is_same_listing(
+  (changes.is_empty() or any earliest: Edition, fresh: Edition { @compares(earliest, fresh) })
+    and every earliest: Edition, fresh: Edition, tag: Tag {
+      if @compares(earliest, fresh) {
+        account_for(
+          changes,
+          tag,
           @flights_after(earliest, fresh.revision, tag),
           @flights_after(fresh, fresh.revision, tag),
         )
+      }
     }
-  }
+}
+
+spec fn Inbox.compares(self, earliest: Edition, fresh: Edition) -> Bool {
+  @starts_from(fresh) and @is_earliest_leading_to(earliest, fresh)
+}
+
+// The changes name this bag exactly when its two sides differ, and give those sides.
+spec fn account_for(changes: [Change], tag: Tag, from: [Flight]?, to: [Flight]?) -> Bool {
+  (any change in changes { change.tag == tag }) != is_same_listing(from, to)
+    and every change in changes {
+      if change.tag == tag { change.from == from and change.to == to }
+    }
 }
 
 fn Inbox.earliest_leading_to(self, fresh: Edition) -> Edition? {
@@ -93,22 +106,40 @@ spec fn Inbox.flights_after(self, edition: Edition, revision: Revision, tag: Tag
 // Returns them in the order of their tags.
 fn differences(revision: Revision, earlier: Bags, fresh: Bags) -> List<Change> {
   claim every tag: Tag {
-    (any change in result { change.tag == tag })
-      == not is_same_listing(earlier.onward.get(tag), fresh.onward.get(tag))
+    account_for(result, tag, earlier.onward.get(tag), fresh.onward.get(tag))
   }
 
-  lost_or_moved = earlier.onward.keys().filter(tag => {
-    not (fresh.onward.get(tag) is some(flights) and are_same_flights(earlier.onward[tag], flights))
-  })
-
-  added = fresh.onward.keys().filter(tag => not earlier.onward.has(tag))
-  (lost_or_moved + added).sorted().map(tag => {
+  differing_tags(earlier, fresh).map(tag => {
     Change { revision, tag, from: earlier.onward.get(tag), to: fresh.onward.get(tag) }
   })
 }
 
-fn are_same_flights(one: [Flight], other: [Flight]) -> Bool {
-  one.all(flight => other.has(flight)) and other.all(flight => one.has(flight))
+fn differing_tags(one: Bags, other: Bags) -> List<Tag> {
+  claim every tag: Tag {
+    result.has(tag) != is_same_listing(one.onward.get(tag), other.onward.get(tag))
+  }
+
+  tags = one.onward.keys() + other.onward.keys().filter(tag => not one.onward.has(tag))
+  prove every tag: Tag {
+    tags.has(tag) == (one.onward.has(tag) or other.onward.has(tag))
+  }
+
+  differing = tags.filter(tag => not agree_on(one, other, tag))
+  prove every tag: Tag {
+    differing.has(tag) == (tags.has(tag) and not agree_on(one, other, tag))
+  }
+
+  differing.sorted()
+}
+
+// Whether both have the bag, for the same flights.
+fn agree_on(one: Bags, other: Bags, tag: Tag) -> Bool {
+  claim result
+    == (one.onward.has(tag) and is_same_listing(one.onward.get(tag), other.onward.get(tag)))
+
+  ours = one.onward.get(tag) else return false
+  theirs = other.onward.get(tag) else return false
+  ours.all(flight => theirs.has(flight)) and theirs.all(flight => ours.has(flight))
 }
 
 // Both lists leave the bag out, or both name the same flights for it, in any order.

@@ -89,6 +89,7 @@ fn entries_of(desk: Desk, arrival: Arrival) -> List<Entry> {
   tags = arrival.list.bags.onward.keys().sorted()
   for at, tag in tags {
     invariant every i in 0..at { is_certain(desk, arrival, tags[i]) }
+    invariant tags_by_flight.values().sum(its_tags => its_tags.size) == at
     invariant every flight: Flight, bag: Tag {
       (tags_by_flight.get(flight) is some(its_tags) and its_tags.has(bag))
         == (tags[..at].has(bag) and arrival.sends(bag, flight))
@@ -103,7 +104,9 @@ fn entries_of(desk: Desk, arrival: Arrival) -> List<Entry> {
 
   var entries = List<Entry>()
   flights = tags_by_flight.keys().sorted()
+  proof sizes_add_up(tags_by_flight, flights)
   for at, flight in flights {
+    invariant entries.size <= flights[..at].sum(onward => size_at(tags_by_flight, onward))
     invariant every onward: Flight, bag: Tag {
       sends(entries, bag, onward) == (flights[..at].has(onward) and arrival.sends(bag, onward))
     }
@@ -112,6 +115,17 @@ fn entries_of(desk: Desk, arrival: Arrival) -> List<Entry> {
   }
 
   entries
+}
+
+spec fn size_at(groups: Map<Flight, List<Tag>>, flight: Flight) -> Int {
+  if groups.get(flight) is some(group) { group.size } else { 0 }
+}
+
+proof fn sizes_add_up(groups: Map<Flight, List<Tag>>, flights: [Flight]) {
+  require is_permutation(flights, groups.keys())
+  claim flights.sum(flight => size_at(groups, flight)) == groups.values().sum(group => group.size)
+
+  permutation_sum(flights, groups.keys(), flight => size_at(groups, flight))
 }
 
 fn entries_for(flight: Flight, tags: [Tag]) -> List<Entry> {

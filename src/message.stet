@@ -68,6 +68,7 @@ pub fn fresh_header_line(inbound: Flight, revision: Revision, number: PartNumber
   claim result.size <= 71
   claim if number <= 1_000_000 { result.size <= 59 }
 
+  prove if number <= 1_000_000 { "{number}".size <= 7 }
   "FRESH {inbound} AFTER {revision} PART {number}\n"
 }
 

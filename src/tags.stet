@@ -1,4 +1,5 @@
 // Bag tags, and the ranges that abbreviate runs of them.
+part proofs/tags
 
 // A tag has ten digits: four that name its issuer, and then a serial number of six.
 pub type Tag = Int where 0 <= it <= 9_999_999_999
@@ -98,6 +99,8 @@ pub fn Tags.add(edit self, range: Range) {
 
 pub proof fn grouping_is_ignored(a: Tags, b: Tags) {
   claim (a == b) == (spelled_out(a.ranges) == spelled_out(b.ranges))
+
+  if spelled_out(a.ranges) == spelled_out(b.ranges) { longest_are_unique(a.ranges, b.ranges) }
 }
 
 spec fn are_longest(ranges: [Range]) -> Bool {
@@ -110,6 +113,7 @@ spec fn spelled_out(ranges: [Range]) -> [Int] { ranges.flat_map(range => covered
 pub fn abbreviate(tags: [Tag]) -> List<Range> {
   // The ranges expand to the same tags, with none lost or invented.
   claim result.flat_map(range => covered(range)) == tags
+  claim result.size <= tags.size
   claim every tag: Tag {
     tags.has(tag) == any range in result { range.first <= tag < range.first + range.count }
   }
