@@ -2,7 +2,7 @@
 // model knows what was sent and what became of it, where the program has to work that out.
 import random
 import ./fresh
-import ./helpers { message }
+import ./helpers { checked, message }
 import ./reader
 
 const inbound_flights = ["EK030/07JAN", "EK202/07JAN"]
@@ -10,8 +10,8 @@ const onward_flights = ["EK510/08JAN", "EK600/08JAN"]
 const tag_count = 8
 
 type Line = heading(word: Text, flight: Text) | tags(first: Int, count: Int)
-type Garbling = bad_line | no_end_line | bad_end_line | bad_header
-type Fate = arrives | lost | garbled(Garbling) | sent_again(Garbling) | two_versions
+type Garbling = bad_line | no_end_line | bad_end_line | bad_header | wrong_check
+type Fate = arrives | lost | garbled(Garbling) | sent_again(Garbling) | reworded | two_versions
 type SentPart { lines: List<Line>, fate: Fate }
 
 // A list or an amendment. The revision is the number in its title.
@@ -38,12 +38,13 @@ fn random_line(edit rng: random.Rng, is_amendment: Bool) -> Line {
 }
 
 fn random_fate(edit rng: random.Rng) -> Fate {
-  garbling = Garbling.all[rng.below(4)]
+  garbling = Garbling.all[rng.below(Garbling.all.size)]
   match rng.below(24) {
     0 | 1 => :lost
     2 => :garbled(garbling)
     3 => :two_versions
     4 | 5 => :sent_again(garbling)
+    6..=9 => :reworded
     else => :arrives
   }
 }
@@ -78,7 +79,23 @@ fn garbled(text: Str, garbling: Garbling) -> Text {
     :no_end_line => "{text.cut_text("\nEND").0}\n"
     :bad_end_line => text.replace("\nEND", "\nEDN")
     :bad_header => "X{text}"
+    :wrong_check => checked(text.replace("/07JAN", "/06JAN")).replace("/06JAN", "/07JAN")
   }
+}
+
+// A part's lines with every tag in full, and a true FOLLOWS line where there can be one.
+fn reworded(document: Document, index: Int) -> Text {
+  var lines = document.parts[index].lines.map(line => match line {
+    :heading(word, flight) => "{word} {flight}"
+    :tags(first, count) => List.filled_by(count, offset => "017610000{first + offset}").join(" ")
+  })
+
+  can_follow = document.title.starts_with("FRESH") and index > 0
+  if can_follow and document.parts[index - 1].lines.last() is some(:tags(first, count)) {
+    lines.insert(0, "FOLLOWS 017610000{first + count - 1}")
+  }
+
+  lines.join(",")
 }
 
 fn arriving_messages(inbound: Str, documents: [Document]) -> List<Text> {
@@ -97,6 +114,10 @@ fn arriving_messages(inbound: Str, documents: [Document]) -> List<Text> {
         :lost => []
         :garbled(garbling) => [garbled(text, garbling)]
         :sent_again(garbling) => [garbled(text, garbling), text]
+        :reworded => [
+          text,
+          checked(message(document.title, number, reworded(document, index), inbound)),
+        ]
         :two_versions => [text, text.replace("\nEND", "\n0176100009\nEND")]
       })
     }
@@ -105,7 +126,7 @@ fn arriving_messages(inbound: Str, documents: [Document]) -> List<Text> {
   messages
 }
 
-fn has_come(part: SentPart) -> Bool { part.fate is :arrives | :sent_again(_) }
+fn has_come(part: SentPart) -> Bool { part.fate is :arrives | :sent_again(_) | :reworded }
 
 fn is_whole(document: Document) -> Bool { document.parts.all(part => has_come(part)) }
 

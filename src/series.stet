@@ -73,6 +73,23 @@ pub spec fn says_all_of(part: Part, other: Part) -> Bool {
   other == part or other == Part { ..part, follows: none }
 }
 
+// Every tag keeps its heading, and a complete series stays complete.
+pub proof fn resend_loses_nothing(before: Series, held: Part, resent: Part, after: Series) {
+  require before.slots.get(resent.number) == :received(held)
+  require says_all_of(held, resent) or says_all_of(resent, held)
+  require not before.has_break_before(resent)
+  require every number: PartNumber {
+    slot = before.slots.get(number)
+    after.slots.get(number) == if number == resent.number { with_copy(slot, resent) } else { slot }
+  }
+
+  claim after.all_runs() == before.all_runs()
+  claim after.is_complete() == before.is_complete()
+
+  same_meaning_same_runs(before, after, Int.max_value())
+  prove every last: PartNumber { after.ends_at(last) == before.ends_at(last) }
+}
+
 pub fn Series.receive_garbled(edit self, number: PartNumber) {
   // It shows that its part exists, and spoils no readable copy.
   claim @slots.get(number) == ((old @slots).get(number) else :garbled)

@@ -70,15 +70,24 @@ pub proof fn same_parts_same_runs(a: Series, b: Series) {
   claim a.all_runs() == b.all_runs()
   claim a.is_complete() == b.is_complete() and a.has_any_part() == b.has_any_part()
 
-  same_runs_up_to(a, b, Int.max_value())
+  same_meaning_same_runs(a, b, Int.max_value())
 }
 
-proof fn same_runs_up_to(a: Series, b: Series, number: Int) {
-  require a.is_like(b)
-  claim a.runs_up_to(number) == b.runs_up_to(number)
-  claim a.heading_above(number) == b.heading_above(number)
+// The parts may differ in their FOLLOWS lines, so long as those show the same breaks.
+proof fn same_meaning_same_runs(a: Series, b: Series, last: Int) {
+  require every number: PartNumber {
+    match (a.part(number), b.part(number)) {
+      (some(one), some(other)) => one == Part { ..other, follows: one.follows }
+        and a.has_break_before(one) == b.has_break_before(other)
+      (none, none) => true
+      else => false
+    }
+  }
 
-  if number > 0 { same_runs_up_to(a, b, number - 1) }
+  claim a.runs_up_to(last) == b.runs_up_to(last)
+  claim a.heading_above(last) == b.heading_above(last)
+
+  if last > 0 { same_meaning_same_runs(a, b, last - 1) }
 }
 
 pub spec fn Series.is_like(self, other: Series) -> Bool {
