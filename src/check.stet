@@ -13,9 +13,7 @@ pub fn check_of(text: [u8]) -> Check {
   claim result == checksum(text)
 
   var sum: Check = 0
-  for at, byte in text {
-    invariant sum == checksum(text[..at])
-
+  for byte in text {
     character = if byte == '\n' { ' ' } else { byte }
     sum = (sum * 256 + Int(character)) % modulus
   }

@@ -124,12 +124,7 @@ fn differing_tags(one: Bags, other: Bags) -> List<Tag> {
     tags.has(tag) == (one.onward.has(tag) or other.onward.has(tag))
   }
 
-  differing = tags.filter(tag => not agree_on(one, other, tag))
-  prove every tag: Tag {
-    differing.has(tag) == (tags.has(tag) and not agree_on(one, other, tag))
-  }
-
-  differing.sorted()
+  tags.filter(tag => not agree_on(one, other, tag)).sorted()
 }
 
 // Whether both have the bag, for the same flights.

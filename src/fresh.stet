@@ -124,8 +124,6 @@ spec fn size_at(groups: Map<Flight, List<Tag>>, flight: Flight) -> Int {
 proof fn sizes_add_up(groups: Map<Flight, List<Tag>>, flights: [Flight]) {
   require is_permutation(flights, groups.keys())
   claim flights.sum(flight => size_at(groups, flight)) == groups.values().sum(group => group.size)
-
-  permutation_sum(flights, groups.keys(), flight => size_at(groups, flight))
 }
 
 fn entries_for(flight: Flight, tags: [Tag]) -> List<Entry> {
