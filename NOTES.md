@@ -1,7 +1,9 @@
 # Notes
 
 ## Open questions
-None.
+- **Should the header of a message with a wrong check be believed?** It is, so that the part counts as
+  missing. But if the changed digit is in the flight or the amendment's number, a part that was never
+  sent is awaited. A resend doesn't clear that, and the damaged copy has to be taken out of the input.
 
 ## Rules that must always hold
 1. No bag is expected on two onward flights.
@@ -45,11 +47,9 @@ None.
 - An incomplete fresh list holds nothing up if the amendments that it includes have all been applied.
 - Each part of a fresh list repeats the heading that it begins under.
 - The limit includes the check, and counts a line's end as one character, so leave room if the
-  circuit sends CR LF. 150 is enough for a list of up to a million bags, and 172 for any.
-- A message with a wrong check is dropped as garbled, and a malformed check is a garbled end line. A
-  message that's garbled in another way too is reported for that, and not for its check.
-- A dropped message is awaited under its header as received. If the damage was to the flight or the
-  amendment's number there, a resend doesn't replace it, and it has to be taken out of the input.
+  circuit sends CR LF.
+- A malformed check is a garbled end line. A message that's garbled in another way is reported for
+  that, and not for its check.
 - A garbled message that has been replaced is still reported, but doesn't change the exit code. One
   with an unreadable header always gives exit code 1, and holds up no list, as it names none.
 - An end line with another part number than the header above it counts as a second message with an

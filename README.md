@@ -136,9 +136,16 @@ Proved for every input:
   that hasn't come whole, and each bag ends up as their headings say.
 - A list counts as up to date exactly when it's complete and includes every amendment that's known
   of, whether from a part of that amendment or from a fresh list's header.
-- A fresh list's messages are numbered from 1, spell out the same bags on the same flights, and are
-  within the limit. A list is refused if it isn't up to date, or has an unassigned or disputed bag.
-  Any other is issued if the limit is at least 172, or 150 for a list of up to a million bags.
+- A fresh list is compared with the list that's described above. Its changes are exactly the bags that
+  differ, each with its flights in both lists.
+- A fresh list's messages are numbered from 1, spell out the same bags on the same flights, end with
+  the check of their own text, and are within the limit. A list is refused if it isn't up to date, has
+  an unassigned or disputed bag, or differs from the list that it's compared with. Any other is issued
+  if the limit is at least 172, or 150 for a list of up to a million bags.
+- Two texts that differ in just one digit have different checks.
+- The same tags in the same order are held the same way, whatever ranges they came in. Resending a
+  part in the same version changes no tag or heading of its list or amendment, nor whether that's
+  complete, unless the `FOLLOWS` line shows a break.
 - The order of the messages that were read, and repeats of them, make no difference to which bags
   there are, where they come from or which flights they're listed for.
 
@@ -146,12 +153,16 @@ Checked on every run: a list that held a `DELETE` or `REROUTE` heading would sto
 reader drops such a message as garbled, which is only tested.
 
 Only tested:
-- Reading text into messages, apart from ranges, and noticing that one is garbled.
-- How a flight is written, and so that a fresh list reads back with the same bags.
+- Reading text into messages, apart from ranges, and noticing that one is garbled. That includes
+  gathering the words for its check, and dropping it if the check is wrong.
+- How a flight is written, and so that a fresh list reads back with the same bags and passes its checks.
+- That a resend in other words leaves the whole report as it was.
 - That parts issued at different limits count as a whole list only if they have all its bags.
-- Printing the report, the wording of what's awaited, and reporting what an amendment skipped.
+- Printing the report, the wording of what's awaited, the wording and order of a fresh list's
+  changes, and reporting what an amendment skipped.
 - The command line, which lists `issue` is run on, and the exit codes.
 
-The bags shown, each list's state and whether anything needs attention are also compared with a
-separate model. Its traffic has fresh lists, and parts that are lost, garbled, sent again, sent in two
-versions, repeated and shuffled. A script runs 300,000 bags through both commands.
+The bags shown, each list's state and changes, and whether anything needs attention are also compared
+with a separate model. Its traffic has fresh lists, and parts that are lost, garbled, wrongly checked,
+sent again, reworded, sent in two versions, repeated and shuffled. Scripts run 300,000 bags and 20 MB
+of blank lines through both commands, and issue a million bags at a limit of 150.
