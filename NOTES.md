@@ -24,8 +24,8 @@
 ## Other rules
 - A list is known by its inbound flight and date. Dates have no year, and a tag is one bag throughout
   a run, so don't mix in traffic old enough for its tags to have been reused.
-- Case, spacing, blank lines and a flight number's leading zeros don't matter. Flights sort by
-  airline and number, and then by date.
+- Case, spacing, blank lines and a flight number's leading zeros don't matter, except that a check
+  covers the zeros as written. Flights sort by airline and number, and then by date.
 - A message can't begin in one file and end in the next.
 - A range can't run past serial number 999999, the last six digits, into another issuer's tags.
 - An incomplete list's bags are shown as far as they've come, without its amendments.
