@@ -1,9 +1,7 @@
 # Notes
 
 ## Open questions
-- **Should the header of a message with a wrong check be believed?** It is, so that the part counts as
-  missing. But if the changed digit is in the flight or the amendment's number, a part that was never
-  sent is awaited. A resend doesn't clear that, and the damaged copy has to be taken out of the input.
+None.
 
 ## Rules that must always hold
 1. No bag is expected on two onward flights.
@@ -20,6 +18,11 @@
 8. A fresh list never differs unreported from the list that it's compared with.
 9. Resending a part with the same meaning, in any order, never loses a bag or its flight, unless its
    `FOLLOWS` line shows a break.
+10. A flight is never clear unless the bags aboard it are exactly those that `show` expects there,
+    and nothing is outstanding.
+11. No bag is aboard two flights, and every bag that's expected or aboard is counted as loaded or has
+    a line.
+12. Scans never change which bags are expected.
 
 ## Other rules
 - A list is known by its inbound flight and date. Dates have no year, and a tag is one bag throughout
@@ -59,3 +62,12 @@
   both are garbled, and the message before has no readable end line and the same part number, the
   two count as one message.
 - Nothing can show that the latest amendment was lost altogether, so its list looks up to date.
+- Case, spacing and a flight number's leading zeros don't matter in scans either. Blank lines count
+  towards a dropped scan's line number.
+- A dropped scan stays outstanding until its line is mended or taken out. Scanning the bags again
+  doesn't clear it.
+- A fresh list includes the amendments up to the number in its header, even while it's incomplete. So
+  when it's the list that's shown, those aren't waiting.
+- A waiting amendment names a tag even if that has no heading, or is in a part after the last. It
+  gives no flight a block, and a bag that's neither listed for a flight nor aboard one gets no line.
+- `--onward` leaves `Outstanding` whole, and only the flight that's asked for decides the exit code.

@@ -75,6 +75,10 @@ A message has a header, then lines of headings or tags, and then an end line.
 A message with a garbled line or a wrong check is dropped whole, and reported on standard error. It
 counts as missing until it's sent again.
 
+The header of a message with a wrong check is still believed. So if the damage is to its flight or
+number, a part that was never sent is awaited, and a resend doesn't clear that. Such a copy has to be
+taken out of the input.
+
 Copies of a part are one version if they differ only in how the same tags, in the same order, are
 grouped into ranges, in their checks, or in one lacking `FOLLOWS`. A `FOLLOWS` line in any copy
 counts. Any other difference makes two versions, and neither is used.
