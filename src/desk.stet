@@ -3,12 +3,24 @@ part proofs/desk
 
 import ./filing { Inboxes, all_dropped, all_messages, file_traffic, is_filed }
 import ./flight { Flight }
-import ./inbound { BagList, Change }
+import ./inbound { BagList, Change, WaitingAmendment }
+import ./message { Revision }
 import ./reader { Traffic }
 import ./tags { Tag }
 
 // An inbound flight, its list, what that's waiting for, and what it has changed if it's fresh.
-pub data Arrival { flight: Flight, list: BagList, holdups: List<Text>, changes: List<Change> }
+pub data Arrival {
+  flight: Flight,
+  list: BagList,
+  holdups: List<Text>,
+  waiting: List<WaitingAmendment>,
+  changes: List<Change>,
+}
+
+// Names an amendment. They sort by inbound flight, and then by number.
+pub data AmendmentId { inbound: Flight, number: Revision }
+
+pub AmendmentId is Ordered
 
 // The flights whose lists have a bag, and all the onward flights that those name for it.
 pub data Bag { inbound: List<Flight> = [], onward: List<Flight> = [] }
@@ -56,7 +68,8 @@ pub fn Desk.new(traffic: [Traffic]) -> Desk {
   arrivals = inboxes.keys().sorted().map(flight => {
     list = inboxes[flight].assemble()
     holdups = inboxes[flight].holdups(list)
-    Arrival { flight, list, holdups, changes: inboxes[flight].changes() }
+    waiting = inboxes[flight].waiting(list)
+    Arrival { flight, list, holdups, waiting, changes: inboxes[flight].changes() }
   })
 
   bags = merged_bags(arrivals)
@@ -191,6 +204,22 @@ pub fn Desk.expected(self) -> Map<Flight, Set<Tag>> {
   }
 
   expected
+}
+
+// Returns the first waiting amendment that names each bag, for the bags that any of them names.
+pub fn Desk.first_waiting(self) -> Map<Tag, AmendmentId> {
+  var first = Map<Tag, AmendmentId>()
+  for arrival in @arrivals {
+    for amendment in arrival.waiting {
+      id = AmendmentId { inbound: arrival.flight, number: amendment.number }
+      for tag in amendment.tags() {
+        edit held = first.get_or_insert(tag, id)
+        if id < held { held = id }
+      }
+    }
+  }
+
+  first
 }
 
 // Whether every list is up to date, was amended as asked and agrees with the one that it replaces,

@@ -22,6 +22,11 @@ pub data BagList {
   skipped: List<Text> = [],   // what the amendments asked for that couldn't be done
 }
 
+// Its runs are from the parts that have come readable and in one version.
+pub data WaitingAmendment { number: Revision, runs: List<Run> }
+
+pub fn WaitingAmendment.tags(self) -> List<Tag> { @runs.flat_map(run => run.tags()) }
+
 // Returns the series with this title, which is known to exist from then on.
 pub fn Inbox.series(edit self, title: Title) -> edit Series {
   match title.kind {
@@ -298,6 +303,13 @@ pub fn Inbox.holdups(self, list: BagList) -> List<Text> {
   }
 
   holdups
+}
+
+// Returns the amendments, whole or not, that `list` doesn't include yet.
+pub fn Inbox.waiting(self, list: BagList) -> List<WaitingAmendment> {
+  @amendments.keys().filter(number => number > list.revision).map(number => {
+    WaitingAmendment { number, runs: @amendments[number].runs() }
+  })
 }
 
 // Whether the list is complete, and includes every list and amendment that's known of.
