@@ -5,7 +5,7 @@ import system
 import ./desk { Desk }
 import ./flight { Flight }
 import ./fresh
-import ./reader { Traffic }
+import ./reader { Traffic, has_nameless_damage }
 import ./report { report }
 
 // Assembles multipart teletype bag lists and their amendments.
@@ -50,12 +50,6 @@ fn read_source(path: Path?, name: Str) -> Traffic {
   }
 
   traffic
-}
-
-// A dropped message that has a header holds up its list until it's replaced. Nothing can tell
-// whether one without a header has been.
-fn has_nameless_damage(traffic: [Traffic]) -> Bool {
-  traffic.any(batch => batch.damage.any(damage => damage.header is none))
 }
 
 fn print_output(output: Str) {

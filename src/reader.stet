@@ -11,6 +11,12 @@ pub data Damage { line_number: Int, header: Header?, reason: Text }
 
 pub data Traffic { messages: List<Message> = [], damage: List<Damage> = [] }
 
+// A dropped message that has a header holds up its list until it's replaced. Nothing can tell
+// whether one without a header has been.
+pub fn has_nameless_damage(traffic: [Traffic]) -> Bool {
+  traffic.any(batch => batch.damage.any(damage => damage.header is none))
+}
+
 type State =
   | between_messages
   | reading(Draft)
