@@ -6,12 +6,15 @@ import ./desk { Desk }
 import ./flight { Flight }
 import ./fresh
 import ./reader { Traffic, has_nameless_damage }
-import ./report { report }
+import ./reconcile { reconcile }
+import ./report { loading_report, report }
+import ./scans { ScanLog }
 
 // Assembles multipart teletype bag lists and their amendments.
 type Command =
-  | show(Show)    // print the bags expected on each onward flight
-  | issue(Issue)  // print a fresh, consolidated list for each inbound flight
+  | show(Show)            // print the bags expected on each onward flight
+  | issue(Issue)          // print a fresh, consolidated list for each inbound flight
+  | reconcile(Reconcile)  // compare the bags that were loaded with those expected
 
 data Show {
   files: List<cli.FileOrDash>,  // teletype messages, or standard input if there are no files
@@ -23,9 +26,19 @@ data Issue {
   limit: Size = 1000,           // the most characters in a message
 }
 
+data Reconcile {
+  files: List<cli.FileOrDash>,  // teletype messages, or standard input if there are no files
+  scans: cli.File,              // the LOAD and OFFLOAD scans, in time order
+  onward: Flight?,              // print only this flight's block
+}
+
 Command is cli.Cli
 Show is cli.Cli { files as "FILE" }
 Issue is cli.Cli { files as "FILE", inbound as "--inbound FLIGHT" }
+
+Reconcile is cli.Cli {
+  files as "FILE", scans as "--scans SCANS", onward as "--onward FLIGHT"
+}
 
 table Outcome      | exit_code: u8 {
   settled          | 0
@@ -50,6 +63,16 @@ fn read_source(path: Path?, name: Str) -> Traffic {
   }
 
   traffic
+}
+
+fn read_scan_file(file: cli.File) -> ScanLog {
+  source = io.reader(file.path())
+  log = scans.read_scans(source.read_all())
+  for dropped in log.dropped {
+    warn("{file.text()}:{dropped.line_number}: scan dropped: {dropped.reason}")
+  }
+
+  log
 }
 
 fn print_output(output: Str) {
@@ -89,11 +112,19 @@ fn issue(options: Issue) -> Outcome {
   if problems.is_empty() and not has_nameless_damage(traffic) { :settled } else { :needs_attention }
 }
 
+fn reconcile_scans(options: Reconcile) -> Outcome {
+  log = read_scan_file(options.scans)
+  result = reconcile(read_files(options.files), log, options.onward)
+  print_output(loading_report(result))
+  if result.is_clear() { :settled } else { :needs_attention }
+}
+
 fn main() -> u8 {
   command = cli.read<Command>("baglist") catch e { return cli.report(e) }
   outcome = match command {
     :show(options) => show(options)
     :issue(options) => issue(options)
+    :reconcile(options) => reconcile_scans(options)
   } catch e {
     match e {
       Outcome(outcome) => outcome
