@@ -443,8 +443,10 @@ test "a missing file or command stops the tool" with scenarios {
 }
 
 test "a reader that goes away ends the tool with 141" with scenarios {
+  command = each("show first", "reconcile --scans empty first")
   with_tool(() => {
-    process = start_command("show first")
+    write_file("empty", "")
+    process = start_command(command)
     process.close_output()
     expect process.wait_for_exit(1m) == 141
   })

@@ -1,5 +1,5 @@
 #!/bin/sh
-# Runs far more than a hub's day through both commands: 300,000 bags on 100 inbound flights, with
+# Runs far more than a hub's day through each command: 300,000 bags on 100 inbound flights, with
 # no two tags consecutive, the parts in reverse order and 100 amendments to each list.
 set -eu
 
@@ -26,6 +26,11 @@ awk 'BEGIN { RS = "" } length($0) + 1 > 1000 { exit 1 }' fresh
 "$PROGRAM" show fresh > shown_again
 cmp shown shown_again
 
+# Each bag is loaded where show expects it, by a scan of its own.
+awk '/^EK/ { flight = substr($1, 1, length($1) - 1) } /^  0/ { print "LOAD", flight, $1 }' shown > scans
+"$PROGRAM" reconcile --scans scans traffic > reconciled
+test "$(grep -c '^EK.*: clear, 5,800 of 5,800 loaded$' reconciled)" = 50
+
 # All of the input is read, from a file or a pipe: an amendment after 20 MB of blank lines applies.
 {
   printf 'LIST EK202/07JAN PART 1\nONWARD EK510/08JAN\n0176100001\nEND LAST PART 1\n'
@@ -37,3 +42,13 @@ cmp shown shown_again
 grep -qx 'EK600/08JAN: 1 bag' shown
 cat padded | "$PROGRAM" issue > fresh
 grep -qx 'ONWARD EK600/08JAN' fresh
+
+# So are all of the scans.
+{
+  echo 'LOAD EK510/08JAN 0176100001'
+  head -c 20971520 /dev/zero | tr '\0' '\n'
+  echo 'LOAD EK600/08JAN 0176100001'
+} > scans
+
+"$PROGRAM" reconcile --scans scans padded > reconciled
+test "$(cat reconciled)" = 'EK600/08JAN: clear, 1 of 1 loaded'

@@ -27,13 +27,17 @@ expect_text out 'EK510/08JAN: 3 bags'
 expect_exit 1 "$PROGRAM" show < second
 expect_text out 'Unassigned: 3 bags'
 
+printf 'LOAD EK510/08JAN 0176100001/3\r\n' > scans
+expect_exit 0 "$PROGRAM" reconcile --scans scans second first
+expect_text out 'EK510/08JAN: clear, 3 of 3 loaded'
+
 expect_exit 2 "$PROGRAM" show missing
 expect_text err 'no such file or folder'
 
 # Every write to /dev/full fails, on the systems that have it.
 if [ -c /dev/full ]; then
-  for command in show issue; do
-    expect_exit 3 sh -c '"$@" > /dev/full' sh "$PROGRAM" "$command" first second
+  for command in show issue 'reconcile --scans scans'; do
+    expect_exit 3 sh -c '"$@" > /dev/full' sh "$PROGRAM" $command first second
     expect_text err 'the output is incomplete'
   done
 fi
