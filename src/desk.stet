@@ -85,7 +85,7 @@ pub spec fn Desk.is_built_from(self, traffic: [Traffic]) -> Bool {
 }
 
 // Each inbox has given its flight a list, which is held up unless everything has been worked in.
-// What a fresh list changes goes with it.
+// Its waiting amendments, and what a fresh list changes, go with it.
 spec fn are_assembled(arrivals: [Arrival], inboxes: Inboxes) -> Bool {
   (every flight, _ in inboxes {
     any arrival in arrivals { arrival.flight == flight }
@@ -94,6 +94,7 @@ spec fn are_assembled(arrivals: [Arrival], inboxes: Inboxes) -> Bool {
       inboxes.get(arrival.flight) is some(inbox)
         and inbox.gives(arrival.list)
         and arrival.holdups.is_empty() == inbox.is_all_in(arrival.list)
+        and inbox.has_waiting(arrival.list, arrival.waiting)
         and inbox.has_changes(arrival.changes)
     }
 }
@@ -208,18 +209,87 @@ pub fn Desk.expected(self) -> Map<Flight, Set<Tag>> {
 
 // Returns the first waiting amendment that names each bag, for the bags that any of them names.
 pub fn Desk.first_waiting(self) -> Map<Tag, AmendmentId> {
+  claim every tag: Tag { is_first_waiting(result.get(tag), @arrivals, tag) }
+
   var first = Map<Tag, AmendmentId>()
-  for arrival in @arrivals {
-    for amendment in arrival.waiting {
-      id = AmendmentId { inbound: arrival.flight, number: amendment.number }
-      for tag in amendment.tags() {
-        edit held = first.get_or_insert(tag, id)
-        if id < held { held = id }
+  for done, arrival in @arrivals {
+    invariant every tag, id in first {
+      any own in @arrivals { own.awaits(id, tag) }
+    }
+
+    invariant every own in @arrivals[..done] {
+      every amendment in own.waiting { is_noted(first, own.flight, amendment) }
+    }
+
+    for at, amendment in arrival.waiting {
+      invariant every tag, id in first {
+        any own in @arrivals { own.awaits(id, tag) }
       }
+
+      invariant every own in @arrivals[..done] {
+        every earlier in own.waiting { is_noted(first, own.flight, earlier) }
+      }
+
+      invariant every earlier in arrival.waiting[..at] { is_noted(first, arrival.flight, earlier) }
+
+      keep_earlier(
+        edit first,
+        AmendmentId { inbound: arrival.flight, number: amendment.number },
+        amendment.tags(),
+      )
     }
   }
 
   first
+}
+
+// Gives each of these tags that amendment, unless it has an earlier one.
+fn keep_earlier(edit first: Map<Tag, AmendmentId>, id: AmendmentId, tags: [Tag]) {
+  claim every tag: Tag {
+    held = (old first).get(tag)
+    first.get(tag)
+      == if tags.has(tag) and not (held is some(other) and other <= id) { id } else { held }
+  }
+
+  for tag in tags {
+    edit held = first.get_or_insert(tag, id)
+    if id < held { held = id }
+  }
+}
+
+spec fn is_noted(
+  first: Map<Tag, AmendmentId>,
+  inbound: Flight,
+  amendment: WaitingAmendment,
+) -> Bool {
+  every tag: Tag {
+    if amendment.names(tag) {
+      first.get(tag) is some(id) and id.is_no_later_than(inbound, amendment.number)
+    }
+  }
+}
+
+// It's the first waiting amendment that names the bag, or none if none does.
+pub spec fn is_first_waiting(first: AmendmentId?, arrivals: [Arrival], tag: Tag) -> Bool {
+  (if first is some(id) {
+    any arrival in arrivals { arrival.awaits(id, tag) }
+  })
+    and every arrival in arrivals {
+      every amendment in arrival.waiting {
+        if amendment.names(tag) {
+          first is some(id) and id.is_no_later_than(arrival.flight, amendment.number)
+        }
+      }
+    }
+}
+
+spec fn Arrival.awaits(self, id: AmendmentId, tag: Tag) -> Bool {
+  @flight == id.inbound
+    and any amendment in @waiting { amendment.number == id.number and amendment.names(tag) }
+}
+
+spec fn AmendmentId.is_no_later_than(self, inbound: Flight, number: Revision) -> Bool {
+  @inbound < inbound or (@inbound == inbound and @number <= number)
 }
 
 // Whether every list is up to date, was amended as asked and agrees with the one that it replaces,

@@ -25,7 +25,15 @@ pub data BagList {
 // Its runs are from the parts that have come readable and in one version.
 pub data WaitingAmendment { number: Revision, runs: List<Run> }
 
-pub fn WaitingAmendment.tags(self) -> List<Tag> { @runs.flat_map(run => run.tags()) }
+pub spec fn WaitingAmendment.names(self, tag: Tag) -> Bool {
+  any run in @runs { run.covers(tag) }
+}
+
+pub fn WaitingAmendment.tags(self) -> List<Tag> {
+  claim every tag: Tag { result.has(tag) == @names(tag) }
+
+  @runs.flat_map(run => run.tags())
+}
 
 // Returns the series with this title, which is known to exist from then on.
 pub fn Inbox.series(edit self, title: Title) -> edit Series {
@@ -307,9 +315,23 @@ pub fn Inbox.holdups(self, list: BagList) -> List<Text> {
 
 // Returns the amendments, whole or not, that `list` doesn't include yet.
 pub fn Inbox.waiting(self, list: BagList) -> List<WaitingAmendment> {
+  claim @has_waiting(list, result)
+
   @amendments.keys().filter(number => number > list.revision).map(number => {
     WaitingAmendment { number, runs: @amendments[number].runs() }
   })
+}
+
+// They're just the amendments after the list's last one, each with all of its tags that have come.
+pub spec fn Inbox.has_waiting(self, list: BagList, waiting: [WaitingAmendment]) -> Bool {
+  (every number, _ in @amendments {
+    number <= list.revision or any amendment in waiting { amendment.number == number }
+  })
+    and every amendment in waiting {
+      amendment.number > list.revision
+        and @amendments.get(amendment.number) is some(parts)
+        and amendment.runs == parts.all_runs()
+    }
 }
 
 // Whether the list is complete, and includes every list and amendment that's known of.

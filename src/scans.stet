@@ -44,13 +44,59 @@ fn parse_scan(words: [Str]) -> Scan {
   Scan { action, flight, ranges }
 }
 
-fn Scan.tags(self) -> List<Tag> { @ranges.flat_map(range => range.tags()) }
+spec fn Scan.covers(self, tag: Tag) -> Bool {
+  any range in @ranges { range.first <= tag < range.first + range.count }
+}
+
+fn Scan.tags(self) -> List<Tag> {
+  claim every tag: Tag { result.has(tag) == @covers(tag) }
+
+  @ranges.flat_map(range => range.tags())
+}
+
+// The flight that these scans leave one bag aboard, if any.
+pub spec fn whereabouts(scans: [Scan], tag: Tag) -> Flight? {
+  scan = try scans.last()
+  earlier = whereabouts(scans[..scans.size - 1], tag)
+  if not scan.covers(tag) { return earlier }
+  if scan.action == :load { scan.flight } else if earlier == scan.flight { none } else { earlier }
+}
+
+// A bag is aboard a flight exactly when it was loaded there, and has stayed there since.
+pub proof fn stays_where_it_was_loaded(scans: [Scan], tag: Tag, flight: Flight) {
+  claim (whereabouts(scans, tag) == flight) == any at in 0..scans.size {
+    scans[at].loads(tag, flight)
+      and every later in at + 1..scans.size { not scans[later].takes_off(tag, flight) }
+  }
+
+  if scans.size > 0 {
+    stays_where_it_was_loaded(scans[..scans.size - 1], tag, flight)
+  }
+}
+
+spec fn Scan.loads(self, tag: Tag, flight: Flight) -> Bool {
+  @covers(tag) and @action == :load and @flight == flight
+}
+
+spec fn Scan.takes_off(self, tag: Tag, flight: Flight) -> Bool {
+  @covers(tag) and if @action == :load { @flight != flight } else { @flight == flight }
+}
 
 // Returns the flight that each bag is aboard after these scans, which are in time order.
 pub fn bags_aboard(scans: [Scan]) -> Map<Tag, Flight> {
+  claim every tag: Tag { result.get(tag) == whereabouts(scans, tag) }
+
   var aboard = Map<Tag, Flight>()
-  for scan in scans {
-    for tag in scan.tags() {
+  for done, scan in scans {
+    invariant every tag: Tag { aboard.get(tag) == whereabouts(scans[..done], tag) }
+
+    tags = scan.tags()
+    for at, tag in tags {
+      invariant every bag: Tag {
+        aboard.get(bag)
+          == whereabouts(scans[..if tags[..at].has(bag) { done + 1 } else { done }], bag)
+      }
+
       match scan.action {
         :load => aboard[tag] = scan.flight
         :offload => if aboard.get(tag) == scan.flight { _ = aboard.swap_remove(tag) }
