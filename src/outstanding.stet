@@ -11,6 +11,8 @@ pub data Outstanding {
 }
 
 pub fn Outstanding.new(desk: Desk, traffic: [Traffic], log: ScanLog) -> Outstanding {
+  claim result.is_empty() == is_nothing_outstanding(desk, traffic, log)
+
   Outstanding {
     lists: desk.arrivals.filter(
       arrival => not (arrival.holdups.is_empty() and arrival.changes.is_empty())
@@ -26,4 +28,13 @@ pub fn Outstanding.is_empty(self) -> Bool {
     and @unassigned_bags == 0
     and not @has_nameless_message
     and not @has_dropped_scan
+}
+
+pub spec fn is_nothing_outstanding(desk: Desk, traffic: [Traffic], log: ScanLog) -> Bool {
+  (every arrival in desk.arrivals { arrival.holdups.size == 0 and arrival.changes.size == 0 })
+    and (every _, bag in desk.bags { bag.onward.size > 0 })
+    and (every batch in traffic {
+      every damage in batch.damage { damage.header is not none }
+    })
+    and log.dropped.size == 0
 }

@@ -1,6 +1,6 @@
 part of desk
 
-proof fn has_one_flight(desk: Desk, tag: Tag, flight: Flight) {
+pub proof fn has_one_flight(desk: Desk, tag: Tag, flight: Flight) {
   claim (desk.bags.get(tag) is some(bag) and bag.onward == [flight])
     == agree_on(desk.arrivals, tag, flight)
 
