@@ -51,6 +51,9 @@ pub fn reconcile(traffic: [Traffic], log: ScanLog, wanted: Flight?) -> Reconcili
     }
   }
 
+  // The desk is never told to offload a bag that a list or a waiting amendment may want there.
+  claim every block in result.blocks { block.offloads_only_strays(shown, scanned) }
+
   // No flight with a bag is left out, unless another is wanted.
   claim every flight: Flight {
     (any block in result.blocks { block.flight == flight })
@@ -112,6 +115,16 @@ spec fn Block.accounts_for_its_bags(self, desk: Desk, aboard: Map<Tag, Flight>) 
         and @expected == tags.size
         and @loaded == tags.count(tag => aboard.get(tag) == @flight)
     }
+}
+
+spec fn Block.offloads_only_strays(self, desk: Desk, aboard: Map<Tag, Flight>) -> Bool {
+  every line in @lines {
+    if line.finding is :not_listed | :expected_on(_) {
+      aboard.get(line.tag) == @flight
+        and not is_named(desk, line.tag)
+        and every arrival in desk.arrivals { not arrival.sends(line.tag, @flight) }
+    }
+  }
 }
 
 spec fn is_named(desk: Desk, tag: Tag) -> Bool {
@@ -188,6 +201,7 @@ spec fn is_under(bags: FlightBags, flight: Flight, tag: Tag) -> Bool {
 fn Facts.block(self, flight: Flight, bags: Set<Tag>) -> Block {
   proved require every tag: Tag { bags.has(tag) == concerns(@desk, @aboard, flight, tag) }
   claim result.flight == flight and result.accounts_for_its_bags(@desk, @aboard)
+  claim result.offloads_only_strays(@desk, @aboard)
   claim result.status == status_of(result.lines.size > 0, @is_any_outstanding)
 
   prove every tag: Tag {
@@ -224,6 +238,10 @@ table status_of(has_lines: Bool, is_any_outstanding: Bool) -> Status {
 
 // The bag is listed for this flight or aboard it. The first reason that fits is the one given.
 fn Facts.finding(self, flight: Flight, tag: Tag) -> Finding? {
+  claim if result is some(:not_listed | :expected_on(_)) {
+    not @waiting.has(tag) and not (@desk.bags.get(tag) is some(bag) and bag.onward.has(flight))
+  }
+
   claim (result is none)
     == (not @waiting.has(tag)
       and @aboard.get(tag) == flight
