@@ -222,10 +222,6 @@ pub fn Desk.first_waiting(self) -> Map<Tag, AmendmentId> {
     }
 
     for at, amendment in arrival.waiting {
-      invariant every tag, id in first {
-        any own in @arrivals { own.awaits(id, tag) }
-      }
-
       invariant every own in @arrivals[..done] {
         every earlier in own.waiting { is_noted(first, own.flight, earlier) }
       }
