@@ -71,3 +71,5 @@ None.
 - A waiting amendment names a tag even if that has no heading, or is in a part after the last. It
   gives no flight a block, and a bag that's neither listed for a flight nor aboard one gets no line.
 - `--onward` leaves `Outstanding` whole, and only the flight that's asked for decides the exit code.
+- `reconcile` refuses an option that's given twice, so that no scan file is silently left out. SCANS
+  can't be `-`.

@@ -119,8 +119,19 @@ fn reconcile_scans(options: Reconcile) -> Outcome {
   if result.is_clear() { :settled } else { :needs_attention }
 }
 
+// A repeated option normally takes its last value. For --scans, that could clear a flight without
+// some of its scans.
+fn read_command() -> Command {
+  command = cli.read<Command>("baglist")
+  if command is :reconcile(_) {
+    cli.read<Command>("baglist", reject_repeats: true)
+  } else {
+    command
+  }
+}
+
 fn main() -> u8 {
-  command = cli.read<Command>("baglist") catch e { return cli.report(e) }
+  command = read_command() catch e { return cli.report(e) }
   outcome = match command {
     :show(options) => show(options)
     :issue(options) => issue(options)
