@@ -1,14 +1,16 @@
 # baglist
 
 Assembles multipart teletype bag lists and their amendments, and shows a transfer desk which bags to
-expect on each onward flight. It can also issue a fresh, consolidated list.
+expect on each onward flight. It can also issue a fresh, consolidated list, and reconcile the bags
+that were loaded with those expected.
 
 Build it with `stet build -o baglist`.
 
     ./baglist show [FILE...]
     ./baglist issue [--inbound FLIGHT] [--limit N] [FILE...]
+    ./baglist reconcile --scans SCANS [--onward FLIGHT] [FILE...]
 
-Both read standard input if there's no file. Nothing is saved between runs, so give them all the
+Each reads standard input if there's no FILE. Nothing is saved between runs, so give it all the
 messages so far, in any order.
 
 ## An example
@@ -111,19 +113,67 @@ line under `Lists`:
 `show` then exits with 1, and `issue` refuses that list, until the wrong messages are taken out of
 the input.
 
+## Reconciling
+SCANS is a file in time order. Each line has `LOAD` or `OFFLOAD`, a flight, and one or more tags or
+ranges. `LOAD` puts each bag aboard that flight and takes it off any other. `OFFLOAD` takes a bag off
+only if it's aboard that flight. Blank lines are ignored, and any other line is dropped whole and
+reported on standard error. Save this as scans.txt:
+
+    LOAD EK510/08JAN 0176100002 0176100020
+    LOAD EK600/08JAN 0176100001/3
+    OFFLOAD EK600/08JAN 0176100002/2
+    LOAD EK510/08JAN 0176100002
+
+`./baglist reconcile --scans scans.txt traffic.txt` prints:
+
+    EK510/08JAN: hold, 2 of 3 loaded
+      0176100003 missing, from EK202/07JAN
+
+    EK600/08JAN: clear, 1 of 1 loaded
+
+Each flight with a bag expected, disputed or aboard gets a block, and `--onward` keeps only one. The
+count is of its expected bags that are aboard it, out of all its expected bags. Each bag that's aboard
+it or listed for it gets the first of these lines that fits, if any.
+
+| The bag | After its tag |
+|-|-|
+| is named by a waiting amendment | `query, amendment 2 of EK202/07JAN is waiting` |
+| is disputed | `query, listed for EK510/08JAN and EK600/08JAN` |
+| is unassigned | `query, unassigned` |
+| is on no list, and something is outstanding | `query, not listed yet` |
+| is on no list | `offload, not listed` |
+| is expected on another flight | `offload, expected on EK600/08JAN` |
+| is aboard another flight | `missing, aboard EK600/08JAN` |
+| is aboard no flight | `missing, from EK202/07JAN` |
+
+A waiting amendment is any, whole or not, that its list doesn't include yet. It names every tag in
+its parts that have come readable and in one version. If several name a bag, the line gives the first
+by inbound flight, then by number.
+
+A flight is `hold` if it has any line. Otherwise it's `provisional` if anything is outstanding, and
+else `clear`. A missing part could name any flight, so these count for every flight, and come in a
+last block, `Outstanding`:
+- each list that isn't up to date or that a fresh list changes, as `show` gives it under `Lists`
+- the number of unassigned bags
+- `a message has no readable header`
+- `a scan was dropped`
+
+A disputed bag, a skipped tag or a garbled message that's been replaced isn't outstanding in itself.
+`clear` can't allow for the damage that passes unnoticed (see Checks), and scans have no checks.
+
 ## Exit codes
 | Code | Meaning |
 |-|-|
-| 0 | All is well. |
-| 1 | There's output, if any was possible, but something is missing, garbled, unassigned, disputed, skipped, changed by a fresh list or refused. |
+| 0 | All is well. For `reconcile`, some flight is printed, and all that are printed are clear. |
+| 1 | There's output, if any was possible, but something is missing, garbled, unassigned, disputed, skipped, changed by a fresh list or refused. For `reconcile`, no flight is printed, or one isn't clear. |
 | 2 | The command line is wrong, or a file can't be read. |
 | 3 | The output couldn't be written. |
 | 141 | The output's reader went away, as after `\| head`. |
 
 ## What's proved, and what's tested
-The proofs begin with the messages as they were read. They end with each flight's set of bags for
-`show`, and with the messages' text for `issue`. They say nothing of a run that panics or runs out
-of memory.
+The proofs begin with the messages and scans as they were read. They end with each flight's set of
+bags for `show`, with the messages' text for `issue`, and with each flight's status, counts and bags
+that have lines for `reconcile`. They say nothing of a run that panics or runs out of memory.
 
 Proved for every input:
 - No bag is expected on two onward flights. A flight's bags are exactly those that some list names
@@ -152,6 +202,16 @@ Proved for every input:
   complete, unless the `FOLLOWS` line shows a break.
 - The order of the messages that were read, and repeats of them, make no difference to which bags
   there are, where they come from or which flights they're listed for.
+- A bag is aboard a flight exactly when it was loaded there, and hasn't since been offloaded from it
+  or loaded on another. So no bag is aboard two flights.
+- A clear flight has aboard exactly the bags that `show` expects there, and nothing is outstanding.
+  A flight is held exactly when it has a line, and any other is clear unless something is outstanding.
+- A flight gets a block exactly when a bag is listed for it or aboard it, and `--onward` names no
+  other. Each such bag has a line, unless it's expected there, aboard and named by no waiting
+  amendment, and no other bag has one. The counts are of the bags that `show` expects there, whatever
+  was scanned, and of those of them that are aboard.
+- A line says to offload a bag only if it's aboard that flight, no list names the flight for it, and
+  no waiting amendment names it.
 
 Checked on every run: a list that held a `DELETE` or `REROUTE` heading would stop the program. The
 reader drops such a message as garbled, which is only tested.
@@ -159,14 +219,19 @@ reader drops such a message as garbled, which is only tested.
 Only tested:
 - Reading text into messages, apart from ranges, and noticing that one is garbled. That includes
   gathering the words for its check, and dropping it if the check is wrong.
+- Reading scans, apart from ranges, and dropping a line that isn't one.
+- Otherwise, which of the table's lines a bag gets and what that names. Also the order of blocks and
+  lines, and what the `Outstanding` block says.
 - How a flight is written, and so that a fresh list reads back with the same bags and passes its checks.
 - That a resend in other words leaves the whole report as it was.
 - That parts issued at different limits count as a whole list only if they have all its bags.
-- Printing the report, the wording of what's awaited, the wording and order of a fresh list's
+- Printing the reports, the wording of what's awaited, the wording and order of a fresh list's
   changes, and reporting what an amendment skipped.
 - The command line, which lists `issue` is run on, and the exit codes.
 
 The bags shown, each list's state and changes, and whether anything needs attention are also compared
 with a separate model. Its traffic has fresh lists, and parts that are lost, garbled, wrongly checked,
-sent again, reworded, sent in two versions, repeated and shuffled. Scripts run 300,000 bags and 20 MB
-of blank lines through both commands, and issue a million bags at a limit of 150.
+sent again, reworded, sent in two versions, repeated and shuffled. So is the whole of `reconcile`'s
+report, with stray and garbled scans, except that an outstanding list's lines are taken from `show`.
+Scripts run 300,000 bags and 20 MB of blank lines through each command, and issue a million bags at a
+limit of 150.
