@@ -1,7 +1,11 @@
 # Notes
 
 ## Open questions
-None.
+- **Should a second, different correction of a part replace the first?** The ticket calls a correction
+  the station's latest word, but only the order of arrival could say which of two is later, and rule 6
+  forbids using that. So they're two versions, and the wrong one has to be taken out of the input. For
+  the same reason, a garbled correction beside a good one is taken for a bad copy of it, though it may
+  be a second one. Numbering corrections, as in `COR 2`, would settle both.
 
 ## Rules that must always hold
 1. No bag is expected on two onward flights.
@@ -23,6 +27,8 @@ None.
 11. No bag is aboard two flights, and every bag that's expected or aboard is counted as loaded or has
     a line.
 12. Scans never change which bags are expected.
+13. No bag or heading is ever taken from a copy that a correction has replaced.
+14. Traffic with no correction gets the answers that it would if there were no such thing.
 
 ## Other rules
 - A list is known by its inbound flight and date. Dates have no year, and a tag is one bag throughout
@@ -33,7 +39,13 @@ None.
 - A range can't run past serial number 999999, the last six digits, into another issuer's tags.
 - An incomplete list's bags are shown as far as they've come, without its amendments.
 - A part that comes in two versions counts as missing until the wrong copy is taken out of the
-  input, or a later fresh list replaces it.
+  input, or a later fresh list replaces it. A correction settles it too, unless the two versions are
+  themselves corrections.
+- A correction replaces every copy of its part that lacks `COR`, even one that arrives after it.
+- A correction can't withdraw a part. If it makes its own part the last, any later part that has come
+  is after the last. The next part's `FOLLOWS` line has to fit the corrected part.
+- A part whose correction was dropped is like any other missing part, so it holds nothing up if a
+  complete list stands for its list or amendment.
 - A `FOLLOWS` line shows a break if the part before ends with a heading, whatever tag is above that.
 - A part numbered after the last one makes its list or amendment incomplete, even if it's garbled.
 - A bag that's unassigned in one place and under a heading in another takes that heading's flight.
@@ -57,10 +69,10 @@ None.
   with an unreadable header always gives exit code 1, and holds up no list, as it names none.
 - An end line with another part number than the header above it counts as a second message with an
   unreadable header, though it may just be that a digit is garbled. The lower of the two parts is
-  awaited.
-- A header is recognized by its first word, or by ending with a flight's date and a part number. If
-  both are garbled, and the message before has no readable end line and the same part number, the
-  two count as one message.
+  awaited, except that a correction always counts against the part in its header.
+- A header is recognized by its first word, or by ending with a flight's date and a part number,
+  with or without `COR`. If both are garbled, and the message before has no readable end line and the
+  same part number, the two count as one message.
 - Nothing can show that the latest amendment was lost altogether, so its list looks up to date.
 - Case, spacing and a flight number's leading zeros don't matter in scans either. Blank lines count
   towards a dropped scan's line number.
