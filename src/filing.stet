@@ -106,7 +106,8 @@ spec fn is_slot_for(
 ) -> Bool {
   match slot {
     none | some(:garbled) => (every one in messages { not is_copy(one, title, number) })
-      and (slot is not none) == dropped.has(Header { title, number })
+      and (slot is not none)
+        == (any header in dropped { header.title == title and header.number == number })
     some(:received(part)) => (any one in messages {
       is_copy(one, title, number) and one.part == part
     })

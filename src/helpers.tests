@@ -25,3 +25,9 @@ pub fn checked(text: Str) -> Text {
   for byte in words.bytes { sum = (sum * 256 + Int(byte)) % 99991 }
   "{text.trim_end()} CHECK {sum.zero_pad(5)}\n"
 }
+
+// Marks one message as a correction.
+pub fn correction(text: Str) -> Text {
+  (header, rest) = text.cut('\n')
+  "{header} COR\n{rest else ""}"
+}

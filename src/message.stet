@@ -15,8 +15,8 @@ pub data Title {
   revision: Revision,  // an amendment's number, or how many amendments a list includes
 }
 
-// Names one part of a list or an amendment.
-pub data Header { title: Title, number: PartNumber }
+// Names one part of a list or an amendment, and says whether the message corrects that part.
+pub data Header { title: Title, number: PartNumber, is_correction: Bool }
 
 pub type Revision = Int where it >= 0
 pub type PartNumber = Int where it >= 1
@@ -34,7 +34,7 @@ pub data Part {
   sections: List<Section> = [],
 }
 
-pub data Message { title: Title, part: Part }
+pub data Message { title: Title, part: Part, is_correction: Bool = false }
 
 // An end line repeats its part's number, so that the start of one part and the end of another can't
 // pass for a whole part.
@@ -46,14 +46,18 @@ pub fn is_header(words: [Str]) -> Bool {
   match words {
     ["LIST" | "FRESH" | "AMEND", ..] => true
     [.., inbound, "NO" | "AFTER", _, "PART", _] => ends_with_date(inbound)
+    [.., inbound, "NO" | "AFTER", _, "PART", _, "COR"] => ends_with_date(inbound)
     [.., inbound, "PART", _] => ends_with_date(inbound)
+    [.., inbound, "PART", _, "COR"] => ends_with_date(inbound)
     else => false
   }
 }
 
 pub fn parse_header(words: [Str]) -> Header? {
-  [keyword, inbound, .., "PART", part] = words else return none
-  (kind, revision) = match (keyword, words[2..words.size - 2]) {
+  is_correction = words is [.., "COR"]
+  name = if is_correction { words[..words.size - 1] } else { words }
+  [keyword, inbound, .., "PART", part] = name else return none
+  (kind, revision) = match (keyword, name[2..name.size - 2]) {
     ("LIST", []) => (Kind.list, 0)
     ("FRESH", ["AFTER", number]) => (Kind.fresh, try parse_number(number))
     ("AMEND", ["NO", number]) => (Kind.amendment, try parse_ordinal(number))
@@ -61,7 +65,7 @@ pub fn parse_header(words: [Str]) -> Header? {
   }
 
   title = Title { inbound: try Flight.parse(inbound), kind, revision }
-  Header { title, number: try parse_ordinal(part) }
+  Header { title, number: try parse_ordinal(part), is_correction }
 }
 
 pub fn fresh_header_line(inbound: Flight, revision: Revision, number: PartNumber) -> Text {

@@ -25,6 +25,7 @@ type State =
 type Draft {
   title: Title,
   part: Part,
+  is_correction: Bool,
   header_line: Int,
   text: Text,  // its words so far, as its check covers them
 }
@@ -69,13 +70,14 @@ fn Reader.open_part(self) -> PartNumber? {
 
 fn Reader.start_message(edit self, words: [Str], line_number: Int) {
   @drop_unfinished()
-  Header { title, number } = message.parse_header(words) else {
+  Header { title, number, is_correction } = message.parse_header(words) else {
     @state = :skipping_damage(none)
     return @report(line_number, none, "the header is garbled")
   }
 
   part = Part { number, is_last: false }
-  @state = :reading(Draft { title, part, header_line: line_number, text: words.join(" ") })
+  text = words.join(" ")
+  @state = :reading(Draft { title, part, is_correction, header_line: line_number, text })
 }
 
 // The caller has set the state that follows if this line ends the message or spoils it.
@@ -85,7 +87,8 @@ fn Reader.continue_message(edit self, take draft: Draft, words: [Str], line_numb
   }
 
   if is_finished {
-    @traffic.messages.push(Message { title: draft.title, part: take draft.part })
+    Draft { title, part, is_correction, .. } = take draft
+    @traffic.messages.push(Message { title, part, is_correction })
   } else {
     @state = :reading(draft)
   }
@@ -101,7 +104,9 @@ fn Reader.report(edit self, line_number: Int, header: Header?, reason: Str) {
   @traffic.damage.push(Damage { line_number, header, reason })
 }
 
-fn Draft.header(self) -> Header { Header { title: @title, number: @part.number } }
+fn Draft.header(self) -> Header {
+  Header { title: @title, number: @part.number, is_correction: @is_correction }
+}
 
 // Returns true if this line ends the message.
 fn Draft.read_line(edit self, words: [Str]) -> Bool {
@@ -129,8 +134,9 @@ fn Draft.read_line(edit self, words: [Str]) -> Bool {
 fn Draft.read_end(edit self, words: [Str]) {
   end = message.parse_end(words) else fail Unreadable { reason: "the end line is garbled" }
   if end.number != @part.number {
-    // Either number may be the garbled one, so only the lower part is sure to exist.
-    @part.number = min(@part.number, end.number)
+    // Either number may be the garbled one, so only the lower part is sure to exist. But a
+    // correction keeps its header's, or it would replace another part and leave its own in use.
+    if not @is_correction { @part.number = min(@part.number, end.number) }
     fail Unreadable { reason: "the end line is another part's" }
   }
 

@@ -1,4 +1,4 @@
-import ./helpers { checked, flight, message, tags_of }
+import ./helpers { checked, correction, flight, message, tags_of }
 
 const good = "LIST EK202/07JAN PART 9\n0176100001\nEND PART 9\n"
 
@@ -93,6 +93,10 @@ test "each message with a garbled header is reported once" {
     "LIST EK202/07JAN NO 1 PART 1",
     "AMEND EK202/07JAN NO 0 PART 1",
     "LIST EK202/07JAN PART 99999999999999999999",
+    "LSIT EK202/07JAN PART 1 COR",
+    "LIST EK202/07JAN PART COR",
+    "LIST EK202/07JAN COR PART 1",
+    "LIST EK202/07JAN PART 1{each("COR", " CORR", " CO", " COR COR", " COR 2", " X COR")}",
   )
   garbled = "{header}\n0176100003\nEND PART 1\n"
   traffic = read_traffic(garbled + garbled + good)
@@ -112,7 +116,7 @@ test "a garbled header is reported even if the message before it has no readable
 test "whatever happens to one byte of such a header, its message is kept or reported" {
   broken = "LIST EK202/07JAN PART 1\n0176100003\n{each("", "EDN PART 1")}\n"
   title = each("LIST EK2/07JAN", "AMEND EK2/07JAN NO 1", "FRESH EK2/07JAN AFTER 1")
-  header = "{title} PART 1"
+  header = "{title} PART 1{each("", " COR")}"
   for position in 0..header.size {
     for byte in " \n/?0AE".bytes {
       var input = concat([broken, header, "\n0176100004\nEND PART 1\n"])
@@ -162,11 +166,41 @@ test "a wrong or malformed check drops its message, and no other" {
   expect traffic.damage[0].reason == reason
 }
 
+test "any header may end with COR, and its message is otherwise read as usual" {
+  plain = each(
+    message("LIST", "1", "ONWARD EK510/08JAN, 0176100001"),
+    message("AMEND NO 1", "1 LAST", "DELETE, 0176100001"),
+    message("FRESH AFTER 1", "2", "FOLLOWS 0176100001, 0176100002"),
+  )
+  sent = correction(plain)
+  usual = read_traffic(plain).messages[0]
+  expect not usual.is_correction
+  expect read_traffic(each(sent, checked(sent), checked(sent).replace(" COR", "\t cor \r")))
+    == Traffic { messages: [Message { ..usual, is_correction: true }] }
+}
+
+test "a check covers the word COR" {
+  gained_or_lost = each(correction(checked(good)), checked(correction(good)).replace(" COR", ""))
+  traffic = read_traffic(gained_or_lost)
+  expect traffic.messages == []
+  expect traffic.damage.map(damage => damage.reason) == ["the check doesn't match"]
+}
+
+test "a dropped correction names the part in its header, whatever its end line says" {
+  ending = each("", "#?#\nEND PART 2", "END PART 2 CHECK 00000", "END PART 1", "END PART 3")
+  traffic = read_traffic("LIST EK202/07JAN PART 2 COR\n0176100001\n{ending}")
+  title = Title { inbound: flight("EK202/07JAN"), kind: :list, revision: 0 }
+  expect traffic.messages == []
+  expect traffic.damage.filter_map(damage => damage.header)
+    == [Header { title, number: 2, is_correction: true }]
+}
+
 fn checked_samples() -> List<Text> {
   [
     message("LIST", "01", "0176100001/003,ONWARD 6E0051/08JAN,0176100007 0176100009"),
     message("FRESH AFTER 12", "2 LAST", "FOLLOWS 0176100002,ONWARD EK600/08JAN,0176100007/25"),
     message("AMEND NO 3", "10 LAST", "DELETE,0176100001,REROUTE EK600/18JAN,0176100002"),
+    correction(message("AMEND NO 3", "2", "DELETE,0176100001")),
   ].map(text => checked(text))
 }
 
