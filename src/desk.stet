@@ -1,7 +1,7 @@
 // Brings every inbound flight's list together, to find the bags expected on each onward flight.
 part proofs/desk
 
-import ./filing { Inboxes, all_dropped, all_messages, file_traffic, is_filed }
+import ./filing { Inboxes, all_dropped, file_traffic, is_filed, standing_messages }
 import ./flight { Flight }
 import ./inbound { BagList, Change, WaitingAmendment }
 import ./message { Revision }
@@ -79,7 +79,7 @@ pub fn Desk.new(traffic: [Traffic]) -> Desk {
 
 pub spec fn Desk.is_built_from(self, traffic: [Traffic]) -> Bool {
   any inboxes: Inboxes {
-    is_filed(inboxes, all_messages(traffic), all_dropped(traffic))
+    is_filed(inboxes, standing_messages(traffic), all_dropped(traffic))
       and are_assembled(@arrivals, inboxes)
   }
 }

@@ -1,4 +1,4 @@
-import ./helpers { flight, message }
+import ./helpers { correction, flight, message }
 import ./reader
 
 fn desk_of(messages: [Text]) -> Desk { Desk(messages.map(text => reader.read_traffic(text))) }
@@ -124,4 +124,72 @@ test "the first waiting amendment is found by inbound flight, and then by number
   ]
   expect waiting_for(each(messages, messages.reversed()))
     == ["1: 11 of EK099/07JAN", "2: 9 of EK202/07JAN", "3: 10 of EK202/07JAN"]
+}
+
+fn only_part(tag: Int) -> Text {
+  message("LIST", "1 LAST", "ONWARD EK510/08JAN, {tag.zero_pad(10)}")
+}
+
+// In either order, and in one file or several.
+fn desk_in_any_order(messages: [Text]) -> Desk {
+  ordered = each(copy messages, messages.reversed())
+  desk_of(each(ordered, [ordered.join("")]))
+}
+
+test "a correction replaces the other copies, even those that come after it" {
+  desk = desk_in_any_order([only_part(1), only_part(2), correction(only_part(3)), only_part(1)])
+  expect desk.bags.keys() == [3]
+  expect desk.is_settled()
+}
+
+test "a correction may be resent another way" {
+  resent = correction(only_part(3)).replace("0003", "0003/1")
+  desk = desk_in_any_order([only_part(1), correction(only_part(3)), resent])
+  expect desk.bags.keys() == [3]
+  expect desk.is_settled()
+}
+
+test "corrections that differ are two versions, and don't bring the replaced copy back" {
+  desk = desk_in_any_order([only_part(1), correction(only_part(2)), correction(only_part(3))])
+  expect desk.bags.is_empty()
+  expect desk.arrivals[0].holdups
+    == ["list: part 1 came in two versions", "list: the last part is missing"]
+}
+
+test "only a good correction makes up for a dropped one" {
+  dropped = correction(message("LIST", "1 LAST", "#?#"))
+  messages: List<Text> = [only_part(1), dropped, only_part(each(1, 2))]
+  desk = desk_in_any_order(messages)
+  expect desk.bags.is_empty()
+  expect desk.arrivals[0].holdups == ["list: part 1 is missing", "list: the last part is missing"]
+
+  mended = desk_in_any_order(messages + [correction(only_part(3))])
+  expect mended.bags.keys() == [3]
+  expect mended.is_settled()
+}
+
+test "a correction replaces no other part, list or amendment" {
+  body = each("", "#?#")
+  other = each(
+    message("LIST", "2", body),
+    message("LIST", "1", body, each("EK203/07JAN", "EK202/08JAN")),
+    message(each("FRESH AFTER 0", "AMEND NO 1"), "1", body),
+  )
+  expect desk_in_any_order([only_part(1), correction(other)]).bags.keys() == [1]
+}
+
+test "a correction says whether its part is the last, but can't withdraw a later one" {
+  (first, second) = (message("LIST", "1", ""), message("LIST", "2 LAST", ""))
+  expect desk_in_any_order([only_part(1), second, correction(first)]).is_settled()
+  expect desk_in_any_order([first, second, correction(only_part(1))]).arrivals[0].holdups
+    == ["list: part 2 is after the last part"]
+}
+
+test "the next part has to follow on from the corrected one" {
+  first = message("FRESH AFTER 0", "1", "ONWARD EK510/08JAN, 0000000001")
+  second = message("FRESH AFTER 0", "2 LAST", "FOLLOWS 0000000001, 0000000009")
+  corrections = [first, second].map(text => correction(text.replace("0001", "0002")))
+  expect desk_in_any_order([first, second, corrections[0]]).arrivals[0].holdups
+    == ["fresh list after 0: part 2 doesn't follow on from part 1"]
+  expect desk_in_any_order([first, second] + corrections).is_settled()
 }

@@ -1,4 +1,4 @@
-// Files each message under its inbound flight and its title.
+// Files each message under its inbound flight and its title, unless a correction has replaced it.
 part proofs/filing
 
 import ./flight { Flight }
@@ -10,42 +10,67 @@ import ./series { Series, Slot, says_all_of, with_copy }
 pub type Inboxes = Map<Flight, Inbox>
 
 pub fn file_traffic(traffic: [Traffic]) -> Inboxes {
-  claim is_filed(result, all_messages(traffic), all_dropped(traffic))
+  claim is_filed(result, standing_messages(traffic), all_dropped(traffic))
 
+  corrected = corrected_parts(traffic)
   var inboxes = Map<Flight, Inbox>()
   for done, batch in traffic {
-    invariant is_filed(inboxes, all_messages(traffic[..done]), all_dropped(traffic[..done]))
+    invariant is_filed(
+      inboxes,
+      standing(all_messages(traffic[..done]), traffic),
+      all_dropped(traffic[..done]),
+    )
 
-    spec messages = all_messages(traffic[..done])
+    spec messages = standing(all_messages(traffic[..done]), traffic)
     spec dropped = all_dropped(traffic[..done])
 
     for at, received in batch.messages {
       // The inboxes hold just what the messages so far say.
-      invariant is_filed(inboxes, messages + batch.messages[..at], dropped)
+      invariant is_filed(inboxes, messages + standing(batch.messages[..at], traffic), dropped)
+
+      is_corrected = corrected.has((received.title, received.part.number))
+      if is_corrected and not received.is_correction { continue }
 
       spec before = inboxes
+      spec filed = messages + standing(batch.messages[..at], traffic)
       file_message(edit inboxes, received)
-      proof message_is_filed(before, inboxes, messages + batch.messages[..at], dropped, received)
+      proof message_is_filed(before, inboxes, filed, dropped, received)
     }
 
     // A dropped message still shows that its part exists, so that's now awaited.
     headers = batch.damage.filter_map(damage => damage.header)
+    spec filed = messages + standing(batch.messages, traffic)
     for at, header in headers {
-      invariant is_filed(inboxes, messages + batch.messages, dropped + headers[..at])
+      invariant is_filed(inboxes, filed, dropped + headers[..at])
 
       spec before = inboxes
       file_header(edit inboxes, header)
-      proof header_is_filed(
-        before,
-        inboxes,
-        messages + batch.messages,
-        dropped + headers[..at],
-        header,
-      )
+      proof header_is_filed(before, inboxes, filed, dropped + headers[..at], header)
     }
   }
 
   inboxes
+}
+
+// These are found before anything is filed, since a correction may overtake the copy that it
+// replaces. One that was dropped still shows that its part was wrong.
+fn corrected_parts(traffic: [Traffic]) -> Set<(Title, PartNumber)> {
+  claim every title: Title, number: PartNumber {
+    result.has((title, number)) == has_correction(traffic, title, number)
+  }
+
+  var parts = Set<(Title, PartNumber)>()
+  for batch in traffic {
+    for received in batch.messages {
+      if received.is_correction { parts.add((received.title, received.part.number)) }
+    }
+
+    for header in batch.damage.filter_map(damage => damage.header) {
+      if header.is_correction { parts.add((header.title, header.number)) }
+    }
+  }
+
+  parts
 }
 
 fn file_message(edit inboxes: Inboxes, received: Message) {
@@ -71,6 +96,23 @@ pub spec fn all_messages(traffic: [Traffic]) -> [Message] {
 // The headers of the messages that were dropped as garbled.
 pub spec fn all_dropped(traffic: [Traffic]) -> [Header] {
   traffic.flat_map(batch => batch.damage.filter_map(damage => damage.header))
+}
+
+// Whether a correction of this part has come, or at least its header.
+pub spec fn has_correction(traffic: [Traffic], title: Title, number: PartNumber) -> Bool {
+  (any one in all_messages(traffic) { one.is_correction and is_copy(one, title, number) })
+    or all_dropped(traffic).has(Header { title, number, is_correction: true })
+}
+
+// The messages that no correction has replaced.
+pub spec fn standing_messages(traffic: [Traffic]) -> [Message] {
+  standing(all_messages(traffic), traffic)
+}
+
+spec fn standing(messages: [Message], traffic: [Traffic]) -> [Message] {
+  messages.filter(
+    one => one.is_correction or not has_correction(traffic, one.title, one.part.number)
+  )
 }
 
 // Each has every message that the other has, in any order, any number of times and in any file.

@@ -27,9 +27,9 @@ proof fn same_messages_same_bags(a: [Traffic], one: Desk, b: [Traffic], other: D
   claim has_same_bags(one, other)
 
   prove every ours: Inboxes, theirs: Inboxes {
-    if is_filed(ours, all_messages(a), all_dropped(a))
+    if is_filed(ours, standing_messages(a), all_dropped(a))
         and are_assembled(one.arrivals, ours)
-        and is_filed(theirs, all_messages(b), all_dropped(b))
+        and is_filed(theirs, standing_messages(b), all_dropped(b))
         and are_assembled(other.arrivals, theirs) {
       has_same_bags(one, other)
     }

@@ -54,8 +54,8 @@ proof fn header_is_filed(
 
 pub proof fn same_messages_same_inboxes(a: [Traffic], b: [Traffic], one: Inboxes, other: Inboxes) {
   require has_same_messages(a, b)
-  require is_filed(one, all_messages(a), all_dropped(a)),
-    is_filed(other, all_messages(b), all_dropped(b))
+  require is_filed(one, standing_messages(a), all_dropped(a)),
+    is_filed(other, standing_messages(b), all_dropped(b))
   claim every flight: Flight { one.has(flight) == other.has(flight) }
   claim every flight, inbox in one { other.get(flight) is some(twin) and inbox.is_like(twin) }
 
@@ -101,7 +101,7 @@ proof fn same_slot(
   number: PartNumber,
 ) {
   require has_same_messages(a, b)
-  require is_slot_for(one, all_messages(a), all_dropped(a), title, number)
-  require is_slot_for(other, all_messages(b), all_dropped(b), title, number)
+  require is_slot_for(one, standing_messages(a), all_dropped(a), title, number)
+  require is_slot_for(other, standing_messages(b), all_dropped(b), title, number)
   claim one == other
 }
