@@ -2,7 +2,7 @@
 // model knows what was sent and what became of it, where the program has to work that out.
 import random
 import ./fresh
-import ./helpers { checked, message }
+import ./helpers { checked, correction, message }
 import ./reader
 import ./reconcile { reconcile }
 import ./scans
@@ -14,7 +14,10 @@ const tag_count = 8
 type Line = heading(word: Text, flight: Text) | tags(first: Int, count: Int)
 type Garbling = bad_line | no_end_line | bad_end_line | bad_header | wrong_check
 type Fate = arrives | lost | garbled(Garbling) | sent_again(Garbling) | reworded | two_versions
-type SentPart { lines: List<Line>, fate: Fate }
+type Sending { lines: List<Line>, fate: Fate }
+
+// A part as it was first sent, and any correction, which has a fate of its own.
+type SentPart { lines: List<Line>, fate: Fate, correction: Sending? = none }
 
 // A list or an amendment. The revision is the number in its title.
 type Document { title: Text, revision: Int, parts: List<SentPart> }
@@ -51,10 +54,20 @@ fn random_fate(edit rng: random.Rng) -> Fate {
   }
 }
 
-fn random_document(edit rng: random.Rng, title: Str, revision: Int) -> Document {
-  parts = List.filled_by(1 + rng.below(4), _ => SentPart {
+fn random_sending(edit rng: random.Rng, title: Str) -> Sending {
+  Sending {
     lines: List.filled_by(rng.below(4), _ => random_line(edit rng, title.starts_with("AMEND"))),
     fate: random_fate(edit rng),
+  }
+}
+
+fn random_document(edit rng: random.Rng, title: Str, revision: Int) -> Document {
+  has_slips = rng.below(3) == 0
+  parts = List.filled_by(1 + rng.below(4), _ => {
+    Sending { lines, fate } = random_sending(edit rng, title)
+    var part = SentPart { lines, fate }
+    if has_slips and rng.below(2) == 0 { part.correction = random_sending(edit rng, title) }
+    part
   })
 
   Document { title, revision, parts }
@@ -86,56 +99,80 @@ fn garbled(text: Str, garbling: Garbling) -> Text {
 }
 
 // A part's lines with every tag in full, and a true FOLLOWS line where there can be one.
-fn reworded(document: Document, index: Int) -> Text {
-  var lines = document.parts[index].lines.map(line => match line {
+fn reworded(document: Document, index: Int, sending: Sending) -> Text {
+  var lines = sending.lines.map(line => match line {
     :heading(word, flight) => "{word} {flight}"
     :tags(first, count) => List.filled_by(count, offset => "017610000{first + offset}").join(" ")
   })
 
   can_follow = document.title.starts_with("FRESH") and index > 0
-  if can_follow and document.parts[index - 1].lines.last() is some(:tags(first, count)) {
+  if can_follow and standing(document.parts[index - 1]).lines.last() is some(:tags(first, count)) {
     lines.insert(0, "FOLLOWS 017610000{first + count - 1}")
   }
 
   lines.join(",")
 }
 
+fn arriving_copies(
+  inbound: Str,
+  document: Document,
+  index: Int,
+  sending: Sending,
+  is_correction: Bool,
+) -> List<Text> {
+  lines = sending.lines.map(line => match line {
+    :heading(word, flight) => "{word} {flight}"
+    :tags(first, count) => "017610000{first}/{count}"
+  })
+
+  number = if index == document.parts.size - 1 { "{index + 1} LAST" } else { "{index + 1}" }
+  var text = message(document.title, number, lines.join(","), inbound)
+  var in_other_words = message(document.title, number, reworded(document, index, sending), inbound)
+  if is_correction {
+    text = correction(text)
+    in_other_words = correction(in_other_words)
+  }
+
+  match sending.fate {
+    :arrives => [text]
+    :lost => []
+    :garbled(garbling) => [garbled(text, garbling)]
+    :sent_again(garbling) => [garbled(text, garbling), text]
+    :reworded => [text, checked(in_other_words)]
+    :two_versions => [text, text.replace("\nEND", "\n0176100009\nEND")]
+  }
+}
+
 fn arriving_messages(inbound: Str, documents: [Document]) -> List<Text> {
   var messages = List<Text>()
   for document in documents {
     for index, part in document.parts {
-      lines = part.lines.map(line => match line {
-        :heading(word, flight) => "{word} {flight}"
-        :tags(first, count) => "017610000{first}/{count}"
-      })
-
-      number = if index == document.parts.size - 1 { "{index + 1} LAST" } else { "{index + 1}" }
-      text = message(document.title, number, lines.join(","), inbound)
-      messages.append(match part.fate {
-        :arrives => [text]
-        :lost => []
-        :garbled(garbling) => [garbled(text, garbling)]
-        :sent_again(garbling) => [garbled(text, garbling), text]
-        :reworded => [
-          text,
-          checked(message(document.title, number, reworded(document, index), inbound)),
-        ]
-        :two_versions => [text, text.replace("\nEND", "\n0176100009\nEND")]
-      })
+      messages.append(arriving_copies(inbound, document, index, first_sending(part), false))
+      if part.correction is some(sending) {
+        messages.append(arriving_copies(inbound, document, index, sending, true))
+      }
     }
   }
 
   messages
 }
 
-fn has_come(part: SentPart) -> Bool { part.fate is :arrives | :sent_again(_) | :reworded }
+fn first_sending(part: SentPart) -> Sending { Sending { lines: part.lines, fate: part.fate } }
+
+fn shows_header(sending: Sending) -> Bool { sending.fate is not (:lost | :garbled(:bad_header)) }
+
+// Once the desk has read a correction's header, nothing counts of what was first sent.
+fn standing(part: SentPart) -> Sending {
+  if part.correction is some(sending) and shows_header(sending) { return sending }
+  first_sending(part)
+}
+
+fn has_come(part: SentPart) -> Bool { standing(part).fate is :arrives | :sent_again(_) | :reworded }
 
 fn is_whole(document: Document) -> Bool { document.parts.all(part => has_come(part)) }
 
 // Whether the desk has seen its title.
-fn is_known(document: Document) -> Bool {
-  document.parts.any(part => part.fate is not (:lost | :garbled(:bad_header)))
-}
+fn is_known(document: Document) -> Bool { document.parts.any(part => shows_header(standing(part))) }
 
 fn model(inbound: Str, sent: Sent) -> Modeled {
   list = sent.lists.last_where(list => is_whole(list))
@@ -163,7 +200,7 @@ fn Modeled.work_in(edit self, inbound: Str, document: Document) {
       continue
     }
 
-    for line in part.lines {
+    for line in standing(part).lines {
       match line {
         :heading(new_word, flight) => {
           word = new_word
@@ -397,7 +434,8 @@ fn quiet_sent(edit rng: random.Rng) -> Sent {
 fn names_tag(document: Document, tag: Int) -> Bool {
   document.parts.any(part => {
     has_come(part)
-      and part.lines.any(line => line is :tags(first, count) and first <= tag < first + count)
+      and standing(part).lines
+        .any(line => line is :tags(first, count) and first <= tag < first + count)
   })
 }
 
