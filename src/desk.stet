@@ -104,6 +104,7 @@ pub proof fn order_and_repeats_are_ignored(a: [Traffic], b: [Traffic]) {
   require filing.has_same_messages(a, b)
   claim if Desk(a) returns one and Desk(b) returns other { has_same_bags(one, other) }
 
+  filing.same_messages_stand(a, b)
   if Desk(a) returns one and Desk(b) returns other { same_messages_same_bags(a, one, b, other) }
 }
 

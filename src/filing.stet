@@ -60,12 +60,22 @@ fn corrected_parts(traffic: [Traffic]) -> Set<(Title, PartNumber)> {
   }
 
   var parts = Set<(Title, PartNumber)>()
-  for batch in traffic {
-    for received in batch.messages {
+  for done, batch in traffic {
+    invariant are_corrected(parts, all_messages(traffic[..done]), all_dropped(traffic[..done]))
+
+    spec messages = all_messages(traffic[..done])
+    spec dropped = all_dropped(traffic[..done])
+
+    for at, received in batch.messages {
+      invariant are_corrected(parts, messages + batch.messages[..at], dropped)
+
       if received.is_correction { parts.add((received.title, received.part.number)) }
     }
 
-    for header in batch.damage.filter_map(damage => damage.header) {
+    headers = batch.damage.filter_map(damage => damage.header)
+    for at, header in headers {
+      invariant are_corrected(parts, messages + batch.messages, dropped + headers[..at])
+
       if header.is_correction { parts.add((header.title, header.number)) }
     }
   }
@@ -119,6 +129,13 @@ spec fn standing(messages: [Message], traffic: [Traffic]) -> [Message] {
 pub spec fn has_same_messages(a: [Traffic], b: [Traffic]) -> Bool {
   (every received: Message {
     all_messages(a).has(received) == all_messages(b).has(received)
+  }) and every header: Header { all_dropped(a).has(header) == all_dropped(b).has(header) }
+}
+
+// The same, leaving out the messages that have been replaced.
+pub spec fn has_same_standing(a: [Traffic], b: [Traffic]) -> Bool {
+  (every received: Message {
+    standing_messages(a).has(received) == standing_messages(b).has(received)
   }) and every header: Header { all_dropped(a).has(header) == all_dropped(b).has(header) }
 }
 

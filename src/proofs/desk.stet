@@ -23,7 +23,7 @@ spec fn has_lists_of(a: Desk, b: Desk) -> Bool {
 }
 
 proof fn same_messages_same_bags(a: [Traffic], one: Desk, b: [Traffic], other: Desk) {
-  require filing.has_same_messages(a, b), one.is_built_from(a), other.is_built_from(b)
+  require filing.has_same_standing(a, b), one.is_built_from(a), other.is_built_from(b)
   claim has_same_bags(one, other)
 
   prove every ours: Inboxes, theirs: Inboxes {

@@ -1,5 +1,17 @@
 part of filing
 
+spec fn are_corrected(
+  parts: Set<(Title, PartNumber)>,
+  messages: [Message],
+  dropped: [Header],
+) -> Bool {
+  every title: Title, number: PartNumber {
+    parts.has((title, number))
+      == ((any one in messages { one.is_correction and is_copy(one, title, number) })
+        or dropped.has(Header { title, number, is_correction: true }))
+  }
+}
+
 spec fn adds_title(before: Inboxes, after: Inboxes, title: Title) -> Bool {
   (every flight: Flight {
     after.has(flight) == (before.has(flight) or flight == title.inbound)
@@ -52,8 +64,17 @@ proof fn header_is_filed(
   claim is_filed(after, messages, dropped + [header])
 }
 
-pub proof fn same_messages_same_inboxes(a: [Traffic], b: [Traffic], one: Inboxes, other: Inboxes) {
+pub proof fn same_messages_stand(a: [Traffic], b: [Traffic]) {
   require has_same_messages(a, b)
+  claim has_same_standing(a, b)
+
+  prove every title: Title, number: PartNumber {
+    has_correction(a, title, number) == has_correction(b, title, number)
+  }
+}
+
+pub proof fn same_messages_same_inboxes(a: [Traffic], b: [Traffic], one: Inboxes, other: Inboxes) {
+  require has_same_standing(a, b)
   require is_filed(one, standing_messages(a), all_dropped(a)),
     is_filed(other, standing_messages(b), all_dropped(b))
   claim every flight: Flight { one.has(flight) == other.has(flight) }
@@ -100,7 +121,7 @@ proof fn same_slot(
   title: Title,
   number: PartNumber,
 ) {
-  require has_same_messages(a, b)
+  require has_same_standing(a, b)
   require is_slot_for(one, standing_messages(a), all_dropped(a), title, number)
   require is_slot_for(other, standing_messages(b), all_dropped(b), title, number)
   claim one == other
