@@ -4,7 +4,7 @@ part proofs/desk
 import ./filing { Inboxes, all_dropped, file_traffic, is_filed, standing_messages }
 import ./flight { Flight }
 import ./inbound { BagList, Change, WaitingAmendment }
-import ./message { Revision }
+import ./message { PartNumber, Revision, Title }
 import ./reader { Traffic }
 import ./tags { Tag }
 
@@ -105,6 +105,22 @@ pub proof fn order_and_repeats_are_ignored(a: [Traffic], b: [Traffic]) {
   claim if Desk(a) returns one and Desk(b) returns other { has_same_bags(one, other) }
 
   filing.same_messages_stand(a, b)
+  if Desk(a) returns one and Desk(b) returns other { same_messages_same_bags(a, one, b, other) }
+}
+
+// Once a part is corrected, its copies without COR make no difference to the bags, whatever they
+// say.
+pub proof fn replaced_copies_are_ignored(
+  a: [Traffic],
+  b: [Traffic],
+  title: Title,
+  number: PartNumber,
+) {
+  require filing.has_correction(a, title, number)
+  require filing.differ_only_in_plain_copies(a, b, title, number)
+  claim if Desk(a) returns one and Desk(b) returns other { has_same_bags(one, other) }
+
+  filing.replaced_copies_never_stand(a, b, title, number)
   if Desk(a) returns one and Desk(b) returns other { same_messages_same_bags(a, one, b, other) }
 }
 

@@ -12,6 +12,12 @@ pub type Inboxes = Map<Flight, Inbox>
 pub fn file_traffic(traffic: [Traffic]) -> Inboxes {
   claim is_filed(result, standing_messages(traffic), all_dropped(traffic))
 
+  // With no correction, every message counts.
+  claim if (every one in all_messages(traffic) { not one.is_correction })
+      and (every header in all_dropped(traffic) { not header.is_correction }) {
+    is_filed(result, all_messages(traffic), all_dropped(traffic))
+  }
+
   corrected = corrected_parts(traffic)
   var inboxes = Map<Flight, Inbox>()
   for done, batch in traffic {
@@ -99,6 +105,48 @@ fn file_header(edit inboxes: Inboxes, header: Header) {
     .receive_garbled(header.number)
 }
 
+// Whatever else has come, only another correction of its part can keep a correction from being
+// used.
+pub proof fn correction_is_its_part(traffic: [Traffic], inboxes: Inboxes, correction: Message) {
+  require is_filed(inboxes, standing_messages(traffic), all_dropped(traffic))
+  require correction.is_correction, all_messages(traffic).has(correction)
+  require every other in all_messages(traffic) {
+    if other.is_correction and is_copy(other, correction.title, correction.part.number) {
+      says_all_of(correction.part, other.part)
+    }
+  }
+
+  claim slot_of(inboxes, correction.title, correction.part.number) == :received(correction.part)
+}
+
+pub proof fn dropped_correction_is_awaited(traffic: [Traffic], inboxes: Inboxes, header: Header) {
+  require is_filed(inboxes, standing_messages(traffic), all_dropped(traffic))
+  require header.is_correction, all_dropped(traffic).has(header)
+  require every one in all_messages(traffic) {
+    not (one.is_correction and is_copy(one, header.title, header.number))
+  }
+
+  claim slot_of(inboxes, header.title, header.number) == :garbled
+}
+
+// Every copy counts of a part that has no correction of its own.
+pub proof fn other_parts_are_left_alone(
+  traffic: [Traffic],
+  inboxes: Inboxes,
+  title: Title,
+  number: PartNumber,
+) {
+  require is_filed(inboxes, standing_messages(traffic), all_dropped(traffic))
+  require not has_correction(traffic, title, number)
+  claim is_slot_for(
+    slot_of(inboxes, title, number),
+    all_messages(traffic),
+    all_dropped(traffic),
+    title,
+    number,
+  )
+}
+
 pub spec fn all_messages(traffic: [Traffic]) -> [Message] {
   traffic.flat_map(batch => batch.messages)
 }
@@ -136,6 +184,19 @@ pub spec fn has_same_messages(a: [Traffic], b: [Traffic]) -> Bool {
 pub spec fn has_same_standing(a: [Traffic], b: [Traffic]) -> Bool {
   (every received: Message {
     standing_messages(a).has(received) == standing_messages(b).has(received)
+  }) and every header: Header { all_dropped(a).has(header) == all_dropped(b).has(header) }
+}
+
+// They have the same messages, apart from readable copies of this part that aren't corrections.
+pub spec fn differ_only_in_plain_copies(
+  a: [Traffic],
+  b: [Traffic],
+  title: Title,
+  number: PartNumber,
+) -> Bool {
+  (every one: Message {
+    (is_copy(one, title, number) and not one.is_correction)
+      or all_messages(a).has(one) == all_messages(b).has(one)
   }) and every header: Header { all_dropped(a).has(header) == all_dropped(b).has(header) }
 }
 

@@ -73,6 +73,20 @@ pub proof fn same_messages_stand(a: [Traffic], b: [Traffic]) {
   }
 }
 
+pub proof fn replaced_copies_never_stand(
+  a: [Traffic],
+  b: [Traffic],
+  title: Title,
+  number: PartNumber,
+) {
+  require has_correction(a, title, number), differ_only_in_plain_copies(a, b, title, number)
+  claim has_same_standing(a, b)
+
+  prove every other: Title, part: PartNumber {
+    has_correction(a, other, part) == has_correction(b, other, part)
+  }
+}
+
 pub proof fn same_messages_same_inboxes(a: [Traffic], b: [Traffic], one: Inboxes, other: Inboxes) {
   require has_same_standing(a, b)
   require is_filed(one, standing_messages(a), all_dropped(a)),
