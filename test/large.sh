@@ -31,6 +31,16 @@ awk '/^EK/ { flight = substr($1, 1, length($1) - 1) } /^  0/ { print "LOAD", fli
 "$PROGRAM" reconcile --scans scans traffic > reconciled
 test "$(grep -c '^EK.*: clear, 5,800 of 5,800 loaded$' reconciled)" = 50
 
+# Every part comes with the wrong tags and flights, both before and after its correction.
+sed -e 's/^0/1/' -e 's/^ONWARD EK/ONWARD FZ/' traffic > wrong
+sed -e '/^LIST/s/$/ COR/' -e '/^AMEND/s/$/ COR/' traffic > corrections
+"$PROGRAM" show wrong corrections wrong > corrected
+cmp shown corrected
+"$PROGRAM" issue wrong corrections wrong > corrected
+cmp fresh corrected
+"$PROGRAM" reconcile --scans scans wrong corrections wrong > corrected
+cmp reconciled corrected
+
 # All of the input is read, from a file or a pipe: an amendment after 20 MB of blank lines applies.
 {
   printf 'LIST EK202/07JAN PART 1\nONWARD EK510/08JAN\n0176100001\nEND LAST PART 1\n'
