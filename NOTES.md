@@ -28,7 +28,7 @@
     a line.
 12. Scans never change which bags are expected.
 13. No bag or heading is ever taken from a copy that a correction has replaced.
-14. Traffic with no correction gets the answers that it would if there were no such thing.
+14. Traffic with no correction gets the same answers as it did before corrections were added.
 
 ## Other rules
 - A list is known by its inbound flight and date. Dates have no year, and a tag is one bag throughout

@@ -67,6 +67,7 @@ A message has a header, then lines of headings or tags, and then an end line.
 | `LIST EK202/07JAN PART 1` | Begins a part of that inbound flight's list. |
 | `AMEND EK202/07JAN NO 3 PART 1` | Begins a part of its third amendment. They're numbered from 1. |
 | `FRESH EK202/07JAN AFTER 3 PART 1` | Begins a part of a list that includes amendments 1 to 3. Later ones apply to it. |
+| `LIST EK202/07JAN PART 2 COR` | Any header may end with `COR`, which marks a correction. Any other word there garbles it. |
 | `FOLLOWS 0176100020` | Straight after the header of a fresh list's later part, names the tag that the part before it ends with. `issue` always writes it, and a part without it isn't checked. |
 | `ONWARD EK510/08JAN` | In a list, the tags that follow go on that flight. |
 | `ADD EK510/08JAN`, `DELETE`, `REROUTE EK510/08JAN` | In an amendment, what to do with the tags that follow. |
@@ -84,6 +85,30 @@ taken out of the input.
 Copies of a part are one version if they differ only in how the same tags, in the same order, are
 grouped into ranges, in their checks, or in one lacking `FOLLOWS`. A `FOLLOWS` line in any copy
 counts. Any other difference makes two versions, and neither is used.
+
+## Corrections
+To mend a slip, a station sends the whole part again, with `COR` at the end of its header. With this
+beside traffic.txt, 0176100021 is expected in place of 0176100020:
+
+    LIST EK202/07JAN PART 2 COR
+    0176100003 0176100021
+    END LAST PART 2
+
+A correction replaces every copy of that part that lacks `COR`, even if they came in two versions,
+and whether they come before or after it. Their tags, headings and `FOLLOWS` lines no longer count,
+nor whether they were last. With no other copy, a correction is simply that part. All three commands
+work from the corrected parts, with no remark, and `issue` never writes `COR`.
+
+- A correction replaces no other part, list or amendment. So a fresh list that was issued with the
+  slip in it is then reported as differing, and needs correcting too.
+- A check covers the word `COR`. A correction that's garbled or wrongly checked is dropped and
+  reported. If its header is readable, its part counts as missing until a good correction comes.
+- **A part can be corrected only once.** Messages come in any order, so nothing says which of two
+  corrections is later. Two that differ are two versions, and neither is used until the wrong one is
+  taken out of the input. A dropped correction beside a good one is taken for a bad copy of it.
+- A correction whose header is unreadable, or has lost its `COR`, replaces nothing. One whose header
+  is damaged so as to name another part counts against that part, even if its check is wrong, and has
+  to be taken out of the input.
 
 ## Checks
 Take the message's words from its header up to but excluding `CHECK`, as written, in capitals, joined
@@ -110,8 +135,8 @@ line under `Lists`:
 
     fresh list after 0 changes 0176100003 from EK510/08JAN to unlisted
 
-`show` then exits with 1, and `issue` refuses that list, until the wrong messages are taken out of
-the input.
+`show` then exits with 1, and `issue` refuses that list, until the wrong messages are corrected or
+taken out of the input.
 
 ## Reconciling
 SCANS is a file in time order. Each line has `LOAD` or `OFFLOAD`, a flight, and one or more tags or
@@ -174,6 +199,7 @@ A disputed bag, a skipped tag or a garbled message that's been replaced isn't ou
 The proofs begin with the messages and scans as they were read. They end with each flight's set of
 bags for `show`, with the messages' text for `issue`, and with each flight's status, counts and bags
 that have lines for `reconcile`. They say nothing of a run that panics or runs out of memory.
+Below, a copy that a correction has replaced doesn't count as having come.
 
 Proved for every input:
 - No bag is expected on two onward flights. A flight's bags are exactly those that some list names
@@ -200,6 +226,10 @@ Proved for every input:
 - The same tags in the same order are held the same way, whatever ranges they came in. Resending a
   part in the same version changes no tag or heading of its list or amendment, nor whether that's
   complete, unless the `FOLLOWS` line shows a break.
+- Once a correction's header has been read, the copies of its part that lack `COR` make no difference
+  to which bags there are, where they come from or which flights they're listed for.
+- A good correction is used as its part, unless another correction of that part differs. If only
+  dropped ones have come, the part is missing. Every copy of a part with no correction still counts.
 - The order of the messages that were read, and repeats of them, make no difference to which bags
   there are, where they come from or which flights they're listed for.
 - A bag is aboard a flight exactly when it was loaded there, and hasn't since been offloaded from it
@@ -218,7 +248,7 @@ reader drops such a message as garbled, which is only tested.
 
 Only tested:
 - Reading text into messages, apart from ranges, and noticing that one is garbled. That includes
-  gathering the words for its check, and dropping it if the check is wrong.
+  reading `COR`, gathering the words for its check, and dropping it if the check is wrong.
 - Reading scans, apart from ranges, and dropping a line that isn't one.
 - Otherwise, which of the table's lines a bag gets and what that names. Also the order of blocks and
   lines, and what the `Outstanding` block says.
@@ -231,7 +261,7 @@ Only tested:
 
 The bags shown, each list's state and changes, and whether anything needs attention are also compared
 with a separate model. Its traffic has fresh lists, and parts that are lost, garbled, wrongly checked,
-sent again, reworded, sent in two versions, repeated and shuffled. So is the whole of `reconcile`'s
-report, with stray and garbled scans, except that an outstanding list's lines are taken from `show`.
-Scripts run 300,000 bags and 20 MB of blank lines through each command, and issue a million bags at a
-limit of 150.
+sent again, reworded, sent in two versions, repeated and shuffled, and corrections that fare likewise.
+So is the whole of `reconcile`'s report, with stray and garbled scans, except that an outstanding
+list's lines are taken from `show`. Scripts run 300,000 bags, 20,000 corrections and 20 MB of blank
+lines through each command, and issue a million bags at a limit of 150.
