@@ -199,49 +199,70 @@ A disputed bag, a skipped tag or a garbled message that's been replaced isn't ou
 The proofs begin with the messages and scans as they were read. They end with each flight's set of
 bags for `show`, with the messages' text for `issue`, and with each flight's status, counts and bags
 that have lines for `reconcile`. They say nothing of a run that panics or runs out of memory.
-Below, a copy that a correction has replaced doesn't count as having come.
 
-Proved for every input:
-- No bag is expected on two onward flights. A flight's bags are exactly those that some list names
-  for it and no list names for another.
-- Each tag of a part that has come gets the nearest heading above it, even from an earlier part, but
-  never across a part that's missing or came in two versions, nor into one that doesn't follow on
-  or is after the last. With no heading, it gets no flight from there.
+Two things limit the rules below:
+- **Only one list is in use for each inbound flight.** It's the latest complete one, original or
+  fresh, or else the latest of which a part has come. A bag is *listed* for a flight if a list in use,
+  as amended, names that flight for it. What other lists say doesn't count.
+- **A complete fresh list is trusted over what it replaces.** If the earlier list or one of its
+  amendments is incomplete, even because of a correction, the two aren't compared. The correction then
+  has no effect, nothing is outstanding for it, and a flight can be clear with the wrong bags.
+
+A copy that a correction has replaced doesn't count as having come. These are proved for every input.
+
+Bags and headings:
+- No bag is expected on two onward flights. A flight's bags are exactly those that are listed for it
+  and for no other.
+- Each tag gets the nearest heading above it, even from an earlier part. With no heading, it gets no
+  flight from there.
+- A heading never carries across a part that's missing or came in two versions, out of a part that's
+  marked `LAST`, or into one whose `FOLLOWS` line doesn't fit. It does carry from one surplus part to
+  the next, after the last, though that list is incomplete.
 - A range is read with the tag and count that are written, and expands to exactly that many
   consecutive tags. Abbreviating tags loses and invents none, and a range reads back as it's written.
+
+Lists and amendments:
 - A list or an amendment is complete exactly when its last part and all those before it have come,
   in one version, no other has come even garbled, and each `FOLLOWS` line names the tag that the
-  part before ends with. The latest complete list is the one that's amended.
-- No amendment is applied until its list is complete. Then they're applied in order, up to the first
-  that hasn't come whole, and each bag ends up as their headings say.
-- A list counts as up to date exactly when it's complete and includes every amendment that's known
-  of, whether from a part of that amendment or from a fresh list's header.
-- A fresh list is compared with the list that's described above. Its changes are exactly the bags that
-  differ, each with its flights in both lists.
-- A fresh list's messages are numbered from 1, spell out the same bags on the same flights, end with
-  the check of their own text, and are within the limit. A list is refused if it isn't up to date, has
-  an unassigned or disputed bag, or differs from the list that it's compared with. Any other is issued
-  if the limit is at least 172, or 150 for a list of up to a million bags.
-- Two texts that differ in just one digit have different checks.
-- The same tags in the same order are held the same way, whatever ranges they came in. Resending a
-  part in the same version changes no tag or heading of its list or amendment, nor whether that's
-  complete, unless the `FOLLOWS` line shows a break.
-- Once a correction's header has been read, the copies of its part that lack `COR` make no difference
-  to which bags there are, where they come from or which flights they're listed for.
-- A good correction is used as its part, unless another correction of that part differs. If only
-  dropped ones have come, the part is missing. Every copy of a part with no correction still counts.
+  part before ends with.
+- The latest complete list is the one that's amended. Until there is one, amendments wait. They're
+  applied in order, up to the first that hasn't come whole, and each bag ends up as their headings say.
+- A list is up to date exactly when it's complete and includes every amendment that's known of,
+  whether from a part of that amendment or from a fresh list's header.
+
+Fresh lists and checks:
+- A fresh list is compared as "A fresh list that differs" describes. Its changes are exactly the bags
+  that differ, each with its flights in both lists.
+- The messages that `issue` writes for a list are numbered from 1, spell out the same bags on the same
+  flights, end with the check of their own text, and are within the limit.
+- A list is refused if it isn't up to date, has an unassigned or disputed bag, or differs from the
+  list that it's compared with. Any other is issued if the limit is at least 172, or 150 for a list of
+  up to a million bags.
+- Changing one digit of a text to another always changes its check.
+
+Resends and corrections:
 - The order of the messages that were read, and repeats of them, make no difference to which bags
   there are, where they come from or which flights they're listed for.
+- Once a correction's header has been read, the copies of its part that lack `COR` make no such
+  difference either.
+- A good correction is used as its part, unless another correction of that part differs. If only
+  dropped ones have come, the part is missing. Every copy of a part with no correction still counts.
+- How a part's tags are grouped into ranges makes no difference, so long as their order is the same.
+- Resending a part in the same version changes no tag or heading of its list or amendment, nor whether
+  that's complete, unless its `FOLLOWS` line doesn't fit.
+
+Reconciling:
 - A bag is aboard a flight exactly when it was loaded there, and hasn't since been offloaded from it
   or loaded on another. So no bag is aboard two flights.
 - A clear flight has aboard exactly the bags that `show` expects there, and nothing is outstanding.
   A flight is held exactly when it has a line, and any other is clear unless something is outstanding.
-- A flight gets a block exactly when a bag is listed for it or aboard it, and `--onward` names no
-  other. Each such bag has a line, unless it's expected there, aboard and named by no waiting
-  amendment, and no other bag has one. The counts are of the bags that `show` expects there, whatever
-  was scanned, and of those of them that are aboard.
-- A line says to offload a bag only if it's aboard that flight, no list names the flight for it, and
-  no waiting amendment names it.
+- A flight gets a block exactly when a bag is listed for it or aboard it, unless `--onward` names
+  another. Only those bags get lines there. Each gets one unless it's expected there, aboard, and
+  named by no waiting amendment.
+- A flight's counts are of the bags that `show` expects there, whatever was scanned, and of those of
+  them that are aboard.
+- A line says to offload a bag only if it's aboard that flight, isn't listed for it, and is named by
+  no waiting amendment. It can say so while a list is still outstanding.
 
 Checked on every run: a list that held a `DELETE` or `REROUTE` heading would stop the program. The
 reader drops such a message as garbled, which is only tested.
