@@ -855,3 +855,45 @@ test "a fresh list that was issued before a correction is reported as differing"
     expect result.stdout.ends_with(changes)
   })
 }
+
+fn two_bags() -> Text {
+  message("LIST", "1 LAST", "ONWARD EK510/08JAN, 0176100001/2")
+}
+
+fn two_bags_issued() -> Text {
+  checked(message("FRESH AFTER 0", "1 LAST", "ONWARD EK510/08JAN, 0176100001/2"))
+}
+
+test "a fresh list doesn't hide a correction that leaves its list incomplete" with scenarios {
+  moved = correction(two_bags().replace("EK510", "EK600"))
+  (corrections, fault) = each(
+    (moved.replace("LAST ", ""), ""),
+    (moved.replace("ONWARD", "ONWRAD"), "    list: part 1 is missing\n"),
+    (moved + moved.replace("/2", "/3"), "    list: part 1 came in two versions\n"),
+  )
+
+  stdout = "EK510/08JAN: provisional, 2 of 2 loaded\n\nOutstanding\n  EK202/07JAN: complete\n"
+    + "{fault}    list: the last part is missing\n"
+  input = two_bags() + two_bags_issued() + corrections
+  with_tool(() => {
+    write_file("scans.txt", "LOAD EK510/08JAN 0176100001/2\n")
+    result = run_command("reconcile --scans scans.txt", input: input)
+    expect (result.exit_code, result.stdout) == (1, stdout)
+    expect run_command("show", input: input).exit_code == 1
+  })
+}
+
+test "a list with a dropped correction isn't issued again from its fresh list" with scenarios {
+  input = message("LIST", "1", "ONWARD EK510/08JAN, 0176100001/2")
+    + message("LIST", "2 LAST", "0176100003")
+    + checked(message("FRESH AFTER 0", "1 LAST", "ONWARD EK510/08JAN, 0176100001/3"))
+    + correction(message("LIST", "2 LAST", "01761X0004"))
+  stderr = """
+    baglist: -:13: message dropped: a tag has ten digits
+    baglist: EK202/07JAN isn't issued: list: part 2 is missing; list: the last part is missing
+
+    """
+  with_tool(() => {
+    expect run_command("issue", input: input) == CommandResult { exit_code: 1, stderr }
+  })
+}
