@@ -1,4 +1,4 @@
-import ./helpers { flight, message }
+import ./helpers { correction, flight, message }
 import ./reader
 import ./scans
 
@@ -66,4 +66,53 @@ test "only the flight that's wanted decides whether all is clear" {
   unknown = reconciled("", both_loaded, flight("EK600/09JAN"))
   expect unknown.blocks.is_empty()
   expect not unknown.is_clear()
+}
+
+// A station's lists and amendments, which all agree: amendment n adds bag n to the original's
+// bag 0.
+fn agreeing_documents() -> List<(Text, Text)> {
+  var documents: List<(Text, Text)> = [("LIST", "ONWARD EK510/08JAN, 0000000000")]
+  for n in 0..=2 {
+    if n > 0 {
+      documents.push(("AMEND NO {n}", "ADD EK510/08JAN, 000000000{n}"))
+    }
+
+    documents.push(("FRESH AFTER {n}", "ONWARD EK510/08JAN, 0000000000/{n + 1}"))
+  }
+
+  documents
+}
+
+// Whether the flight is clear once just the bags that `show` expects have been loaded.
+fn can_be_cleared(input: Str) -> Bool {
+  traffic = [reader.read_traffic(input)]
+  scanned = Desk(traffic).bags.keys().map(tag => "LOAD EK510/08JAN {tag.zero_pad(10)}\n")
+  reconcile(traffic, scans.read_scans(scanned.join("")), none).is_clear()
+}
+
+test "no flight is clear without a bag that a correction adds, whatever else has come" {
+  documents = agreeing_documents()
+  (title, body) = each(documents)
+  sent = correction(message(title, "1 LAST", "{body} 0000000099"))
+  corrections = each(
+    sent.replace("LAST", ""),
+    sent.replace("PART 1", "PART 2"),
+    sent.replace("0099", "00?9"),
+    sent.replace("END", "EDN"),
+    "{sent.trim_end()} CHECK 99999\n",
+    sent + sent.replace("0099", "0099/2"),
+    sent + message(title, "2", ""),
+  )
+
+  for arrived in 0..1 << documents.size {
+    var input = copy corrections
+    for at, (other_title, other_body) in documents {
+      if (arrived >> at) % 2 == 1 { input.add(message(other_title, "1 LAST", other_body)) }
+    }
+
+    if can_be_cleared(input) { expect Desk([reader.read_traffic(input)]).bags.has(99) }
+  }
+
+  // Only the correction is in the way.
+  expect can_be_cleared(documents.map(((name, lines)) => message(name, "1 LAST", lines)).join(""))
 }

@@ -174,6 +174,10 @@ fn is_whole(document: Document) -> Bool { document.parts.all(part => has_come(pa
 // Whether the desk has seen its title.
 fn is_known(document: Document) -> Bool { document.parts.any(part => shows_header(standing(part))) }
 
+fn is_corrected(document: Document) -> Bool {
+  document.parts.any(part => part.correction is some(sending) and shows_header(sending))
+}
+
 fn model(inbound: Str, sent: Sent) -> Modeled {
   list = sent.lists.last_where(list => is_whole(list))
     else sent.lists.last_where(list => list.parts.any(part => has_come(part)))
@@ -255,7 +259,8 @@ fn model_side(inbound: Str, documents: [Document], tag: Int) -> Text {
 
 fn is_waiting(sent: Sent, modeled: Modeled) -> Bool {
   (sent.lists + sent.amendments).any(document => {
-    is_known(document) and (not modeled.is_complete or document.revision > modeled.revision)
+    (is_known(document) and (not modeled.is_complete or document.revision > modeled.revision))
+      or (is_corrected(document) and not is_whole(document))
   })
 }
 
