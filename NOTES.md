@@ -1,12 +1,5 @@
 # Notes
 
-## Open questions
-- **Should a second, different correction of a part replace the first?** The ticket calls a correction
-  the station's latest word, but only the order of arrival could say which of two is later, and rule 6
-  forbids using that. So they're two versions, and the wrong one has to be taken out of the input. For
-  the same reason, a garbled correction beside a good one is taken for a bad copy of it, though it may
-  be a second one. Numbering corrections, as in `COR 2`, would settle both.
-
 ## Rules that must always hold
 1. No bag is expected on two onward flights.
 2. A heading applies to the tags after it, even in the next part, but never across a missing part.
@@ -44,8 +37,6 @@
 - A correction replaces every copy of its part that lacks `COR`, even one that arrives after it.
 - A correction can't withdraw a part. If it makes its own part the last, any later part that has come
   is after the last. The next part's `FOLLOWS` line has to fit the corrected part.
-- A part whose correction was dropped is like any other missing part, so it holds nothing up if a
-  complete list stands for its list or amendment.
 - A `FOLLOWS` line shows a break if the part before ends with a heading, whatever tag is above that.
 - A part numbered after the last one makes its list or amendment incomplete, even if it's garbled.
 - A bag that's unassigned in one place and under a heading in another takes that heading's flight.
@@ -59,7 +50,8 @@
 - A fresh list's changes are reported even if a later amendment undoes them. `issue` names the first
   and counts the rest, ahead of any other reason to refuse. What was skipped by the amendments that a
   fresh list includes isn't reported.
-- An incomplete fresh list holds nothing up if the amendments that it includes have all been applied.
+- An incomplete list or amendment holds nothing up if the list in use is complete and has been brought
+  to its number. But one that has a correction, even a dropped one, always gets its remarks.
 - Each part of a fresh list repeats the heading that it begins under.
 - The limit includes the check, and counts a line's end as one character, so leave room if the
   circuit sends CR LF.

@@ -92,17 +92,17 @@ fn corrected_parts(traffic: [Traffic]) -> Set<(Title, PartNumber)> {
 fn file_message(edit inboxes: Inboxes, received: Message) {
   claim adds_message(old inboxes, inboxes, received)
 
-  inboxes.get_or_insert(received.title.inbound, Inbox {})
-    .series(received.title)
-    .receive(received.part)
+  edit series = inboxes.get_or_insert(received.title.inbound, Inbox {}).series(received.title)
+  series.receive(received.part)
+  if received.is_correction { series.note_correction() }
 }
 
 fn file_header(edit inboxes: Inboxes, header: Header) {
   claim adds_header(old inboxes, inboxes, header)
 
-  inboxes.get_or_insert(header.title.inbound, Inbox {})
-    .series(header.title)
-    .receive_garbled(header.number)
+  edit series = inboxes.get_or_insert(header.title.inbound, Inbox {}).series(header.title)
+  series.receive_garbled(header.number)
+  if header.is_correction { series.note_correction() }
 }
 
 // Whatever else has come, only another correction of its part can keep a correction from being

@@ -271,7 +271,8 @@ fn BagList.amend(edit self, number: Revision, amendment: Series) {
   @revision = number
 }
 
-// Says what `list`, which was assembled from this inbox, still needs to be up to date.
+// Says what `list`, which was assembled from this inbox, still needs to be up to date. It stands
+// for what it includes, but not for a correction, which may have been sent since.
 pub fn Inbox.holdups(self, list: BagList) -> List<Text> {
   proved require @is_source_of(list)
   claim result.is_empty() == @is_all_in(list)
@@ -285,9 +286,15 @@ pub fn Inbox.holdups(self, list: BagList) -> List<Text> {
       == (editions.size > 0
         and every i in 0..at { list.is_complete and editions[i].revision <= list.revision })
 
-    if list.is_complete and edition.revision <= list.revision { continue }
+    is_included = list.is_complete and edition.revision <= list.revision
+    if is_included and not @lists[edition].is_corrected { continue }
     name = if edition.is_fresh { "fresh list after {edition.revision}" } else { "list" }
     for fault in @lists[edition].faults() { holdups.push("{name}: {fault}") }
+  }
+
+  for number in @amendments.keys().sorted() {
+    if number > list.revision or not @amendments[number].is_corrected { continue }
+    for fault in @amendments[number].faults() { holdups.push("amendment {number}: {fault}") }
   }
 
   var previous = list.revision
@@ -334,11 +341,14 @@ pub spec fn Inbox.has_waiting(self, list: BagList, waiting: [WaitingAmendment]) 
     }
 }
 
-// Whether the list is complete, and includes every list and amendment that's known of.
+// Whether the list is complete, and includes every list and amendment that's known of. Those that
+// have a correction have to be complete themselves.
 pub spec fn Inbox.is_all_in(self, list: BagList) -> Bool {
   list.is_complete
     and (every edition, _ in @lists { edition.revision <= list.revision })
-    and every number, _ in @amendments { number <= list.revision }
+    and (every number, _ in @amendments { number <= list.revision })
+    and (every _, series in @lists { series.is_complete() or not series.is_corrected })
+    and every _, series in @amendments { series.is_complete() or not series.is_corrected }
 }
 
 // The list is complete if any has come whole, and it's no older than those that have.

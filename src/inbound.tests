@@ -1,4 +1,4 @@
-import ./helpers { message }
+import ./helpers { correction, message }
 import ./reader
 
 fn part_1() -> Text { message("LIST", "1", "ONWARD EK510/08JAN, 0000000001") }
@@ -13,6 +13,7 @@ fn inbox_of(messages: [Text]) -> Inbox {
   var inbox = Inbox {}
   for received in reader.read_traffic(messages.join("")).messages {
     inbox.series(received.title).receive(received.part)
+    if received.is_correction { inbox.series(received.title).note_correction() }
   }
 
   inbox
@@ -79,6 +80,16 @@ test "an incomplete fresh list doesn't replace a complete list" {
   expect outcome([part_1(), part_2(), fresh])
     == ["1 [EK510/08JAN]", "2 [EK510/08JAN]", "fresh list after 1: part 1 is missing"]
   expect outcome([part_1(), part_2(), fresh, delete_1()]) == ["2 [EK510/08JAN]"]
+}
+
+test "whatever is incomplete and has a correction is awaited, even if the list includes it" {
+  fresh = message("FRESH AFTER 2", "1 LAST", "")
+  others = ["AMEND NO 4", "AMEND NO 2", "FRESH AFTER 1", "LIST"].map(t => message(t, "1", ""))
+  later: List<Text> = ["amendment 3 is missing", "amendment 4: the last part is missing"]
+  expect outcome(others + [fresh]) == later
+  expect outcome(others.map(text => correction(text)) + [fresh])
+    == ["list", "fresh list after 1", "amendment 2"].map(name => "{name}: the last part is missing")
+      + later
 }
 
 test "a fresh list after no amendments replaces the original" {

@@ -8,7 +8,10 @@ import ./tags { Range, Tag }
 // one that has only come garbled.
 pub type Slot = received(Part) | two_versions | garbled
 
-pub type Series { pub readonly slots: Map<PartNumber, Slot> = Map() }
+pub type Series {
+  pub readonly slots: Map<PartNumber, Slot> = Map(),
+  pub readonly is_corrected: Bool = false,  // whether any part has a correction, even a dropped one
+}
   claim every number, slot in @slots {
     if slot is :received(part) { part.number == number }
   }
@@ -99,6 +102,8 @@ pub fn Series.receive_garbled(edit self, number: PartNumber) {
 
   if not @slots.has(number) { @slots[number] = :garbled }
 }
+
+pub fn Series.note_correction(edit self) { @is_corrected = true }
 
 // The last part has come, and so has every part before it, in one version, and no other. Each
 // takes up where the one before it left off.
