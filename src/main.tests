@@ -897,3 +897,54 @@ test "a list with a dropped correction isn't issued again from its fresh list" w
     expect run_command("issue", input: input) == CommandResult { exit_code: 1, stderr }
   })
 }
+
+fn issued_after_1() -> Text {
+  body = "ONWARD EK510/08JAN, 0176100001/2, ONWARD EK700/08JAN, 0176100009"
+  checked(message("FRESH AFTER 1", "1 LAST", body))
+}
+
+test "a corrected fresh list is compared with a later one, as well as the original" with scenarios {
+  input = two_bags()
+    + two_bags_issued()
+    + message("AMEND NO 1", "1 LAST", "ADD EK700/08JAN, 0176100009")
+    + issued_after_1()
+    + correction(message("FRESH AFTER 0", "1 LAST", "ONWARD EK600/08JAN, 0176100001/2"))
+  stdout = """
+    EK510/08JAN: provisional, 2 of 2 loaded
+
+    Outstanding
+      EK202/07JAN: complete, with 1 amendment
+        fresh list after 1 changes 0176100001 from EK600/08JAN to EK510/08JAN
+        fresh list after 1 changes 0176100002 from EK600/08JAN to EK510/08JAN
+
+    """
+  with_tool(() => {
+    write_file("scans.txt", "LOAD EK510/08JAN 0176100001/2\n")
+    expect run_command("reconcile --scans scans.txt --onward EK510/08JAN", input: input)
+      == CommandResult { exit_code: 1, stdout }
+  })
+}
+
+test "a correction that no comparison takes in is remarked on" with scenarios {
+  input =
+    issued_after_1() + correction(message("AMEND NO 1", "1 LAST", "ADD EK510/08JAN, 0176100009"))
+  remark = "amendment 1: its correction can't be compared"
+  stdout = """
+    EK510/08JAN: 2 bags
+      0176100001 from EK202/07JAN
+      0176100002 from EK202/07JAN
+
+    EK700/08JAN: 1 bag
+      0176100009 from EK202/07JAN
+
+    Lists
+      EK202/07JAN: complete, with 1 amendment
+        {remark}
+
+    """
+  with_tool(() => {
+    expect run_command("show", input: input) == CommandResult { exit_code: 1, stdout }
+    expect run_command("issue", input: input)
+      == CommandResult { exit_code: 1, stderr: "baglist: EK202/07JAN isn't issued: {remark}\n" }
+  })
+}
