@@ -95,6 +95,7 @@ test "no flight is clear without a bag that a correction adds, whatever else has
   (title, body) = each(documents)
   sent = correction(message(title, "1 LAST", "{body} 0000000099"))
   corrections = each(
+    sent,
     sent.replace("LAST", ""),
     sent.replace("PART 1", "PART 2"),
     sent.replace("0099", "00?9"),

@@ -226,27 +226,47 @@ fn Modeled.work_in(edit self, inbound: Str, document: Document) {
   }
 }
 
-// What the fresh list in use changes, against the earliest list that can be brought as far.
-fn model_changes(inbound: Str, sent: Sent) -> List<Text> {
+// The fresh list in use is compared with the earliest list that can be brought as far, and with any
+// other such list that's corrected. Each of these is one of them, with the amendments that it
+// needs.
+fn model_comparisons(sent: Sent) -> List<List<Document>> {
   at = sent.lists.find_last_where(list => is_whole(list)) else return []
-  in_use = sent.lists[at]
+  var comparisons = List<List<Document>>()
   for earlier in sent.lists[..at] {
-    documents = [earlier] + sent.amendments[earlier.revision..in_use.revision]
+    documents = [earlier] + sent.amendments[earlier.revision..sent.lists[at].revision]
     if not documents.all(document => is_whole(document)) { continue }
+    if comparisons.is_empty() or is_corrected(earlier) { comparisons.push(documents) }
+  }
 
-    var lines = List<Text>()
-    for tag in 0..tag_count {
+  comparisons
+}
+
+fn model_changes(inbound: Str, sent: Sent) -> List<Text> {
+  in_use = sent.lists.last_where(list => is_whole(list)) else return []
+  var lines = List<Text>()
+  for tag in 0..tag_count {
+    for documents in model_comparisons(sent) {
       (from, to) = (model_side(inbound, documents, tag), model_side(inbound, [in_use], tag))
       change = "changes 017610000{tag} from {from} to {to}"
       if from != to {
-        lines.push("    fresh list after {in_use.revision} {change}")
+        lines.push_unique("    fresh list after {in_use.revision} {change}")
       }
     }
-
-    return lines
   }
 
-  []
+  lines
+}
+
+fn model_uncompared(sent: Sent) -> List<Text> {
+  at = sent.lists.find_last_where(list => is_whole(list)) else return []
+  compared = model_comparisons(sent).flat_map(documents => documents.map(one => one.title))
+  (sent.lists[..at] + sent.amendments[..sent.lists[at].revision])
+    .filter(one => is_whole(one) and is_corrected(one) and not compared.has(one.title))
+    .map(one => "    {model_name(one)}: its correction can't be compared")
+}
+
+fn model_name(document: Document) -> Text {
+  document.title.replace("FRESH", "fresh list").replace("AMEND NO", "amendment").lower_ascii()
 }
 
 fn model_side(inbound: Str, documents: [Document], tag: Int) -> Text {
@@ -261,7 +281,7 @@ fn is_waiting(sent: Sent, modeled: Modeled) -> Bool {
   (sent.lists + sent.amendments).any(document => {
     (is_known(document) and (not modeled.is_complete or document.revision > modeled.revision))
       or (is_corrected(document) and not is_whole(document))
-  })
+  }) or not model_uncompared(sent).is_empty()
 }
 
 fn model_status(inbound: Str, modeled: Modeled) -> Text {
@@ -309,9 +329,11 @@ fn bag_blocks(messages: [Text]) -> Text {
 
 fn is_change(line: Str) -> Bool { line.starts_with("    fresh") and line.contains(" changes ") }
 
-// Each list's state, and what its fresh list changes.
+// Each list's state, the corrections that can't be compared, and what its fresh list changes.
 fn status_lines(shown: Str) -> List<Text> {
-  shown.lines().filter(line => line.starts_with("  EK") or is_change(line)).map(line => "{line}")
+  shown.lines()
+    .filter(line => line.starts_with("  EK") or line.ends_with("compared") or is_change(line))
+    .map(line => "{line}")
 }
 
 fn nameless_damage(messages: [Text]) -> Int {
@@ -332,7 +354,7 @@ test "the report matches the model, however parts are spoiled, repeated and shuf
     if is_waiting(sent, modeled) { is_any_waiting = true }
     if documents.any(document => is_known(document)) {
       statuses.push(model_status(inbound, modeled))
-      statuses.append(model_changes(inbound, sent))
+      statuses.append(model_uncompared(sent) + model_changes(inbound, sent))
     }
   }
 
