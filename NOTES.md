@@ -22,6 +22,8 @@
 12. Scans never change which bags are expected.
 13. No bag or heading is ever taken from a copy that a correction has replaced.
 14. Traffic with no correction gets the same answers as it did before corrections were added.
+15. No flight is clear while a correction with a readable header is neither used nor compared, unless
+    a good correction of that part is.
 
 ## Other rules
 - A list is known by its inbound flight and date. Dates have no year, and a tag is one bag throughout
@@ -48,8 +50,8 @@
 - The latest complete list, original or fresh, is the one that's amended. If none is complete, the
   latest of which a part has come, readable and in one version, is shown.
 - A fresh list's changes are reported even if a later amendment undoes them. `issue` names the first
-  and counts the rest, ahead of any other reason to refuse. What was skipped by the amendments that a
-  fresh list includes isn't reported.
+  and counts the other bags, ahead of any other reason to refuse. What was skipped by the amendments
+  that a fresh list includes isn't reported.
 - An incomplete list or amendment holds nothing up if the list in use is complete and has been brought
   to its number. But one that has a correction, even a dropped one, always gets its remarks.
 - Each part of a fresh list repeats the heading that it begins under.

@@ -1,7 +1,9 @@
-// Compares the fresh list that's in use with the earliest list that it stands for.
+// Compares the fresh list that's in use with the earliest list that it stands for, and with any
+// other that has been corrected.
 part of inbound
 
 // A bag that the fresh list after `revision` has changed. A side is none if the bag isn't listed.
+// Its flights are sorted, so that two changes are equal if they read the same.
 pub data Change { revision: Revision, tag: Tag, from: List<Flight>?, to: List<Flight>? }
 
 pub Change is Shown {
@@ -16,39 +18,106 @@ fn side_text(side: List<Flight>?) -> Text {
   if flights.is_empty() { "unassigned" } else { flight_names(flights) }
 }
 
+// Returns each distinct change once, by tag, and then by the earliest list that shows it.
 pub fn Inbox.changes(self) -> List<Change> {
   claim @has_changes(result)
 
   fresh = @edition_in_use() else return []
-  earliest = @earliest_leading_to(fresh) else return []
-  differences(fresh.revision, @bags_after(earliest, fresh.revision), listed_bags(@lists[fresh]))
+  compared = @compared_with(fresh)
+  if compared.is_empty() { return [] }
+
+  bags = listed_bags(@lists[fresh])
+  var changes = Set<Change>()
+  for earlier in compared {
+    changes.extend(differences(fresh.revision, @bags_after(earlier, fresh.revision), bags))
+  }
+
+  changes.keys().sorted_by(change => change.tag)
 }
 
-// They're what differs between the two lists that are compared, or none if there aren't two.
+// They're just what differs between the list in use and each list that it's compared with.
 pub spec fn Inbox.has_changes(self, changes: [Change]) -> Bool {
-  (changes.is_empty() or any earliest: Edition, fresh: Edition { @compares(earliest, fresh) })
-    and every earliest: Edition, fresh: Edition, tag: Tag {
-      if @compares(earliest, fresh) {
-        account_for(
-          changes,
-          tag,
-          @flights_after(earliest, fresh.revision, tag),
-          @flights_after(fresh, fresh.revision, tag),
-        )
+  (every change in changes {
+    any earlier: Edition, fresh: Edition {
+      @compares(earlier, fresh) and @shows(change, earlier, fresh)
+    }
+  })
+    and every earlier: Edition, fresh: Edition, tag: Tag {
+      if @compares(earlier, fresh) and @differ_on(earlier, fresh, tag) {
+        any change in changes { change.tag == tag and @shows(change, earlier, fresh) }
       }
     }
 }
 
-spec fn Inbox.compares(self, earliest: Edition, fresh: Edition) -> Bool {
-  @starts_from(fresh) and @is_earliest_leading_to(earliest, fresh)
+spec fn Inbox.compares(self, earlier: Edition, fresh: Edition) -> Bool {
+  @starts_from(fresh) and @is_compared_with(earlier, fresh)
 }
 
-// The changes name this bag exactly when its two sides differ, and give those sides.
-spec fn account_for(changes: [Change], tag: Tag, from: [Flight]?, to: [Flight]?) -> Bool {
-  (any change in changes { change.tag == tag }) != is_same_listing(from, to)
-    and every change in changes {
-      if change.tag == tag { change.from == from and change.to == to }
+spec fn Inbox.is_compared_with(self, earlier: Edition, fresh: Edition) -> Bool {
+  @is_earliest_leading_to(earlier, fresh)
+    or (@leads_to(earlier, fresh) and @lists[earlier].is_corrected)
+}
+
+spec fn Inbox.differ_on(self, earlier: Edition, fresh: Edition, tag: Tag) -> Bool {
+  not is_same_listing(
+    @flights_after(earlier, fresh.revision, tag),
+    @flights_after(fresh, fresh.revision, tag),
+  )
+}
+
+// The two lists differ on the change's bag, and the change gives its flights in each.
+spec fn Inbox.shows(self, change: Change, earlier: Edition, fresh: Edition) -> Bool {
+  @differ_on(earlier, fresh, change.tag)
+    and is_same_listing(change.from, @flights_after(earlier, fresh.revision, change.tag))
+    and is_same_listing(change.to, @flights_after(fresh, fresh.revision, change.tag))
+}
+
+// Remarks on each complete, corrected list or amendment that the list in use replaces, and that no
+// comparison takes in.
+pub fn Inbox.uncompared(self) -> List<Text> {
+  claim result.is_empty() == @compares_its_corrections()
+
+  fresh = @edition_in_use() else return []
+  if not @lists[fresh].is_complete() { return [] }
+
+  // The comparisons take in everything from here on.
+  start = @earliest_leading_to(fresh) else fresh
+  lists = @lists.keys().filter(edition => edition < start and is_whole_corrected(@lists[edition]))
+  amendments = @amendments.keys()
+    .filter(number => number <= start.revision and is_whole_corrected(@amendments[number]))
+
+  names = lists.sorted().map(edition => list_name(edition))
+    + amendments.sorted().map(number => "amendment {number}")
+  names.map(name => "{name}: its correction can't be compared")
+}
+
+// If the list in use is complete, some comparison takes in each complete, corrected list or
+// amendment that it replaces.
+pub spec fn Inbox.compares_its_corrections(self) -> Bool {
+  every fresh, in_use in @lists {
+    if @starts_from(fresh) and in_use.is_complete() {
+      (every edition, list in @lists {
+        if is_later(fresh, edition) and is_whole_corrected(list) { @compares(edition, fresh) }
+      })
+        and every number, amendment in @amendments {
+          if number <= fresh.revision and is_whole_corrected(amendment) {
+            any earlier: Edition { @compares(earlier, fresh) and earlier.revision < number }
+          }
+        }
     }
+  }
+}
+
+fn is_whole_corrected(series: Series) -> Bool { series.is_corrected and series.is_complete() }
+
+// Returns the lists that `fresh` is compared with, from the earliest.
+fn Inbox.compared_with(self, fresh: Edition) -> List<Edition> {
+  claim every edition: Edition { result.has(edition) == @is_compared_with(edition, fresh) }
+
+  earliest = @earliest_leading_to(fresh) else return []
+  @lists.keys().sorted().filter(edition => {
+    edition == earliest or (earliest < edition < fresh and is_whole_corrected(@lists[edition]))
+  })
 }
 
 fn Inbox.earliest_leading_to(self, fresh: Edition) -> Edition? {
@@ -103,16 +172,23 @@ spec fn Inbox.flights_after(self, edition: Edition, revision: Revision, tag: Tag
   @after_amendments(listed(list.all_runs(), tag), edition.revision, revision, tag)
 }
 
-// Returns them in the order of their tags.
 fn differences(revision: Revision, earlier: Bags, fresh: Bags) -> List<Change> {
   claim every tag: Tag {
-    account_for(result, tag, earlier.onward.get(tag), fresh.onward.get(tag))
+    (any change in result { change.tag == tag })
+      != is_same_listing(earlier.onward.get(tag), fresh.onward.get(tag))
+  }
+
+  claim every change in result {
+    is_same_listing(change.from, earlier.onward.get(change.tag))
+      and is_same_listing(change.to, fresh.onward.get(change.tag))
   }
 
   differing_tags(earlier, fresh).map(tag => {
-    Change { revision, tag, from: earlier.onward.get(tag), to: fresh.onward.get(tag) }
+    Change { revision, tag, from: side_of(earlier, tag), to: side_of(fresh, tag) }
   })
 }
+
+fn side_of(bags: Bags, tag: Tag) -> List<Flight>? { (try bags.onward.get(tag)).sorted() }
 
 fn differing_tags(one: Bags, other: Bags) -> List<Tag> {
   claim every tag: Tag {
@@ -124,7 +200,7 @@ fn differing_tags(one: Bags, other: Bags) -> List<Tag> {
     tags.has(tag) == (one.onward.has(tag) or other.onward.has(tag))
   }
 
-  tags.filter(tag => not agree_on(one, other, tag)).sorted()
+  tags.filter(tag => not agree_on(one, other, tag))
 }
 
 // Whether both have the bag, for the same flights.

@@ -67,7 +67,7 @@ pub fn Desk.new(traffic: [Traffic]) -> Desk {
   inboxes = file_traffic(traffic)
   arrivals = inboxes.keys().sorted().map(flight => {
     list = inboxes[flight].assemble()
-    holdups = inboxes[flight].holdups(list)
+    holdups = inboxes[flight].holdups(list) + inboxes[flight].uncompared()
     waiting = inboxes[flight].waiting(list)
     Arrival { flight, list, holdups, waiting, changes: inboxes[flight].changes() }
   })
@@ -84,8 +84,8 @@ pub spec fn Desk.is_built_from(self, traffic: [Traffic]) -> Bool {
   }
 }
 
-// Each inbox has given its flight a list, which is held up unless everything has been worked in.
-// Its waiting amendments, and what a fresh list changes, go with it.
+// Each inbox has given its flight a list, which is held up unless everything has been worked in
+// or compared. Its waiting amendments, and what a fresh list changes, go with it.
 spec fn are_assembled(arrivals: [Arrival], inboxes: Inboxes) -> Bool {
   (every flight, _ in inboxes {
     any arrival in arrivals { arrival.flight == flight }
@@ -93,7 +93,8 @@ spec fn are_assembled(arrivals: [Arrival], inboxes: Inboxes) -> Bool {
     and every arrival in arrivals {
       inboxes.get(arrival.flight) is some(inbox)
         and inbox.gives(arrival.list)
-        and arrival.holdups.is_empty() == inbox.is_all_in(arrival.list)
+        and arrival.holdups.is_empty()
+          == (inbox.is_all_in(arrival.list) and inbox.compares_its_corrections())
         and inbox.has_waiting(arrival.list, arrival.waiting)
         and inbox.has_changes(arrival.changes)
     }

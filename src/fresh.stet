@@ -67,7 +67,8 @@ pub fn issue(desk: Desk, arrival: Arrival, limit: Size) -> List<Text> {
 
   // This comes first, so that no other refusal hides a change.
   if arrival.changes.first() is some(first) {
-    fail Refusal.changed(first, arrival.changes.size - 1)
+    changed_bags = Set.of(arrival.changes.map(change => change.tag))
+    fail Refusal.changed(first, changed_bags.size - 1)
   }
 
   if not arrival.holdups.is_empty() { fail Refusal.held_up(arrival.holdups) }

@@ -1,5 +1,5 @@
 import random
-import ./helpers { checked, message }
+import ./helpers { checked, correction, message }
 import ./reader
 
 // Issues the list of the first inbound flight.
@@ -49,6 +49,14 @@ test "a list with any doubt in it isn't issued" {
   expect issued(whole + message("AMEND NO 2", "1 LAST", "")) fails :held_up(_)
   expect issued(list("0000000001") + each("", other)) fails :unassigned(1)
   expect issued(whole + other) fails :disputed(1)
+}
+
+test "a refusal counts a bag once, however many lists it differs from" {
+  input = list("ONWARD EK510/08JAN, 0000000001/2")
+    + correction(message("FRESH AFTER 0", "1 LAST", "ONWARD EK600/08JAN, 0000000001/2"))
+    + message("AMEND NO 1", "1 LAST", "")
+    + message("FRESH AFTER 1", "1 LAST", "")
+  expect issued(input) fails :changed(_, 1)
 }
 
 test "the ample limit has room for the longest flights, amendment number and range" {

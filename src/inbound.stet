@@ -55,6 +55,10 @@ fn edition_of(title: Title) -> Edition {
   Edition { revision: title.revision, is_fresh: title.kind == :fresh }
 }
 
+fn list_name(edition: Edition) -> Text {
+  if edition.is_fresh { "fresh list after {edition.revision}" } else { "list" }
+}
+
 pub fn Inbox.assemble(self) -> BagList {
   spec base = @unamended()
 
@@ -288,8 +292,7 @@ pub fn Inbox.holdups(self, list: BagList) -> List<Text> {
 
     is_included = list.is_complete and edition.revision <= list.revision
     if is_included and not @lists[edition].is_corrected { continue }
-    name = if edition.is_fresh { "fresh list after {edition.revision}" } else { "list" }
-    for fault in @lists[edition].faults() { holdups.push("{name}: {fault}") }
+    for fault in @lists[edition].faults() { holdups.push("{list_name(edition)}: {fault}") }
   }
 
   for number in @amendments.keys().sorted() {

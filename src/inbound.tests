@@ -141,3 +141,35 @@ test "a bag's flights are compared in any order, and named in order" {
     "fresh list after 0 changes 0000000002 from EK510/08JAN and EK600/08JAN to unassigned",
   ]
 }
+
+test "each distinct change is given once, by tag and then from the earliest list" {
+  (early, late) = ("ONWARD EK600/08JAN, 0000000003", "ONWARD EK700/08JAN, 0000000003")
+  expect changes([
+    correction(message("FRESH AFTER 1", "1 LAST", "ONWARD EK600/08JAN, 0000000001/2")),
+    correction(message("FRESH AFTER 0", "1 LAST", "{late}, {early}")),
+    message("LIST", "1 LAST", "{early}, {late}, 0000000002"),
+    message("AMEND NO 1", "1 LAST", ""),
+    message("AMEND NO 2", "1 LAST", ""),
+    fresh_after(2, "0000000002"),
+  ])
+    == [
+      "0000000001 from EK600/08JAN to unlisted",
+      "0000000002 from EK700/08JAN to EK510/08JAN",
+      "0000000002 from unlisted to EK510/08JAN",
+      "0000000002 from EK600/08JAN to EK510/08JAN",
+      "0000000003 from EK600/08JAN and EK700/08JAN to unlisted",
+    ].map(change => "fresh list after 2 changes {change}")
+}
+
+test "corrections can't be compared across a missing amendment" {
+  corrected = ["AMEND NO 3", "AMEND NO 2", "FRESH AFTER 0", "LIST"].map(
+    title => correction(message(title, "1 LAST", ""))
+  )
+  latest = message("FRESH AFTER 3", "1 LAST", "")
+  remarks = ["list", "fresh list after 0", "amendment 2", "amendment 3"].map(
+    name => "{name}: its correction can't be compared"
+  )
+  expect inbox_of(corrected + [latest]).uncompared() == remarks
+  expect inbox_of(corrected + [latest, fresh_after(2, "")]).uncompared() == remarks[..3]
+  expect inbox_of(corrected + [latest, delete_1()]).uncompared() == []
+}
