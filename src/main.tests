@@ -948,3 +948,44 @@ test "a correction that no comparison takes in is remarked on" with scenarios {
       == CommandResult { exit_code: 1, stderr: "baglist: EK202/07JAN isn't issued: {remark}\n" }
   })
 }
+
+test "parts that were issued before and after a correction don't pass for a whole list"
+    with scenarios {
+  both = "ONWARD EK510/08JAN, 0176100001 0176100003 0176100005 0176100007 0176100009 0176100011"
+  first = message("LIST", "1 LAST", "{both}, ONWARD EK600/08JAN, 0176100002 0176100020")
+  moved = correction(message("LIST", "1 LAST", "{both} 0176100002, ONWARD EK600/08JAN, 0176100020"))
+  stdout = """
+    EK510/08JAN: 6 bags
+      0176100001 from EK202/07JAN
+      0176100003 from EK202/07JAN
+      0176100005 from EK202/07JAN
+      0176100007 from EK202/07JAN
+      0176100009 from EK202/07JAN
+      0176100011 from EK202/07JAN
+
+    EK600/08JAN: 1 bag
+      0176100020 from EK202/07JAN
+
+    Lists
+      EK202/07JAN: incomplete
+        fresh list after 0: its seal doesn't match
+
+    """
+  with_tool(() => {
+    before = run_command("issue --limit 150", input: first).stdout.split_text("\n\n").list()
+    after = run_command("issue --limit 160", input: first + moved).stdout.split_text("\n\n").list()
+    expect run_command("show", input: "{before[0]}\n{after[1]}")
+      == CommandResult { exit_code: 1, stdout }
+    expect before[0].ends_with("END PART 1 CHECK 20981")
+    expect after[0].ends_with("END PART 1 CHECK 83736")
+    expect after[1] == """
+      FRESH EK202/07JAN AFTER 0 PART 2
+      FOLLOWS 0176100011
+      ONWARD EK600/08JAN
+      0176100020
+      SEAL 69109
+      END LAST PART 2 CHECK 25554
+
+      """
+  })
+}
