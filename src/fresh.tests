@@ -119,3 +119,29 @@ test "parts from several limits are a whole list only if they have every bag" (
     if desk.arrivals.any(arrival => arrival.list.is_complete) { expect desk.bags == bags }
   }
 }
+
+// The cases are fixed, since one in 100,000 drawn at random would match its seal by chance.
+test "parts of different issues are a whole list only if it's one that was issued" {
+  lines = List.filled_by(12, n => "ONWARD EK{1 + n % 2}/08JAN, {tag_text(n * 3)}")
+  at = each(0..lines.size)
+  var altered = copy lines
+  altered[at] = each(
+    "",
+    "ONWARD EK{each(0..=3)}/08JAN, {tag_text(at * 3)}",
+    "{lines[at]}/2",
+    "{lines[at]} {tag_text(at * 3 + 2)}",
+  )
+
+  inputs = [list(lines.join(",")), list(altered.join(","))]
+  wholes = inputs.map(input => Desk([reader.read_traffic(input)]).bags)
+  for limits in [[121, 121], [132, 140], [150, 135], [160, 160]] {
+    issues = [0, 1].map(i => issued(inputs[i], limits[i]))
+    count = max(issues[0].size, issues[1].size)
+    for choice in 0..1 << count {
+      parts = List.filled_by(count, index => issues[(choice >> index) % 2].get(index) else "")
+      desk = Desk([reader.read_traffic(parts.join(""))])
+      if choice == 0 { expect desk.is_settled() }
+      if desk.arrivals[0].list.is_complete { expect wholes.has(desk.bags) }
+    }
+  }
+}
