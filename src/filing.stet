@@ -5,7 +5,7 @@ import ./flight { Flight }
 import ./inbound { Inbox }
 import ./message { Header, Message, PartNumber, Title }
 import ./reader { Traffic }
-import ./series { Series, Slot, says_all_of, with_copy }
+import ./series { Series, Slot, are_one_version, says_all_of, with_copy }
 
 pub type Inboxes = Map<Flight, Inbox>
 
@@ -229,8 +229,9 @@ spec fn is_slot_for(
       and (slot is not none)
         == (any header in dropped { header.title == title and header.number == number })
     some(:received(part)) => (any one in messages {
-      is_copy(one, title, number) and one.part == part
+      is_copy(one, title, number) and one.part.follows == part.follows
     })
+      and (any one in messages { is_copy(one, title, number) and one.part.seal == part.seal })
       and every one in messages {
         if is_copy(one, title, number) { says_all_of(part, one.part) }
       }
@@ -238,8 +239,7 @@ spec fn is_slot_for(
       any other in messages {
         is_copy(one, title, number)
           and is_copy(other, title, number)
-          and not says_all_of(one.part, other.part)
-          and not says_all_of(other.part, one.part)
+          and not are_one_version(one.part, other.part)
       }
     }
   }

@@ -32,6 +32,7 @@ pub data Part {
   follows: Tag? = none,    // the tag that the part before should end with, if this one says
   leading: Tags = Tags(),  // the tags above this part's first heading
   sections: List<Section> = [],
+  seal: Check? = none,  // the check of the whole list's bags, if this is its last part and says
 }
 
 pub data Message { title: Title, part: Part, is_correction: Bool = false }
@@ -87,6 +88,11 @@ pub fn follows_line(tag: Tag) -> Text {
 pub fn parse_follows(words: [Str]) -> Tag? {
   ["FOLLOWS", word] = words else return none
   tags.parse_tag(word)
+}
+
+pub fn parse_seal(words: [Str]) -> Check? {
+  ["SEAL", digits] = words else return none
+  parse_check(digits)
 }
 
 pub fn onward_line(flight: Flight) -> Text { "ONWARD {flight}\n" }

@@ -32,6 +32,8 @@ type Draft {
 
 type Unreadable { reason: Text }
 
+const misplaced_seal = "a seal comes just before END LAST"
+
 type Reader { state: State = :between_messages, traffic: Traffic = Traffic {} }
 
 pub fn read_traffic(input: [u8]) -> Traffic {
@@ -116,12 +118,15 @@ fn Draft.read_line(edit self, words: [Str]) -> Bool {
   }
 
   @add_text(words)
+  if @part.seal is not none { fail Unreadable { reason: misplaced_seal } }
   if words[0][0].is_digit() {
     for word in words {
       @add_range(Range.parse(word) catch e { fail Unreadable { reason: e.message } })
     }
   } else if @may_say_what_it_follows() and message.parse_follows(words) is some(tag) {
     @part.follows = tag
+  } else if @title.kind == :fresh and message.parse_seal(words) is some(seal) {
+    @part.seal = seal
   } else {
     heading = message.parse_heading(words, @title.kind)
       else fail Unreadable { reason: "this isn't a heading for this kind of message" }
@@ -140,6 +145,7 @@ fn Draft.read_end(edit self, words: [Str]) {
     fail Unreadable { reason: "the end line is another part's" }
   }
 
+  if @part.seal is not none and not end.is_last { fail Unreadable { reason: misplaced_seal } }
   if end.check is some(stated) {
     @add_text(words[..words.size - 2])
     if stated != check_of(@text) { fail Unreadable { reason: "the check doesn't match" } }

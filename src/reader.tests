@@ -70,6 +70,23 @@ test "only a fresh list's later part can say which tag it follows, and only at i
   expect read_traffic(misplaced) is Traffic { messages: [], damage: [_] }
 }
 
+test "only a fresh list can have a seal, and only just before END LAST" {
+  sealed =
+    message("FRESH AFTER 1", each("1 LAST", "2 LAST"), "{each("", "0176100001")}, seal 04711")
+  expect read_traffic(each(sealed, checked(sealed), correction(sealed))).messages[0].part.seal
+    == 4711
+
+  line = "SEAL 04711"
+  below = each(line, "0176100003", "ONWARD EK510/08JAN", "FOLLOWS 0176100001")
+  misplaced = each(
+    message("FRESH AFTER 1", "2", line),
+    message(each("LIST", "AMEND NO 1"), "2 LAST", line),
+    message("FRESH AFTER 1", "2 LAST", "{line}, {below}"),
+    message("FRESH AFTER 1", "2 LAST", each("SEAL", "SEAL 4711", "{line}0", "{line} 1")),
+  )
+  expect read_traffic(misplaced) is Traffic { messages: [], damage: [_] }
+}
+
 test "a message is dropped without its own end line" {
   end = each("", "END", "END LAST PART", "END LSAT PART 1")
   cut_off = "LIST EK202/07JAN PART 1\n0176100003\n{end}\n"

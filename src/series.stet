@@ -50,36 +50,50 @@ pub fn Series.receive(edit self, part: Part) {
     :two_versions => {}
     :received(held) => if not is_resend(held, part) {
       slot = :two_versions
-    } else if held.follows is none and part.follows is not none {
-      slot = :received(part)
+    } else if held.follows != part.follows or held.seal != part.seal {
+      slot = :received(merged(held, part))
     }
   }
 }
 
 fn is_resend(held: Part, part: Part) -> Bool {
   if held.follows is some(one) and part.follows is some(other) and one != other { return false }
+  if held.seal is some(one) and part.seal is some(other) and one != other { return false }
   held.is_last == part.is_last and held.leading == part.leading and held.sections == part.sections
 }
 
-// A copy of the same version can only add its FOLLOWS line, and any other spoils its part for good.
+fn merged(held: Part, part: Part) -> Part {
+  Part { ..held, follows: held.follows else part.follows, seal: held.seal else part.seal }
+}
+
+// A copy of the same version can only add its FOLLOWS line and its seal, and any other spoils its
+// part for good.
 pub spec fn with_copy(slot: Slot?, part: Part) -> Slot {
   match slot {
     none | some(:garbled) => :received(part)
-    some(:received(held)) if says_all_of(held, part) => :received(held)
-    some(:received(held)) if says_all_of(part, held) => :received(part)
+    some(:received(held)) if are_one_version(held, part) => :received(merged(held, part))
     else => :two_versions
   }
 }
 
-// They're the same, except that `other` may lack the FOLLOWS line.
+// They're the same, except that either may lack the FOLLOWS line or the seal.
+pub spec fn are_one_version(one: Part, other: Part) -> Bool {
+  other == Part { ..one, follows: other.follows, seal: other.seal }
+    and (one.follows is none or other.follows is none or one.follows == other.follows)
+    and (one.seal is none or other.seal is none or one.seal == other.seal)
+}
+
+// They're the same, except that `other` may lack the FOLLOWS line or the seal.
 pub spec fn says_all_of(part: Part, other: Part) -> Bool {
-  other == part or other == Part { ..part, follows: none }
+  other == Part { ..part, follows: other.follows, seal: other.seal }
+    and (other.follows is none or other.follows == part.follows)
+    and (other.seal is none or other.seal == part.seal)
 }
 
 // Every tag keeps its heading, and a complete series stays complete.
 pub proof fn resend_loses_nothing(before: Series, held: Part, resent: Part, after: Series) {
   require before.slots.get(resent.number) == :received(held)
-  require says_all_of(held, resent) or says_all_of(resent, held)
+  require are_one_version(held, resent)
   require not before.has_break_before(resent)
   require every number: PartNumber {
     slot = before.slots.get(number)

@@ -63,6 +63,14 @@ test "a part that comes in two versions counts as missing, even if one is repeat
   expect series_of(parts).faults() == ["part 2 came in two versions", "the last part is missing"]
 }
 
+test "one copy can give a part its FOLLOWS line and another its seal, but two seals are two versions" {
+  plain = part(2, is_last: true)
+  copies: List<Part> = [Part { ..plain, follows: 1 }, plain, Part { ..plain, seal: 4711 }]
+  ordered = each(copies, copies.reversed())
+  expect series_of(ordered).slots[2] == :received(Part { ..plain, follows: 1, seal: 4711 })
+  expect series_of(ordered + [Part { ..plain, seal: 4712 }]).slots[2] == :two_versions
+}
+
 test "each fault is named" {
   expect series_of([part(2), part(Int.max_value() - 1, is_last: true), part(Int.max_value())])
       .faults()

@@ -73,11 +73,11 @@ pub proof fn same_parts_same_runs(a: Series, b: Series) {
   same_meaning_same_runs(a, b, Int.max_value())
 }
 
-// The parts may differ in their FOLLOWS lines, so long as those show the same breaks.
+// The parts may differ in their seals, and in their FOLLOWS lines if those show the same breaks.
 proof fn same_meaning_same_runs(a: Series, b: Series, last: Int) {
   require every number: PartNumber {
     match (a.part(number), b.part(number)) {
-      (some(one), some(other)) => one == Part { ..other, follows: one.follows }
+      (some(one), some(other)) => one == Part { ..other, follows: one.follows, seal: one.seal }
         and a.has_break_before(one) == b.has_break_before(other)
       (none, none) => true
       else => false
