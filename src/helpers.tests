@@ -18,13 +18,16 @@ pub fn message(title: Str, part: Str, body: Str, inbound: Str = "EK202/07JAN") -
   "{header}\n{body.replace(",", "\n")}\nEND {last else ""} PART {number}\n"
 }
 
-// Adds a check to one message, as README.md says to, and without the program's code.
-pub fn checked(text: Str) -> Text {
+// Works out a check as README.md says to, and without the program's code.
+pub fn check_digits(text: Str) -> Text {
   var sum = 0
   words = text.upper_ascii().words().list().join(" ")
   for byte in words.bytes { sum = (sum * 256 + Int(byte)) % 99991 }
-  "{text.trim_end()} CHECK {sum.zero_pad(5)}\n"
+  sum.zero_pad(5)
 }
+
+// Adds a check to one message.
+pub fn checked(text: Str) -> Text { "{text.trim_end()} CHECK {check_digits(text)}\n" }
 
 // Marks one message as a correction.
 pub fn correction(text: Str) -> Text {

@@ -3,7 +3,7 @@ part comparison, proofs/inbound
 
 import ./bags { Bags, changed }
 import ./flight { Flight, flight_names }
-import ./message { PartNumber, Revision, Title }
+import ./message { Revision, Title }
 import ./series { Run, Series }
 import ./tags { Tag, tag_text }
 
@@ -137,9 +137,7 @@ spec fn Inbox.after_amendments(
 }
 
 fn Inbox.has_whole_amendment(self, number: Revision) -> Bool {
-  claim result
-    == (@amendments.get(number) is some(amendment)
-      and any last: PartNumber { amendment.ends_at(last) })
+  claim result == (@amendments.get(number) is some(amendment) and amendment.is_whole())
 
   @amendments.get(number) is some(amendment) and amendment.is_complete()
 }

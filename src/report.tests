@@ -2,7 +2,7 @@
 // model knows what was sent and what became of it, where the program has to work that out.
 import random
 import ./fresh
-import ./helpers { checked, correction, message }
+import ./helpers { check_digits, checked, correction, message }
 import ./reader
 import ./reconcile { reconcile }
 import ./scans
@@ -19,8 +19,11 @@ type Sending { lines: List<Line>, fate: Fate }
 // A part as it was first sent, and any correction, which has a fate of its own.
 type SentPart { lines: List<Line>, fate: Fate, correction: Sending? = none }
 
-// A list or an amendment. The revision is the number in its title.
-type Document { title: Text, revision: Int, parts: List<SentPart> }
+type Seal = unsealed | right | wrong
+
+// A list or an amendment. The revision is the number in its title. Only a reworded copy of a fresh
+// list's last part has its seal.
+type Document { title: Text, revision: Int, parts: List<SentPart>, seal: Seal = :unsealed }
 
 // An inbound flight's original list and any fresh ones, and its amendments, all from the earliest.
 type Sent { lists: List<Document>, amendments: List<Document> }
@@ -63,14 +66,16 @@ fn random_sending(edit rng: random.Rng, title: Str) -> Sending {
 
 fn random_document(edit rng: random.Rng, title: Str, revision: Int) -> Document {
   has_slips = rng.below(3) == 0
-  parts = List.filled_by(1 + rng.below(4), _ => {
+  var parts = List.filled_by(1 + rng.below(4), _ => {
     Sending { lines, fate } = random_sending(edit rng, title)
     var part = SentPart { lines, fate }
     if has_slips and rng.below(2) == 0 { part.correction = random_sending(edit rng, title) }
     part
   })
 
-  Document { title, revision, parts }
+  seal = if title.starts_with("FRESH") { Seal.all[rng.below(3)] } else { Seal.unsealed }
+  if seal != :unsealed { parts[parts.size - 1].fate = :reworded }
+  Document { title, revision, parts, seal }
 }
 
 fn random_sent(edit rng: random.Rng) -> Sent {
@@ -98,7 +103,7 @@ fn garbled(text: Str, garbling: Garbling) -> Text {
   }
 }
 
-// A part's lines with every tag in full, and a true FOLLOWS line where there can be one.
+// A part's lines with every tag in full, a true FOLLOWS line where there can be one, and any seal.
 fn reworded(document: Document, index: Int, sending: Sending) -> Text {
   var lines = sending.lines.map(line => match line {
     :heading(word, flight) => "{word} {flight}"
@@ -110,7 +115,26 @@ fn reworded(document: Document, index: Int, sending: Sending) -> Text {
     lines.insert(0, "FOLLOWS 017610000{first + count - 1}")
   }
 
+  if index == document.parts.size - 1 and document.seal != :unsealed {
+    lines.push("SEAL {if document.seal == :right { model_seal(document) } else { "99999" }}")
+  }
+
   lines.join(",")
+}
+
+// The seal of the list as it was first sent.
+fn model_seal(document: Document) -> Text {
+  var words = "", onward = ""
+  for line in document.parts.flat_map(part => part.lines) {
+    match line {
+      :heading(_, flight) => onward = flight
+      :tags(first, count) => for tag in first..first + count {
+        words.add("017610000{tag} {onward} ")
+      }
+    }
+  }
+
+  check_digits(words)
 }
 
 fn arriving_copies(
@@ -169,7 +193,9 @@ fn standing(part: SentPart) -> Sending {
 
 fn has_come(part: SentPart) -> Bool { standing(part).fate is :arrives | :sent_again(_) | :reworded }
 
-fn is_whole(document: Document) -> Bool { document.parts.all(part => has_come(part)) }
+fn is_whole(document: Document) -> Bool {
+  document.parts.all(part => has_come(part)) and (document.seal != :wrong or is_corrected(document))
+}
 
 // Whether the desk has seen its title.
 fn is_known(document: Document) -> Bool { document.parts.any(part => shows_header(standing(part))) }

@@ -2,6 +2,7 @@
 part proofs/series
 
 import ./message { Heading, Part, PartNumber, Section }
+import ./seal { seal_for, seal_of }
 import ./tags { Range, Tag }
 
 // Nothing says which of two different copies is right, so such a part counts as missing. So does
@@ -94,7 +95,8 @@ pub spec fn says_all_of(part: Part, other: Part) -> Bool {
 pub proof fn resend_loses_nothing(before: Series, held: Part, resent: Part, after: Series) {
   require before.slots.get(resent.number) == :received(held)
   require are_one_version(held, resent)
-  require not before.has_break_before(resent)
+  require not before.has_break_before(resent), before.fits_seal_of(resent)
+  require after.is_corrected == before.is_corrected
   require every number: PartNumber {
     slot = before.slots.get(number)
     after.slots.get(number) == if number == resent.number { with_copy(slot, resent) } else { slot }
@@ -133,8 +135,21 @@ pub spec fn Series.ends_at(self, last: PartNumber) -> Bool {
   }
 }
 
+// It has every part, and they fit the seal.
+pub spec fn Series.is_whole(self) -> Bool {
+  any last: PartNumber {
+    @ends_at(last) and @part(last) is some(part) and @fits_seal_of(part)
+  }
+}
+
+// A correction changes the bags that were sealed, so the seal isn't checked after one.
+spec fn Series.fits_seal_of(self, part: Part) -> Bool {
+  seal = part.seal else return true
+  @is_corrected or seal == seal_for(@all_runs())
+}
+
 pub fn Series.is_complete(self) -> Bool {
-  claim result == any last: PartNumber { @ends_at(last) }
+  claim result == @is_whole()
 
   // The last part has come, and so has every part before it, in one version.
   claim if result {
@@ -159,7 +174,17 @@ pub fn Series.is_complete(self) -> Bool {
   }
 
   proof has_room_for(self, @slots.size)
-  not @slots.is_empty()
+  not @slots.is_empty() and not @has_wrong_seal()
+}
+
+// This is for a series that has every part.
+fn Series.has_wrong_seal(self) -> Bool {
+  claim result == (@part(@slots.size) is some(last) and not @fits_seal_of(last))
+
+  not @is_corrected
+    and @slots.get(@slots.size) is some(:received(last))
+    and last.seal is some(seal)
+    and seal != seal_of(@runs())
 }
 
 fn Series.has_break_before(self, part: Part) -> Bool {
@@ -230,6 +255,7 @@ pub fn Series.faults(self) -> List<Text> {
 
   prove if faults.is_empty() and has_ended { @ends_at(count) }
   if not has_ended { faults.push("the last part is missing") }
+  if faults.is_empty() and @has_wrong_seal() { faults.push("its seal doesn't match") }
   faults
 }
 

@@ -1,5 +1,5 @@
 import random
-import ./helpers { flight, message, tags_of }
+import ./helpers { check_digits, flight, message, tags_of }
 import ./reader
 
 // Each part begins with one tag. Part n may end with a heading for flight n.
@@ -69,6 +69,34 @@ test "one copy can give a part its FOLLOWS line and another its seal, but two se
   ordered = each(copies, copies.reversed())
   expect series_of(ordered).slots[2] == :received(Part { ..plain, follows: 1, seal: 4711 })
   expect series_of(ordered + [Part { ..plain, seal: 4712 }]).slots[2] == :two_versions
+}
+
+fn sealed_parts(words: Str) -> List<Part> {
+  first = message("FRESH AFTER 0", "1", "0000000009, ONWARD ek0051/08jan, 0000000002/2")
+  last = "0000000001, ONWARD EK2/08JAN, ONWARD EK1/08JAN, 0000000001, SEAL {check_digits(words)}"
+  reader.read_traffic(first + message("FRESH AFTER 0", "2 LAST", last)).messages
+    .map(one => one.part)
+}
+
+test "a seal covers the tags in the order sent, each with any flight as show writes it" {
+  words = "0000000009 0000000002 EK051/08JAN 0000000003 EK051/08JAN 0000000001 EK051/08JAN "
+    + "0000000001 EK001/08JAN"
+  expect series_of(sealed_parts(words)).is_complete()
+  expect series_of([Part { number: 1, is_last: true, seal: 0 }]).is_complete()
+
+  wrong = series_of(sealed_parts(words.replace("EK051", "EK0051")))
+  expect not wrong.is_complete()
+  expect wrong.faults() == ["its seal doesn't match"]
+  expect wrong.runs() == series_of(sealed_parts(words)).runs()
+}
+
+test "a seal isn't checked while anything else is wrong, or after a correction" {
+  parts = sealed_parts("")
+  expect series_of(parts[1..]).faults() == ["part 1 is missing"]
+
+  var corrected = series_of(parts)
+  corrected.note_correction()
+  expect corrected.is_complete() and corrected.faults() == []
 }
 
 test "each fault is named" {

@@ -1,0 +1,27 @@
+// The five digits that tie a fresh list's parts together. FOLLOWS shows only that two parts meet at
+// the same tag, which parts of two different lists may do.
+import ./check { Check, check_of, checksum }
+import ./series { Run }
+import ./tags { Tag, tag_text }
+
+// Returns the check of the tags in order, each followed by its flight, if it has one.
+pub fn seal_of(runs: [Run]) -> Check {
+  claim result == seal_for(runs)
+
+  var text = ""
+  for run in runs {
+    flight = if run.heading is some(:add(onward)) { " {onward}" } else { "" }
+    for tag in run.tags() { text.add(" {tag_text(tag)}{flight}") }
+  }
+
+  if text.is_empty() { 0 } else { check_of(text.bytes[1..]) }
+}
+
+pub spec fn seal_for(runs: [Run]) -> Int {
+  text = runs.flat_map(run => run.tags().flat_map(tag => bag_words(run, tag)))
+  if text.size == 0 { 0 } else { checksum(text[1..]) }
+}
+
+spec fn bag_words(run: Run, tag: Tag) -> [u8] {
+  " {tag_text(tag)}".bytes + if run.heading is some(:add(flight)) { " {flight}".bytes } else { [] }
+}
