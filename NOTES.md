@@ -1,5 +1,11 @@
 # Notes
 
+## Open questions
+- **Should a wrong seal be remarked on even beside a complete list that's as far on?** The ticket makes
+  such a fresh list incomplete, and an incomplete one with no correction holds nothing up there. So a
+  receiver who has the original list but lost its correction, and gets parts of two issues, goes on
+  with the original and isn't warned. The same happens if a part of the second issue is just lost.
+
 ## Rules that must always hold
 1. No bag is expected on two onward flights.
 2. A heading applies to the tags after it, even in the next part, but never across a missing part.
@@ -14,16 +20,17 @@
    writes passes its check.
 8. A fresh list never differs unreported from the list that it's compared with.
 9. Resending a part with the same meaning, in any order, never loses a bag or its flight, unless its
-   `FOLLOWS` line shows a break.
+   `FOLLOWS` line or its seal shows a break.
 10. A flight is never clear unless the bags aboard it are exactly those that `show` expects there,
     and nothing is outstanding.
 11. No bag is aboard two flights, and every bag that's expected or aboard is counted as loaded or has
     a line.
 12. Scans never change which bags are expected.
 13. No bag or heading is ever taken from a copy that a correction has replaced.
-14. Traffic with no correction gets the same answers as it did before corrections were added.
-15. No flight is clear while a correction with a readable header is neither used nor compared, unless
+14. No flight is clear while a correction with a readable header is neither used nor compared, unless
     a good correction of that part is.
+15. With no correction among them, parts of different issues never pass for a whole list that wasn't
+    issued, unless a seal matches by chance.
 
 ## Other rules
 - A list is known by its inbound flight and date. Dates have no year, and a tag is one bag throughout
@@ -40,6 +47,8 @@
 - A correction can't withdraw a part. If it makes its own part the last, any later part that has come
   is after the last. The next part's `FOLLOWS` line has to fit the corrected part.
 - A `FOLLOWS` line shows a break if the part before ends with a heading, whatever tag is above that.
+- A seal is checked in a list of one part too, though `issue` writes none there. A wrong one, unlike a
+  wrong `FOLLOWS` line, stops no heading from carrying.
 - A part numbered after the last one makes its list or amendment incomplete, even if it's garbled.
 - A bag that's unassigned in one place and under a heading in another takes that heading's flight.
   But a list is issued only if it names a flight for each of its own bags.

@@ -3,7 +3,11 @@ import ./check { check_size, checked_text, with_check }
 import ./desk { Arrival, Desk }
 import ./flight { Flight }
 import ./inbound { Change }
-import ./message { PartNumber, Revision, end_words, follows_line, fresh_header_line, onward_line }
+import ./message {
+  PartNumber, Revision, end_words, follows_line, fresh_header_line, onward_line, seal_line,
+}
+import ./seal { seal_for, seal_of }
+import ./series { Run }
 import ./tags { Range, Tag, abbreviate, tag_text }
 
 // Some bags and their onward flight.
@@ -160,7 +164,8 @@ spec fn sends(entries: [Entry], tag: Tag, flight: Flight) -> Bool {
 }
 
 // Fills each part in turn. Every part repeats the heading that it begins under, so that losing one
-// leaves no bag in the next unassigned, and names the tag that it follows.
+// leaves no bag in the next unassigned, and names the tag that it follows. The last of several has
+// the seal, even if that leaves it no bags.
 fn pack(inbound: Flight, revision: Revision, entries: [Entry], limit: Size) -> List<Text> {
   claim if succeeds {
     every text in result { text.size <= limit }
@@ -180,7 +185,8 @@ fn pack(inbound: Flight, revision: Revision, entries: [Entry], limit: Size) -> L
     invariant finished.flat_map(part => part) + current == entries[..at]
     invariant heading == current.last()?.0
     invariant every i, sent in messages {
-      sent.bytes == part_text(inbound, revision, i + 1, before(finished, i), finished[i], false)
+      sent.bytes
+        == part_text(inbound, revision, i + 1, before(finished, i), finished[i], "END".bytes)
     }
 
     invariant text.bytes
@@ -203,9 +209,28 @@ fn pack(inbound: Flight, revision: Revision, entries: [Entry], limit: Size) -> L
     spec current = current + [(flight, range)]
   }
 
+  if number > 1 {
+    seal = seal_line(seal_of(runs_of(entries)))
+    if not has_room(text, seal, number, limit) {
+      messages.push(with_check(text + end_words(number, is_last: false)))
+      number += 1
+      text = fresh_header_line(inbound, revision, number)
+        + follows_line(entries[entries.size - 1].1.last())
+      spec finished = finished + [current]
+      spec current = []
+    }
+
+    if not has_room(text, seal, number, limit) { fail Refusal.limit_too_small }
+    text.add(seal)
+  }
+
   messages.push(with_check(text + end_words(number, is_last: true)))
   prove are_written(messages, inbound, revision, Split { parts: finished + [current] }, entries)
   messages
+}
+
+fn runs_of(entries: [Entry]) -> List<Run> {
+  entries.map(((flight, range)) => Run { heading: :add(flight), ranges: [range] })
 }
 
 spec data Split { parts: List<List<Entry>> }
@@ -233,7 +258,7 @@ spec fn are_written(
         i + 1,
         before(split.parts, i),
         split.parts[i],
-        i + 1 == messages.size,
+        if i + 1 == messages.size { last_ending(entries, messages.size) } else { "END".bytes },
       )
     }
 }
@@ -247,10 +272,15 @@ spec fn part_text(
   number: Int,
   previous: Entry?,
   entries: [Entry],
-  is_last: Bool,
+  ending: [u8],
 ) -> [u8] {
-  end = if is_last { "END LAST PART {number}".bytes } else { "END PART {number}".bytes }
+  end = ending + " PART {number}".bytes
   checked_text(header_text(inbound, revision, number, previous) + body_text(entries) + end)
+}
+
+spec fn last_ending(entries: [Entry], part_count: Int) -> [u8] {
+  if part_count == 1 { return "END LAST".bytes }
+  "SEAL ".bytes + zero_padded(seal_for(runs_of(entries)), 5) + "\nEND LAST".bytes
 }
 
 spec fn header_text(inbound: Flight, revision: Revision, number: Int, previous: Entry?) -> [u8] {

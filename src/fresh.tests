@@ -1,5 +1,5 @@
 import random
-import ./helpers { checked, correction, message }
+import ./helpers { check_digits, checked, correction, message }
 import ./reader
 
 // Issues the list of the first inbound flight.
@@ -23,19 +23,28 @@ test "a fresh list has its amendments worked in, and its tags sorted and abbrevi
 
     """
   expect issued(input, limit: expected.size) == [expected]
-  expect issued(input, limit: expected.size - 1).size == 2
+  expect issued(input, limit: expected.size - 1).size == 3
 }
 
 test "each later part names the tag that it follows, and repeats its heading" {
   input = list("ONWARD EK510/08JAN, 0000000001 0000000003/2 0000000006")
   first = "ONWARD EK510/08JAN\n0000000001\n0000000003/2\nEND PART 1\n"
-  second = "FOLLOWS 0000000004\nONWARD EK510/08JAN\n0000000006\nEND LAST PART 2\n"
+  second = "FOLLOWS 0000000004\nONWARD EK510/08JAN\n0000000006\nEND PART 2\n"
+  seal = check_digits([1, 3, 4, 6].map(tag => "{tag_text(tag)} EK510/08JAN").join(" "))
   expect issued(input, limit: 110)
     == [
       "FRESH EK202/07JAN AFTER 0 PART 1\n{first}",
       "FRESH EK202/07JAN AFTER 0 PART 2\n{second}",
+      "FRESH EK202/07JAN AFTER 0 PART 3\nFOLLOWS 0000000006\nSEAL {seal}\nEND LAST PART 3\n",
     ].map(text => checked(text))
   expect issued(input, limit: each(0, 90, 109)) fails :limit_too_small
+}
+
+test "the seal gets a part of its own only if it doesn't fit" {
+  input = list("ONWARD EK510/08JAN, 0000000001 0000000003, ONWARD EK600/08JAN, 0000000006")
+  parts = issued(input, limit: 121)
+  expect parts.size == 2 and parts[1].size == 121 and parts[1].contains("0000000006\nSEAL ")
+  expect issued(input, limit: 120).size == 3
 }
 
 test "a list with no bags is one empty part" {

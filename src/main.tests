@@ -261,7 +261,12 @@ test "a fresh list is issued within the limit, and shows the same bags" with sce
     ONWARD EK600/08JAN
     0176100001
     0176100003
-    END LAST PART 2 CHECK 71755
+    END PART 2 CHECK 30948
+
+    FRESH EK202/07JAN AFTER 1 PART 3
+    FOLLOWS 0176100003
+    SEAL 69097
+    END LAST PART 3 CHECK 45063
 
     """
   with_tool(() => {
@@ -341,7 +346,12 @@ test "every part is issued with a check, within the limit" with scenarios {
     FOLLOWS 0176100002
     ONWARD EK600/08JAN
     0176100007
-    END LAST PART 2 CHECK 98217
+    END PART 2 CHECK 84062
+
+    FRESH EK202/07JAN AFTER 0 PART 3
+    FOLLOWS 0176100007
+    SEAL 56593
+    END LAST PART 3 CHECK 61837
 
     """
   with_tool(() => {

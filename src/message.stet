@@ -90,6 +90,12 @@ pub fn parse_follows(words: [Str]) -> Tag? {
   tags.parse_tag(word)
 }
 
+pub fn seal_line(seal: Check) -> Text {
+  claim result.size == 11
+
+  "SEAL {seal.zero_pad(5)}\n"
+}
+
 pub fn parse_seal(words: [Str]) -> Check? {
   ["SEAL", digits] = words else return none
   parse_check(digits)

@@ -1,6 +1,7 @@
 #!/bin/sh
 # Issues a million bags at a limit of 150, with the longest flights and amendment number. Each bag
-# has its own onward flight, so only the first part, with no FOLLOWS line, has room for two.
+# has its own onward flight, so only the first part, with no FOLLOWS line, has room for two. The
+# seal needs a part of its own.
 set -eu
 
 awk 'BEGIN {
@@ -14,4 +15,5 @@ awk 'BEGIN {
 
 "$PROGRAM" issue --limit 150 traffic > fresh
 awk 'BEGIN { RS = "" } length($0) + 1 > 150 { exit 1 }' fresh
-tail -n 1 fresh | grep -q '^END LAST PART 999999 CHECK [0-9]\{5\}$'
+tail -n 1 fresh | grep -q '^END LAST PART 1000000 CHECK [0-9]\{5\}$'
+tail -n 2 fresh | grep -q '^SEAL [0-9]\{5\}$'
