@@ -999,3 +999,44 @@ test "parts that were issued before and after a correction don't pass for a whol
       """
   })
 }
+
+test "a damaged message isn't taken for a bad copy of another, until it's resent" with scenarios {
+  third = message("LIST", "2 LAST", "0176100003")
+  var input = message("LIST", "1", "ONWARD EK510/08JAN, 0176100001/2") + third
+  input.add(checked(correction(third.replace("0003", "0004"))).replace(" COR", ""))
+  for (inbound, serial) in [("QR1002/07JAN", "01572"), ("QR1004/07JAN", "01573")] {
+    second = checked(message("AMEND NO 2", "1 LAST", "DELETE, {serial}00001", inbound))
+    input.add(message("LIST", "1 LAST", "ONWARD EK600/08JAN, {serial}00001", inbound))
+    input.add(checked(message("AMEND NO 1", "1 LAST", "ADD EK600/08JAN, {serial}00002", inbound)))
+    input.add(second.replace("NO 2", "NO 1"))
+    if inbound == "QR1004/07JAN" { input.add(second) }
+  }
+
+  stdout = """
+    EK510/08JAN: provisional, 3 of 3 loaded
+
+    EK600/08JAN: provisional, 3 of 3 loaded
+
+    Outstanding
+      EK202/07JAN: complete
+        list: a dropped copy of part 2 may be another message
+      QR1002/07JAN: complete, with 1 amendment
+        amendment 1: a dropped copy of part 1 may be another message
+
+    """
+  stderr = [10, 22, 34]
+    .map(line => "baglist: -:{line}: message dropped: the check doesn't match\n")
+    .join("")
+  with_tool(() => {
+    write_file(
+      "scans.txt",
+      "LOAD EK510/08JAN 0176100001/3\nLOAD EK600/08JAN 0157200001/2 0157300002\n",
+    )
+    expect run_command("reconcile --scans scans.txt", input: input)
+      == CommandResult { exit_code: 1, stdout, stderr }
+    expect run_command("show", input: input).exit_code == 1
+
+    issued = run_command("issue", input: input)
+    expect issued.exit_code == 1 and issued.stdout.starts_with("FRESH QR1004/07JAN AFTER 2")
+  })
+}
