@@ -1,4 +1,4 @@
-import ./helpers { correction, flight, message }
+import ./helpers { checked, correction, flight, message }
 import ./reader
 import ./scans
 
@@ -116,4 +116,38 @@ test "no flight is clear without a bag that a correction adds, whatever else has
 
   // Only the correction is in the way.
   expect can_be_cleared(documents.map(((name, lines)) => message(name, "1 LAST", lines)).join(""))
+}
+
+// Every way to lose a word, change a digit or break a line in one message.
+fn damaged_copies(sent: Str) -> List<Text> {
+  var copies = sent.words().map(word => sent.replace(" {word}", "").replace("\n{word}", "\n"))
+  for at, byte in sent.bytes {
+    others = if byte.is_digit() { "0123456789" } else if byte == ' ' { "\n" } else { "" }
+    for other in others.chars { copies.push("{sent[..at]}{other}{sent[at + 1..]}") }
+  }
+
+  copies
+}
+
+test "no flight is clear with the wrong bags because a checked message was damaged" {
+  sent: List<Text> = [
+    message("LIST", "1", "ONWARD EK510/08JAN,0000000001"),
+    message("LIST", "2 LAST", "0000000002"),
+    correction(message("LIST", "2 LAST", "0000000003")),
+    message("AMEND NO 1", "1 LAST", "ADD EK510/08JAN,0000000004"),
+    message("AMEND NO 2", "1 LAST", "DELETE,0000000001"),
+  ].map(text => checked(text))
+  expect can_be_cleared(sent.join(""))
+
+  at = each(0..sent.size)
+  others = sent[..at].join("") + sent[at + 1..].join("")
+
+  // A dropout joins its end to the header of another message, which is then resent.
+  joined = sent.map(other => "{other.cut('\n').0}\n{sent[at].cut('\n').1 else ""}")
+  for damaged in damaged_copies(sent[at]) + joined {
+    input = others + damaged
+    if can_be_cleared(input) {
+      expect Desk([reader.read_traffic(input)]).bags.keys().sorted() == [3, 4]
+    }
+  }
 }

@@ -12,8 +12,18 @@ const onward_flights = ["EK510/08JAN", "EK600/08JAN"]
 const tag_count = 8
 
 type Line = heading(word: Text, flight: Text) | tags(first: Int, count: Int)
-type Garbling = bad_line | no_end_line | bad_end_line | bad_header | wrong_check
-type Fate = arrives | lost | garbled(Garbling) | sent_again(Garbling) | reworded | two_versions
+type Garbling = bad_line | no_end_line | bad_end_line | bad_header | wrong_check | checked_bad_line
+
+// A part that's `shadowed` arrives, and so does a checked message that was damaged to look like it.
+type Fate =
+  | arrives
+  | lost
+  | garbled(Garbling)
+  | sent_again(Garbling)
+  | reworded
+  | two_versions
+  | shadowed
+
 type Sending { lines: List<Line>, fate: Fate }
 
 // A part as it was first sent, and any correction, which has a fate of its own.
@@ -53,6 +63,7 @@ fn random_fate(edit rng: random.Rng) -> Fate {
     3 => :two_versions
     4 | 5 => :sent_again(garbling)
     6..=9 => :reworded
+    10 => :shadowed
     else => :arrives
   }
 }
@@ -96,6 +107,7 @@ fn random_sent(edit rng: random.Rng) -> Sent {
 fn garbled(text: Str, garbling: Garbling) -> Text {
   match garbling {
     :bad_line => text.replace("\nEND", "\n017610000\nEND")
+    :checked_bad_line => checked(text).replace("\nEND", "\n017610000\nEND")
     :no_end_line => "{text.cut_text("\nEND").0}\n"
     :bad_end_line => text.replace("\nEND", "\nEDN")
     :bad_header => "X{text}"
@@ -163,6 +175,7 @@ fn arriving_copies(
     :garbled(garbling) => [garbled(text, garbling)]
     :sent_again(garbling) => [garbled(text, garbling), text]
     :reworded => [text, checked(in_other_words)]
+    :shadowed => [text, "{garbled(text, :bad_line).trim_end()} CHECK 99999\n"]
     :two_versions => [text, text.replace("\nEND", "\n0176100009\nEND")]
   }
 }
@@ -191,7 +204,9 @@ fn standing(part: SentPart) -> Sending {
   first_sending(part)
 }
 
-fn has_come(part: SentPart) -> Bool { standing(part).fate is :arrives | :sent_again(_) | :reworded }
+fn has_come(part: SentPart) -> Bool {
+  standing(part).fate is :arrives | :sent_again(_) | :reworded | :shadowed
+}
 
 fn is_whole(document: Document) -> Bool {
   document.parts.all(part => has_come(part)) and (document.seal != :wrong or is_corrected(document))
@@ -291,6 +306,18 @@ fn model_uncompared(sent: Sent) -> List<Text> {
     .map(one => "    {model_name(one)}: its correction can't be compared")
 }
 
+fn model_doubts(sent: Sent) -> List<Text> {
+  var lines = List<Text>()
+  for document in sent.lists + sent.amendments {
+    for index, part in document.parts {
+      remark = "a dropped copy of part {index + 1} may be another message"
+      if standing(part).fate == :shadowed { lines.push("    {model_name(document)}: {remark}") }
+    }
+  }
+
+  lines
+}
+
 fn model_name(document: Document) -> Text {
   document.title.replace("FRESH", "fresh list").replace("AMEND NO", "amendment").lower_ascii()
 }
@@ -307,7 +334,7 @@ fn is_waiting(sent: Sent, modeled: Modeled) -> Bool {
   (sent.lists + sent.amendments).any(document => {
     (is_known(document) and (not modeled.is_complete or document.revision > modeled.revision))
       or (is_corrected(document) and not is_whole(document))
-  }) or not model_uncompared(sent).is_empty()
+  }) or not (model_uncompared(sent) + model_doubts(sent)).is_empty()
 }
 
 fn model_status(inbound: Str, modeled: Modeled) -> Text {
@@ -355,10 +382,15 @@ fn bag_blocks(messages: [Text]) -> Text {
 
 fn is_change(line: Str) -> Bool { line.starts_with("    fresh") and line.contains(" changes ") }
 
-// Each list's state, the corrections that can't be compared, and what its fresh list changes.
+fn is_doubt(line: Str) -> Bool {
+  line.ends_with("compared") or line.ends_with("another message")
+}
+
+// Each list's state, its uncompared corrections and doubtful copies, and what its fresh list
+// changes.
 fn status_lines(shown: Str) -> List<Text> {
   shown.lines()
-    .filter(line => line.starts_with("  EK") or line.ends_with("compared") or is_change(line))
+    .filter(line => line.starts_with("  EK") or is_doubt(line) or is_change(line))
     .map(line => "{line}")
 }
 
@@ -380,7 +412,7 @@ test "the report matches the model, however parts are spoiled, repeated and shuf
     if is_waiting(sent, modeled) { is_any_waiting = true }
     if documents.any(document => is_known(document)) {
       statuses.push(model_status(inbound, modeled))
-      statuses.append(model_uncompared(sent) + model_changes(inbound, sent))
+      statuses.append(model_uncompared(sent) + model_doubts(sent) + model_changes(inbound, sent))
     }
   }
 
