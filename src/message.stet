@@ -114,18 +114,23 @@ pub fn parse_heading(words: [Str], kind: Kind) -> Heading? {
 }
 
 pub fn parse_end(words: [Str]) -> End? {
-  (before_check, stated): ([Str], Check?) = match words {
-    [.., "CHECK", digits] => (words[..words.size - 2], try parse_check(digits))
-    else => (words, none)
-  }
-
-  (number, is_last) = match before_check {
+  (number, is_last) = match before_check(words) {
     ["END", "PART", number] => (number, false)
     ["END", "LAST", "PART", number] => (number, true)
     else => return none
   }
 
-  End { number: try parse_ordinal(number), is_last, check: stated }
+  End { number: try parse_ordinal(number), is_last, check: stated_check(words) }
+}
+
+// The check that an end line finishes with, even if the rest of the line is garbled.
+pub fn stated_check(words: [Str]) -> Check? {
+  ["END", .., "CHECK", digits] = words else return none
+  parse_check(digits)
+}
+
+pub fn before_check(words: [Str]) -> [Str] {
+  if stated_check(words) is none { words } else { words[..words.size - 2] }
 }
 
 // An end line as far as its check.

@@ -2,14 +2,25 @@
 //
 // A message with any unreadable line is dropped whole. That line might have been a heading, and
 // keeping the tags below it would send them to the flight above it.
-import ./check { check_of }
+import ./check { Check, check_of }
+import ./flight { Flight }
 import ./message { Header, Message, Part, PartNumber, Section, Title }
 import ./tags { Range, RangeError }
 
 // A message that was dropped. It has no header if that was unreadable too.
-pub data Damage { line_number: Int, header: Header?, reason: Text }
+pub data Damage { line_number: Int, header: Header?, reason: Text, checked: Checked? = none }
 
-pub data Traffic { messages: List<Message> = [], damage: List<Damage> = [] }
+// The check in a dropped message's end line, and the words that came before it.
+pub data Checked { words: Text, check: Check }
+
+// A good message's words, as a check covers them.
+pub data Wording { inbound: Flight, words: Text }
+
+pub data Traffic {
+  messages: List<Message> = [],
+  wordings: List<Wording> = [],
+  damage: List<Damage> = [],
+}
 
 // A dropped message that has a header holds up its list until it's replaced. Nothing can tell
 // whether one without a header has been.
@@ -22,19 +33,17 @@ type State =
   | reading(Draft)
   | skipping_damage(PartNumber?)  // with the number in its header, if that was readable
 
-type Draft {
-  title: Title,
-  part: Part,
-  is_correction: Bool,
-  header_line: Int,
-  text: Text,  // its words so far, as its check covers them
-}
+type Draft { title: Title, part: Part, is_correction: Bool, header_line: Int }
 
 type Unreadable { reason: Text }
 
 const misplaced_seal = "a seal comes just before END LAST"
 
-type Reader { state: State = :between_messages, traffic: Traffic = Traffic {} }
+type Reader {
+  state: State = :between_messages,
+  text: Text = "",  // the words from the last header on, as a check covers them
+  traffic: Traffic = Traffic {},
+}
 
 pub fn read_traffic(input: [u8]) -> Traffic {
   var reader = Reader {}
@@ -48,11 +57,12 @@ fn Reader.read_line(edit self, words: [Str], line_number: Int) {
   if words.is_empty() { return }
   if message.is_header(words) { return @start_message(words, line_number) }
 
+  @add_text(message.before_check(words))
   open = @open_part()
   is_end = words[0] == "END"
   match replace(edit @state, if is_end { :between_messages } else { :skipping_damage(open) }) {
     :between_messages => @report(line_number, none, "this line isn't a header")
-    :skipping_damage(_) => {}
+    :skipping_damage(number) => if number is not none { @note_check(words) }
     :reading(draft) => @continue_message(draft, words, line_number)
   }
 
@@ -78,18 +88,20 @@ fn Reader.start_message(edit self, words: [Str], line_number: Int) {
   }
 
   part = Part { number, is_last: false }
-  text = words.join(" ")
-  @state = :reading(Draft { title, part, is_correction, header_line: line_number, text })
+  @text = words.join(" ")
+  @state = :reading(Draft { title, part, is_correction, header_line: line_number })
 }
 
 // The caller has set the state that follows if this line ends the message or spoils it.
 fn Reader.continue_message(edit self, take draft: Draft, words: [Str], line_number: Int) {
-  is_finished = draft.read_line(words) catch e {
-    return @report(line_number, draft.header(), e.reason)
+  is_finished = draft.read_line(words, @text) catch e {
+    @report(line_number, draft.header(), e.reason)
+    return @note_check(words)
   }
 
   if is_finished {
     Draft { title, part, is_correction, .. } = take draft
+    @traffic.wordings.push(Wording { inbound: title.inbound, words: replace(edit @text, "") })
     @traffic.messages.push(Message { title, part, is_correction })
   } else {
     @state = :reading(draft)
@@ -106,18 +118,30 @@ fn Reader.report(edit self, line_number: Int, header: Header?, reason: Str) {
   @traffic.damage.push(Damage { line_number, header, reason })
 }
 
+// This line is part of the message that was dropped last.
+fn Reader.note_check(edit self, words: [Str]) {
+  stated = message.stated_check(words) else return
+  @traffic.damage[@traffic.damage.size - 1].checked = Checked { words: @text, check: stated }
+}
+
+fn Reader.add_text(edit self, words: [Str]) {
+  for word in words {
+    @text.push(' ')
+    @text.add(word)
+  }
+}
+
 fn Draft.header(self) -> Header {
   Header { title: @title, number: @part.number, is_correction: @is_correction }
 }
 
-// Returns true if this line ends the message.
-fn Draft.read_line(edit self, words: [Str]) -> Bool {
+// Returns true if this line ends the message, whose words so far are `text`.
+fn Draft.read_line(edit self, words: [Str], text: Str) -> Bool {
   if words[0] == "END" {
-    @read_end(words)
+    @read_end(words, text)
     return true
   }
 
-  @add_text(words)
   if @part.seal is not none { fail Unreadable { reason: misplaced_seal } }
   if words[0][0].is_digit() {
     for word in words {
@@ -136,7 +160,7 @@ fn Draft.read_line(edit self, words: [Str]) -> Bool {
   false
 }
 
-fn Draft.read_end(edit self, words: [Str]) {
+fn Draft.read_end(edit self, words: [Str], text: Str) {
   end = message.parse_end(words) else fail Unreadable { reason: "the end line is garbled" }
   if end.number != @part.number {
     // Either number may be the garbled one, so only the lower part is sure to exist. But a
@@ -146,19 +170,11 @@ fn Draft.read_end(edit self, words: [Str]) {
   }
 
   if @part.seal is not none and not end.is_last { fail Unreadable { reason: misplaced_seal } }
-  if end.check is some(stated) {
-    @add_text(words[..words.size - 2])
-    if stated != check_of(@text) { fail Unreadable { reason: "the check doesn't match" } }
+  if end.check is some(stated) and stated != check_of(text) {
+    fail Unreadable { reason: "the check doesn't match" }
   }
 
   @part.is_last = end.is_last
-}
-
-fn Draft.add_text(edit self, words: [Str]) {
-  for word in words {
-    @text.push(' ')
-    @text.add(word)
-  }
 }
 
 // That line comes straight after the header, in a fresh list's later parts.

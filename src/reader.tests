@@ -2,8 +2,11 @@ import ./helpers { checked, correction, flight, message, tags_of }
 
 const good = "LIST EK202/07JAN PART 9\n0176100001\nEND PART 9\n"
 
+// What was read, whatever words it came in.
+fn meaning_of(input: Str) -> Traffic { Traffic { ..read_traffic(input), wordings: [] } }
+
 test "a message has a title, leading tags and sections" {
-  traffic = read_traffic("""
+  traffic = meaning_of("""
     LIST EK202/07JAN PART 2
     0176100001/2
     ONWARD EK510/08JAN
@@ -38,7 +41,7 @@ test "an amendment has three kinds of heading" {
 
 test "case, spacing, blank lines and teletype line ends don't matter" {
   input = "\u{feff}list  ek202/07jan part 09\r\r\n\r\n\t0176100001 \r\nEnd Part 9"
-  expect read_traffic(input) == read_traffic(good)
+  expect meaning_of(input) == meaning_of(good)
 }
 
 test "a garbled line drops its whole message, and no other" {
@@ -67,7 +70,7 @@ test "only a fresh list's later part can say which tag it follows, and only at i
     message("FRESH AFTER 1", "2", "{each(line, "0176100003", "ONWARD EK510/08JAN")}, {line}"),
     message("FRESH AFTER 1", "2", each("FOLLOWS", "FOLLOWS 176100001", "{line}/2", "{line} 1")),
   )
-  expect read_traffic(misplaced) is Traffic { messages: [], damage: [_] }
+  expect read_traffic(misplaced) is Traffic { messages: [], damage: [_], .. }
 }
 
 test "only a fresh list can have a seal, and only just before END LAST" {
@@ -84,7 +87,7 @@ test "only a fresh list can have a seal, and only just before END LAST" {
     message("FRESH AFTER 1", "2 LAST", "{line}, {below}"),
     message("FRESH AFTER 1", "2 LAST", each("SEAL", "SEAL 4711", "{line}0", "{line} 1")),
   )
-  expect read_traffic(misplaced) is Traffic { messages: [], damage: [_] }
+  expect read_traffic(misplaced) is Traffic { messages: [], damage: [_], .. }
 }
 
 test "a message is dropped without its own end line" {
@@ -165,7 +168,7 @@ test "a check covers the words as written, but not their case or spacing" {
 
   respelled = each(sent.replace("EK510", "EK0510"), sent.replace("/3", "/03"))
   expect read_traffic(respelled).messages == []
-  expect read_traffic(checked(respelled.cut_text(" CHECK").0)) == read_traffic(plain)
+  expect meaning_of(checked(respelled.cut_text(" CHECK").0)) == meaning_of(plain)
 }
 
 test "a wrong or malformed check drops its message, and no other" {
@@ -183,6 +186,23 @@ test "a wrong or malformed check drops its message, and no other" {
   expect traffic.damage[0].reason == reason
 }
 
+test "a good message's words are kept, without its check" {
+  words = "LIST EK202/07JAN PART 9 0176100001 END PART 9"
+  expect read_traffic("hello\n" + each(good.lower_ascii(), checked(good))).wordings
+    == [Wording { inbound: flight("EK202/07JAN"), words }]
+}
+
+test "a dropped message keeps its words and its check, wherever it was garbled" {
+  rest = each("END PART 1", "COR\n#?#\nEND PART 1", "END LSAT PART 1", "#?#\nEND PART 2")
+  sent = "LIST EK202/07JAN PART 1\n0176100001\n{rest}"
+  expect read_traffic("{good}{sent} CHECK 04711\n{good}").damage[0].checked
+    == Checked { words: sent.replace("\n", " "), check: 4711 }
+
+  // A check that's malformed, or is another message's, isn't kept.
+  ending = each(" CHECK 4711", " X\nEND PART 1 CHECK 04711", " X\nLIST\nEND PART 1 CHECK 04711")
+  expect read_traffic(sent + ending).damage.all(damage => damage.checked is none)
+}
+
 test "any header may end with COR, and its message is otherwise read as usual" {
   plain = each(
     message("LIST", "1", "ONWARD EK510/08JAN, 0176100001"),
@@ -192,7 +212,7 @@ test "any header may end with COR, and its message is otherwise read as usual" {
   sent = correction(plain)
   usual = read_traffic(plain).messages[0]
   expect not usual.is_correction
-  expect read_traffic(each(sent, checked(sent), checked(sent).replace(" COR", "\t cor \r")))
+  expect meaning_of(each(sent, checked(sent), checked(sent).replace(" COR", "\t cor \r")))
     == Traffic { messages: [Message { ..usual, is_correction: true }] }
 }
 
@@ -223,7 +243,7 @@ fn checked_samples() -> List<Text> {
 
 test "a checked message with one digit changed is never used" {
   sent = each(checked_samples())
-  expect read_traffic(sent) is Traffic { messages: [_], damage: [] }
+  expect read_traffic(sent) is Traffic { messages: [_], damage: [], .. }
   for at, byte in sent.bytes {
     for digit in "0123456789".bytes {
       if not byte.is_digit() or digit == byte { continue }
@@ -236,7 +256,7 @@ test "a checked message with one digit changed is never used" {
 test "a checked message that has lost a line is dropped" {
   sent = each(checked_samples())
   line = each(sent.lines())
-  expect read_traffic(sent.replace("{line}\n", "")) is Traffic { messages: [], damage: [_] }
+  expect read_traffic(sent.replace("{line}\n", "")) is Traffic { messages: [], damage: [_], .. }
 }
 
 type LineFate = intact | lost | noise
