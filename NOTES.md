@@ -68,8 +68,14 @@
   circuit sends CR LF.
 - A malformed check is a garbled end line. A message that's garbled in another way is reported for
   that, and not for its check.
-- A garbled message that has been replaced is still reported, but doesn't change the exit code. One
-  with an unreadable header always gives exit code 1, and holds up no list, as it names none.
+- A garbled message that has been replaced is still reported, but doesn't change the exit code unless
+  it may be another message. One with an unreadable header always gives exit code 1, and holds up no
+  list, as it names none.
+- A dropped message has a check if a line of it that begins with `END` finishes with `CHECK` and five
+  digits, whatever else is wrong with that line. A good message can account for it even if that has no
+  check, or has been replaced by a correction.
+- A list's remarks come in this order: what's missing or waiting, corrections that can't be compared,
+  dropped copies that may be other messages, skipped tags, and changes.
 - An end line with another part number than the header above it counts as a second message with an
   unreadable header, though it may just be that a digit is garbled. The lower of the two parts is
   awaited, except that a correction always counts against the part in its header.

@@ -1,6 +1,7 @@
 // Brings every inbound flight's list together, to find the bags expected on each onward flight.
 part proofs/desk
 
+import ./doubts { doubts, is_in_doubt }
 import ./filing { Inboxes, all_dropped, file_traffic, is_filed, standing_messages }
 import ./flight { Flight }
 import ./inbound { BagList, Change, WaitingAmendment }
@@ -65,15 +66,18 @@ pub fn Desk.new(traffic: [Traffic]) -> Desk {
   claim result.is_built_from(traffic)
 
   inboxes = file_traffic(traffic)
+  doubts_by_flight = doubts(traffic, inboxes)
   arrivals = inboxes.keys().sorted().map(flight => {
     list = inboxes[flight].assemble()
-    holdups = inboxes[flight].holdups(list) + inboxes[flight].uncompared()
+    holdups = inboxes[flight].holdups(list)
+      + inboxes[flight].uncompared()
+      + (doubts_by_flight.get(flight) else [])
     waiting = inboxes[flight].waiting(list)
     Arrival { flight, list, holdups, waiting, changes: inboxes[flight].changes() }
   })
 
   bags = merged_bags(arrivals)
-  prove are_assembled(arrivals, inboxes)
+  prove are_assembled(arrivals, inboxes) and are_held_up(arrivals, traffic, inboxes)
   Desk { arrivals, bags }
 }
 
@@ -81,11 +85,12 @@ pub spec fn Desk.is_built_from(self, traffic: [Traffic]) -> Bool {
   any inboxes: Inboxes {
     is_filed(inboxes, standing_messages(traffic), all_dropped(traffic))
       and are_assembled(@arrivals, inboxes)
+      and are_held_up(@arrivals, traffic, inboxes)
   }
 }
 
-// Each inbox has given its flight a list, which is held up unless everything has been worked in
-// or compared. Its waiting amendments, and what a fresh list changes, go with it.
+// Each inbox has given its flight a list. Its waiting amendments, and what a fresh list changes, go
+// with it.
 spec fn are_assembled(arrivals: [Arrival], inboxes: Inboxes) -> Bool {
   (every flight, _ in inboxes {
     any arrival in arrivals { arrival.flight == flight }
@@ -93,11 +98,20 @@ spec fn are_assembled(arrivals: [Arrival], inboxes: Inboxes) -> Bool {
     and every arrival in arrivals {
       inboxes.get(arrival.flight) is some(inbox)
         and inbox.gives(arrival.list)
-        and arrival.holdups.is_empty()
-          == (inbox.is_all_in(arrival.list) and inbox.compares_its_corrections())
         and inbox.has_waiting(arrival.list, arrival.waiting)
         and inbox.has_changes(arrival.changes)
     }
+}
+
+// A list is held up unless everything has been worked in or compared, and no copy is in doubt.
+spec fn are_held_up(arrivals: [Arrival], traffic: [Traffic], inboxes: Inboxes) -> Bool {
+  every arrival in arrivals {
+    inboxes.get(arrival.flight) is some(inbox)
+      and arrival.holdups.is_empty()
+        == (inbox.is_all_in(arrival.list)
+          and inbox.compares_its_corrections()
+          and not is_in_doubt(arrival.flight, traffic, inboxes))
+  }
 }
 
 // The order in which messages arrive, and repeats of them, make no difference to the bags.

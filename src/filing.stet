@@ -60,7 +60,7 @@ pub fn file_traffic(traffic: [Traffic]) -> Inboxes {
 
 // These are found before anything is filed, since a correction may overtake the copy that it
 // replaces. One that was dropped still shows that its part was wrong.
-fn corrected_parts(traffic: [Traffic]) -> Set<(Title, PartNumber)> {
+pub fn corrected_parts(traffic: [Traffic]) -> Set<(Title, PartNumber)> {
   claim every title: Title, number: PartNumber {
     result.has((title, number)) == has_correction(traffic, title, number)
   }
@@ -253,6 +253,6 @@ spec fn series_of(inboxes: Inboxes, title: Title) -> Series? {
   (try inboxes.get(title.inbound)).find(title)
 }
 
-spec fn slot_of(inboxes: Inboxes, title: Title, number: PartNumber) -> Slot? {
+pub spec fn slot_of(inboxes: Inboxes, title: Title, number: PartNumber) -> Slot? {
   (try series_of(inboxes, title)).slots.get(number)
 }

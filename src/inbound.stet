@@ -3,7 +3,7 @@ part comparison, proofs/inbound
 
 import ./bags { Bags, changed }
 import ./flight { Flight, flight_names }
-import ./message { Revision, Title }
+import ./message { PartNumber, Revision, Title }
 import ./series { Run, Series }
 import ./tags { Tag, tag_text }
 
@@ -43,7 +43,7 @@ pub fn Inbox.series(edit self, title: Title) -> edit Series {
   }
 }
 
-pub spec fn Inbox.find(self, title: Title) -> Series? {
+pub fn Inbox.find(self, title: Title) -> read Series? {
   match title.kind {
     :list => @lists.get(Edition { revision: title.revision, is_fresh: false })
     :fresh => @lists.get(Edition { revision: title.revision, is_fresh: true })
@@ -51,8 +51,17 @@ pub spec fn Inbox.find(self, title: Title) -> Series? {
   }
 }
 
+// Whether this part has come readable and in one version.
+pub fn Inbox.has_part(self, title: Title, number: PartNumber) -> Bool {
+  @find(title) is some(series) and series.slots.get(number) is some(:received(_))
+}
+
 fn edition_of(title: Title) -> Edition {
   Edition { revision: title.revision, is_fresh: title.kind == :fresh }
+}
+
+pub fn series_name(title: Title) -> Text {
+  if title.kind == :amendment { "amendment {title.revision}" } else { list_name(edition_of(title)) }
 }
 
 fn list_name(edition: Edition) -> Text {
