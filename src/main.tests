@@ -1040,3 +1040,21 @@ test "a damaged message isn't taken for a bad copy of another, until it's resent
     expect issued.exit_code == 1 and issued.stdout.starts_with("FRESH QR1004/07JAN AFTER 2")
   })
 }
+
+test "a scan file that's cut short doesn't clear a flight" with scenarios {
+  stdout = """
+    EK510/08JAN: hold, 0 of 2 loaded
+      0176100001 missing, from EK202/07JAN
+      0176100002 missing, from EK202/07JAN
+
+    Outstanding
+      a scan was dropped
+
+    """
+  stderr = "baglist: scans.txt:1: scan dropped: it has no line end, so it may be cut short\n"
+  with_tool(() => {
+    write_file("scans.txt", "LOAD EK510/08JAN 0176100001/2")
+    expect run_command("reconcile --scans scans.txt", input: two_bags())
+      == CommandResult { exit_code: 1, stdout, stderr }
+  })
+}
