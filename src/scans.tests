@@ -46,6 +46,27 @@ test "every line that isn't blank is either read or reported" (lines: List<Text>
   expect log.scans.size + log.dropped.size == text.lines().count(line => not line.trim().is_empty())
 }
 
+test "wherever a file is cut, no scan is changed, and a cut line is reported" {
+  lines = [
+    "LOAD EK510/08JAN 0176100001/250 0176100300",
+    " ",
+    "OFFLOAD EK510/08JAN 0176100001/25  0176100099/3 ",
+    " load EK600/08JAN 0176100001",
+  ]
+  line_end = each("\n", "\r\n", "\r\r\n")
+  text = lines.join(line_end) + line_end
+  whole = read_scans(text)
+  expect whole.scans.size == 3 and whole.dropped == []
+
+  for size in 0..text.size {
+    log = read_scans(text[..size])
+    kept = text[..size].split('\n').list()
+    expect log.scans == whole.scans[..kept[..kept.size - 1].count(line => not line.is_blank())]
+    expect log.dropped.map(dropped => dropped.line_number)
+      == if kept[kept.size - 1].is_blank() { [] } else { [kept.size] }
+  }
+}
+
 test "loading a bag takes it off any other flight" {
   expect aboard_after(["LOAD EK510/08JAN 0000000001/2", "LOAD EK600/08JAN 0000000002 0000000002"])
     == ["1 EK510/08JAN", "2 EK600/08JAN"]
