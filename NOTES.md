@@ -85,6 +85,8 @@
 - Nothing can show that the latest amendment was lost altogether, so its list looks up to date.
 - Case, spacing and a flight number's leading zeros don't matter in scans either. Blank lines count
   towards a dropped scan's line number.
+- Only LF ends a scan's line, so a last line that stops after the CR of CR LF is dropped. One that's
+  garbled as well is reported for that.
 - A dropped scan stays outstanding until its line is mended or taken out. Scanning the bags again
   doesn't clear it.
 - A fresh list includes the amendments up to the number in its header, even while it's incomplete. So

@@ -703,8 +703,8 @@ test "reconcile stops if it has no scans, a file can't be read or the flight is 
 test "a second scan file is refused, and doesn't hide the first one's stray bag" with scenarios {
   input = message("LIST", "1 LAST", "ONWARD EK510/08JAN, 0176100001")
   with_tool(() => {
-    write_file("early", "LOAD EK510/08JAN 0176100099")
-    write_file("late", "LOAD EK510/08JAN 0176100001")
+    write_file("early", "LOAD EK510/08JAN 0176100099\n")
+    write_file("late", "LOAD EK510/08JAN 0176100001\n")
     result = run_command("reconcile --scans early --scans late", input: input)
     expect (result.exit_code, result.stdout) == (2, "")
   })

@@ -5,7 +5,7 @@ import ./scans
 // Tag 1 is expected on EK510, and tag 2 on EK600.
 fn reconciled(more_messages: Str, scanned: Str, wanted: Flight? = none) -> Reconciliation {
   list = message("LIST", "1 LAST", "ONWARD EK600/08JAN, 0000000002, ONWARD EK510/08JAN, 0000000001")
-  reconcile([reader.read_traffic(list + more_messages)], scans.read_scans(scanned), wanted)
+  reconcile([reader.read_traffic(list + more_messages)], scans.read_scans("{scanned}\n"), wanted)
 }
 
 fn other_list(body: Str) -> Text { message("LIST", "1 LAST", body, "EK30/07JAN") }

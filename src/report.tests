@@ -661,10 +661,10 @@ test "reconciling matches the model, whatever is sent and scanned" (seed: u64) {
   if blocks.is_empty() { blocks.push("No bags are expected or loaded.\n") }
   if outstanding != "" { blocks.push("Outstanding\n{outstanding}") }
 
-  scanned = sent.map(scan => "{scan.word} {scan.flight} 017610000{scan.first}/{scan.count}")
+  scanned = sent.map(scan => "{scan.word} {scan.flight} 017610000{scan.first}/{scan.count}\n")
   result = reconcile(
     [reader.read_traffic(day.messages.join(""))],
-    scans.read_scans(scanned.join("\n")),
+    scans.read_scans(scanned.join("")),
     wanted.map(word => helpers.flight(word)),
   )
   expect loading_report(result) == blocks.join("\n")
@@ -674,7 +674,7 @@ test "reconciling matches the model, whatever is sent and scanned" (seed: u64) {
 test "counts have commas and an amendment's number doesn't, as in show" {
   input = message("LIST", "1 LAST", "0176100000/999 0176200000")
     + message("AMEND NO 1000", "1 LAST", "DELETE, 0176200000")
-  log = scans.read_scans("LOAD EK510/08JAN 0176200000")
+  log = scans.read_scans("LOAD EK510/08JAN 0176200000\n")
   expect loading_report(reconcile([reader.read_traffic(input)], log, none)) == """
     EK510/08JAN: hold, 0 of 0 loaded
       0176200000 query, amendment 1000 of EK202/07JAN is waiting

@@ -15,10 +15,12 @@ type Unreadable { reason: Text }
 pub fn read_scans(input: [u8]) -> ScanLog {
   var log = ScanLog {}
   text = input.utf8_lossy().trim_prefix("\u{feff}").upper_ascii()
-  for index, line in text.lines() {
+  lines = text.lines()
+  for index, line in lines {
     words = line.words().list()
     if words.is_empty() { continue }
-    scan = parse_scan(words) catch e {
+    has_line_end = index < lines.size - 1 or text.ends_with("\n")
+    scan = parse_scan(words, has_line_end) catch e {
       log.dropped.push(DroppedScan { line_number: index + 1, reason: e.reason })
       continue
     }
@@ -29,7 +31,7 @@ pub fn read_scans(input: [u8]) -> ScanLog {
   log
 }
 
-fn parse_scan(words: [Str]) -> Scan {
+fn parse_scan(words: [Str], has_line_end: Bool) -> Scan {
   action: Action = match words {
     ["LOAD", _, _, ..] => :load
     ["OFFLOAD", _, _, ..] => :offload
@@ -39,6 +41,11 @@ fn parse_scan(words: [Str]) -> Scan {
   flight = Flight.parse(words[1]) else fail Unreadable { reason: "the flight is garbled" }
   ranges = words[2..].map(word => Range.parse(word)) catch e {
     fail Unreadable { reason: e.message }
+  }
+
+  // What's left of a line that was cut may still read as a scan, of fewer bags.
+  if not has_line_end {
+    fail Unreadable { reason: "it has no line end, so it may be cut short" }
   }
 
   Scan { action, flight, ranges }

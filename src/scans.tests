@@ -2,7 +2,7 @@ import ./helpers { flight }
 
 // Says where these lines leave each bag, in tag order.
 fn aboard_after(lines: [Str]) -> List<Text> {
-  aboard = bags_aboard(read_scans(lines.join("\n")).scans)
+  aboard = bags_aboard(read_scans(lines.join("\n") + "\n").scans)
   aboard.keys().sorted().map(tag => "{tag} {aboard[tag]}")
 }
 
@@ -29,12 +29,16 @@ test "any other line is dropped whole, and the lines around it are kept" {
   )
 
   lines = ["LOAD EK510/08JAN 0000000001", "", line, "LOAD EK600/08JAN 0000000009"]
-  expect read_scans(lines.join("\n")).dropped == [DroppedScan { line_number: 3, reason }]
+  expect read_scans(lines.join("\n") + "\n").dropped == [DroppedScan { line_number: 3, reason }]
   expect aboard_after(lines) == ["1 EK510/08JAN", "9 EK600/08JAN"]
 }
 
 test "a byte that isn't UTF-8 spoils only its own line" {
-  log = read_scans(concat(["LOAD EK510/08JAN 000000000", [u8(255)], "\nLOAD EK1/08JAN 0000000001"]))
+  log = read_scans(concat([
+    "LOAD EK510/08JAN 000000000",
+    [u8(255)],
+    "\nLOAD EK1/08JAN 0000000001\n",
+  ]))
   expect log.dropped.map(dropped => dropped.line_number) == [1]
   expect log.scans.size == 1
 }
