@@ -28,7 +28,19 @@ pub fn Inbox.changes(self) -> List<Change> {
 
   bags = listed_bags(@lists[fresh])
   var changes = Set<Change>()
-  for earlier in compared {
+  for at, earlier in compared {
+    invariant every change in changes {
+      any i in 0..at { @shows(change, compared[i], fresh) }
+    }
+
+    invariant every i in 0..at {
+      every tag: Tag {
+        if @differ_on(compared[i], fresh, tag) {
+          any change in changes { change.tag == tag and @shows(change, compared[i], fresh) }
+        }
+      }
+    }
+
     changes.extend(differences(fresh.revision, @bags_after(earlier, fresh.revision), bags))
   }
 
@@ -86,6 +98,21 @@ pub fn Inbox.uncompared(self) -> List<Text> {
   amendments = @amendments.keys()
     .filter(number => number <= start.revision and is_whole_corrected(@amendments[number]))
 
+  prove every other: Edition {
+    if @starts_from(other) { other == fresh }
+  }
+
+  prove every earlier: Edition {
+    if @compares(earlier, fresh) { not is_later(start, earlier) }
+  }
+
+  prove if lists.size > 0 { is_later(fresh, lists[0]) and not @compares(lists[0], fresh) }
+  prove if amendments.size > 0 {
+    amendments[0] <= start.revision
+      and @amendments[amendments[0]].is_corrected
+      and @amendments[amendments[0]].is_whole()
+  }
+
   names = lists.sorted().map(edition => list_name(edition))
     + amendments.sorted().map(number => "amendment {number}")
   names.map(name => "{name}: its correction can't be compared")
@@ -95,12 +122,14 @@ pub fn Inbox.uncompared(self) -> List<Text> {
 // amendment that it replaces.
 pub spec fn Inbox.compares_its_corrections(self) -> Bool {
   every fresh, in_use in @lists {
-    if @starts_from(fresh) and in_use.is_complete() {
+    if @starts_from(fresh) and in_use.is_whole() {
       (every edition, list in @lists {
-        if is_later(fresh, edition) and is_whole_corrected(list) { @compares(edition, fresh) }
+        if is_later(fresh, edition) and list.is_corrected and list.is_whole() {
+          @compares(edition, fresh)
+        }
       })
         and every number, amendment in @amendments {
-          if number <= fresh.revision and is_whole_corrected(amendment) {
+          if number <= fresh.revision and amendment.is_corrected and amendment.is_whole() {
             any earlier: Edition { @compares(earlier, fresh) and earlier.revision < number }
           }
         }
@@ -108,7 +137,11 @@ pub spec fn Inbox.compares_its_corrections(self) -> Bool {
   }
 }
 
-fn is_whole_corrected(series: Series) -> Bool { series.is_corrected and series.is_complete() }
+fn is_whole_corrected(series: Series) -> Bool {
+  claim result == (series.is_corrected and series.is_whole())
+
+  series.is_corrected and series.is_complete()
+}
 
 // Returns the lists that `fresh` is compared with, from the earliest.
 fn Inbox.compared_with(self, fresh: Edition) -> List<Edition> {
@@ -142,8 +175,8 @@ spec fn Inbox.is_earliest_leading_to(self, edition: Edition, fresh: Edition) -> 
 // Whether this is an earlier complete list, which complete amendments bring as far as `fresh`.
 spec fn Inbox.leads_to(self, edition: Edition, fresh: Edition) -> Bool {
   list = @lists.get(edition) else return false
-  is_later(fresh, edition) and list.is_complete() and every number: Revision {
-    if edition.revision < number <= fresh.revision { @has_whole_amendment(number) }
+  is_later(fresh, edition) and list.is_whole() and every number: Revision {
+    if edition.revision < number <= fresh.revision { @is_whole_amendment(number) }
   }
 }
 

@@ -212,6 +212,11 @@ pub spec fn is_filed(inboxes: Inboxes, messages: [Message], dropped: [Header]) -
         == ((any header in dropped { header.title == title })
           or any received in messages { received.title == title })
     })
+    and (every title: Title {
+      is_marked_corrected(inboxes, title)
+        == ((any header in dropped { header.title == title and header.is_correction })
+          or any received in messages { received.title == title and received.is_correction })
+    })
     and every title: Title, number: PartNumber {
       is_slot_for(slot_of(inboxes, title, number), messages, dropped, title, number)
     }
@@ -251,6 +256,10 @@ spec fn is_copy(received: Message, title: Title, number: PartNumber) -> Bool {
 
 spec fn series_of(inboxes: Inboxes, title: Title) -> Series? {
   (try inboxes.get(title.inbound)).find(title)
+}
+
+spec fn is_marked_corrected(inboxes: Inboxes, title: Title) -> Bool {
+  series_of(inboxes, title) is some(series) and series.is_corrected
 }
 
 pub spec fn slot_of(inboxes: Inboxes, title: Title, number: PartNumber) -> Slot? {

@@ -183,10 +183,11 @@ fn pack(inbound: Flight, revision: Revision, entries: [Entry], limit: Size) -> L
   for at, (flight, range) in entries {
     invariant number == messages.size + 1 and finished.size == messages.size
     invariant finished.flat_map(part => part) + current == entries[..at]
+    invariant every sent in messages { sent.size <= limit }
+    invariant has_room(text, "", number, limit)
     invariant heading == current.last()?.0
     invariant every i, sent in messages {
-      sent.bytes
-        == part_text(inbound, revision, i + 1, before(finished, i), finished[i], "END".bytes)
+      sent.bytes == part_text(inbound, revision, i + 1, before(finished, i), finished[i], [], false)
     }
 
     invariant text.bytes
@@ -211,6 +212,7 @@ fn pack(inbound: Flight, revision: Revision, entries: [Entry], limit: Size) -> L
 
   if number > 1 {
     seal = seal_line(seal_of(runs_of(entries)))
+    prove seal.bytes == seal_text(entries)
     if not has_room(text, seal, number, limit) {
       messages.push(with_check(text + end_words(number, is_last: false)))
       number += 1
@@ -220,6 +222,13 @@ fn pack(inbound: Flight, revision: Revision, entries: [Entry], limit: Size) -> L
       spec current = []
     }
 
+    prove every i, sent in messages {
+      sent.bytes == part_text(inbound, revision, i + 1, before(finished, i), finished[i], [], false)
+    }
+
+    prove text.bytes
+      == header_text(inbound, revision, number, before(finished, finished.size))
+        + body_text(current)
     if not has_room(text, seal, number, limit) { fail Refusal.limit_too_small }
     text.add(seal)
   }
@@ -258,7 +267,8 @@ spec fn are_written(
         i + 1,
         before(split.parts, i),
         split.parts[i],
-        if i + 1 == messages.size { last_ending(entries, messages.size) } else { "END".bytes },
+        if i > 0 and i + 1 == messages.size { seal_text(entries) } else { [] },
+        i + 1 == messages.size,
       )
     }
 }
@@ -272,15 +282,15 @@ spec fn part_text(
   number: Int,
   previous: Entry?,
   entries: [Entry],
-  ending: [u8],
+  seal: [u8],
+  is_last: Bool,
 ) -> [u8] {
-  end = ending + " PART {number}".bytes
-  checked_text(header_text(inbound, revision, number, previous) + body_text(entries) + end)
+  end = if is_last { "END LAST PART {number}".bytes } else { "END PART {number}".bytes }
+  checked_text(header_text(inbound, revision, number, previous) + body_text(entries) + seal + end)
 }
 
-spec fn last_ending(entries: [Entry], part_count: Int) -> [u8] {
-  if part_count == 1 { return "END LAST".bytes }
-  "SEAL ".bytes + zero_padded(seal_for(runs_of(entries)), 5) + "\nEND LAST".bytes
+spec fn seal_text(entries: [Entry]) -> [u8] {
+  "SEAL ".bytes + zero_padded(seal_for(runs_of(entries)), 5) + "\n".bytes
 }
 
 spec fn header_text(inbound: Flight, revision: Revision, number: Int, previous: Entry?) -> [u8] {

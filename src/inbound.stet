@@ -77,11 +77,11 @@ pub fn Inbox.assemble(self) -> BagList {
 
   // None is passed over or taken in part, and none that's ready is left waiting.
   claim every number: Revision {
-    if base.revision < number <= result.revision { @has_whole_amendment(number) }
+    if base.revision < number <= result.revision { @is_whole_amendment(number) }
   }
 
   claim every number: Revision {
-    if base.is_complete and number == result.revision + 1 { not @has_whole_amendment(number) }
+    if base.is_complete and number == result.revision + 1 { not @is_whole_amendment(number) }
   }
 
   claim @is_source_of(result)
@@ -113,8 +113,8 @@ pub spec fn Inbox.gives(self, list: BagList) -> Bool {
 }
 
 spec fn Inbox.gives_from(self, start: Series, from: Revision, list: BagList) -> Bool {
-  list.is_complete == start.is_complete()
-    and (if start.is_complete() {
+  list.is_complete == start.is_whole()
+    and (if start.is_whole() {
       @is_whole_up_to(from, list.revision)
     } else {
       list.revision == from
@@ -128,7 +128,7 @@ spec fn Inbox.gives_from(self, start: Series, from: Revision, list: BagList) -> 
 // Whether the amendments after `from` have all come whole as far as `to`, and the next one hasn't.
 spec fn Inbox.is_whole_up_to(self, from: Revision, to: Revision) -> Bool {
   from <= to and every number: Revision {
-    if from < number <= to + 1 { @has_whole_amendment(number) == (number <= to) }
+    if from < number <= to + 1 { @is_whole_amendment(number) == (number <= to) }
   }
 }
 
@@ -146,9 +146,13 @@ spec fn Inbox.after_amendments(
 }
 
 fn Inbox.has_whole_amendment(self, number: Revision) -> Bool {
-  claim result == (@amendments.get(number) is some(amendment) and amendment.is_whole())
+  claim result == @is_whole_amendment(number)
 
   @amendments.get(number) is some(amendment) and amendment.is_complete()
+}
+
+spec fn Inbox.is_whole_amendment(self, number: Revision) -> Bool {
+  @amendments.get(number) is some(amendment) and amendment.is_whole()
 }
 
 fn Inbox.unamended(self) -> BagList {
@@ -156,12 +160,12 @@ fn Inbox.unamended(self) -> BagList {
   claim @lists.is_empty() or any edition, list in @lists {
     @starts_from(edition)
       and result.revision == edition.revision
-      and result.is_complete == list.is_complete()
+      and result.is_complete == list.is_whole()
       and every tag: Tag { result.bags.onward.get(tag) == listed(list.all_runs(), tag) }
   }
 
   claim if result.is_complete {
-    any edition, list in @lists { edition.revision == result.revision and list.is_complete() }
+    any edition, list in @lists { edition.revision == result.revision and list.is_whole() }
   }
 
   edition = @edition_in_use() else return BagList {}
@@ -189,7 +193,7 @@ spec fn Inbox.starts_from(self, edition: Edition) -> Bool {
 }
 
 spec fn progress(list: Series) -> Int {
-  if list.is_complete() { 2 } else if list.has_any_part() { 1 } else { 0 }
+  if list.is_whole() { 2 } else if list.has_any_part() { 1 } else { 0 }
 }
 
 spec fn is_later(one: Edition, other: Edition) -> Bool {
@@ -245,7 +249,7 @@ spec fn amended(flights: [Flight]?, runs: [Run], tag: Tag) -> [Flight]? {
 }
 
 fn BagList.amend(edit self, number: Revision, amendment: Series) {
-  proved require @is_complete and amendment.is_complete() and number == @revision + 1
+  proved require @is_complete and amendment.is_whole() and number == @revision + 1
   claim @revision == number and @is_complete
   claim every tag: Tag {
     @bags.onward.get(tag) == amended((old @bags).onward.get(tag), amendment.all_runs(), tag)
@@ -291,19 +295,33 @@ pub fn Inbox.holdups(self, list: BagList) -> List<Text> {
   var holdups = List<Text>()
   if @lists.is_empty() { holdups.push("the list hasn't come") }
 
-  editions = @lists.keys().sorted()
+  editions = @lists.keys()
+    .filter(edition => {
+      not list.is_complete or edition.revision > list.revision or @lists[edition].is_corrected
+    })
+    .sorted()
   for at, edition in editions {
     invariant holdups.is_empty()
-      == (editions.size > 0
-        and every i in 0..at { list.is_complete and editions[i].revision <= list.revision })
+      == (not @lists.is_empty() and every i in 0..at { @lists[editions[i]].is_whole() })
 
-    is_included = list.is_complete and edition.revision <= list.revision
-    if is_included and not @lists[edition].is_corrected { continue }
     for fault in @lists[edition].faults() { holdups.push("{list_name(edition)}: {fault}") }
   }
 
-  for number in @amendments.keys().sorted() {
-    if number > list.revision or not @amendments[number].is_corrected { continue }
+  spec are_lists_in = holdups.is_empty()
+  prove are_lists_in
+    == (list.is_complete and every edition, series in @lists {
+      edition.revision <= list.revision and (series.is_whole() or not series.is_corrected)
+    })
+
+  corrected = @amendments
+    .filter_map((number, amendment) => {
+      if number <= list.revision and amendment.is_corrected { number } else { none }
+    })
+    .sorted()
+  for at, number in corrected {
+    invariant holdups.is_empty()
+      == (are_lists_in and every i in 0..at { @amendments[corrected[i]].is_whole() })
+
     for fault in @amendments[number].faults() { holdups.push("amendment {number}: {fault}") }
   }
 
@@ -311,7 +329,10 @@ pub fn Inbox.holdups(self, list: BagList) -> List<Text> {
   numbers = @amendments.keys().filter(number => number > list.revision).sorted()
   spec is_list_in = holdups.is_empty()
   prove is_list_in
-    == (list.is_complete and every edition, _ in @lists { edition.revision <= list.revision })
+    == (are_lists_in and every number, series in @amendments {
+      number > list.revision or series.is_whole() or not series.is_corrected
+    })
+
   prove numbers.is_empty() == every number, _ in @amendments { number <= list.revision }
   for at, number in numbers {
     invariant holdups.is_empty() == (is_list_in and at == 0)
@@ -357,14 +378,14 @@ pub spec fn Inbox.is_all_in(self, list: BagList) -> Bool {
   list.is_complete
     and (every edition, _ in @lists { edition.revision <= list.revision })
     and (every number, _ in @amendments { number <= list.revision })
-    and (every _, series in @lists { series.is_complete() or not series.is_corrected })
-    and every _, series in @amendments { series.is_complete() or not series.is_corrected }
+    and (every _, series in @lists { series.is_whole() or not series.is_corrected })
+    and every _, series in @amendments { series.is_whole() or not series.is_corrected }
 }
 
 // The list is complete if any has come whole, and it's no older than those that have.
 pub spec fn Inbox.is_source_of(self, list: BagList) -> Bool {
-  list.is_complete == (any _, series in @lists { series.is_complete() })
+  list.is_complete == (any _, series in @lists { series.is_whole() })
     and every edition, series in @lists {
-      edition.revision <= list.revision or not series.is_complete()
+      edition.revision <= list.revision or not series.is_whole()
     }
 }

@@ -2,7 +2,7 @@
 // the same tag, which parts of two different lists may do.
 import ./check { Check, check_of, checksum }
 import ./series { Run }
-import ./tags { Tag, tag_text }
+import ./tags { spelled_out, tag_text }
 
 // Returns the check of the tags in order, each followed by its flight, if it has one.
 pub fn seal_of(runs: [Run]) -> Check {
@@ -18,10 +18,11 @@ pub fn seal_of(runs: [Run]) -> Check {
 }
 
 pub spec fn seal_for(runs: [Run]) -> Int {
-  text = runs.flat_map(run => run.tags().flat_map(tag => bag_words(run, tag)))
+  text = runs.flat_map(run => run_words(run))
   if text.size == 0 { 0 } else { checksum(text[1..]) }
 }
 
-spec fn bag_words(run: Run, tag: Tag) -> [u8] {
-  " {tag_text(tag)}".bytes + if run.heading is some(:add(flight)) { " {flight}".bytes } else { [] }
+spec fn run_words(run: Run) -> [u8] {
+  flight = if run.heading is some(:add(onward)) { " {onward}".bytes } else { [] }
+  spelled_out(run.ranges).flat_map(tag => " ".bytes + zero_padded(tag, 10) + flight)
 }

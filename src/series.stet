@@ -3,7 +3,7 @@ part proofs/series
 
 import ./message { Heading, Part, PartNumber, Section }
 import ./seal { seal_for, seal_of }
-import ./tags { Range, Tag }
+import ./tags { Range, Tag, spelled_out }
 
 // Nothing says which of two different copies is right, so such a part counts as missing. So does
 // one that has only come garbled.
@@ -26,6 +26,7 @@ pub spec fn Run.covers(self, tag: Tag) -> Bool {
 
 pub fn Run.tags(self) -> List<Tag> {
   claim every tag: Tag { result.has(tag) == @covers(tag) }
+  claim result == spelled_out(@ranges)
 
   @ranges.flat_map(range => range.tags())
 }
@@ -103,7 +104,7 @@ pub proof fn resend_loses_nothing(before: Series, held: Part, resent: Part, afte
   }
 
   claim after.all_runs() == before.all_runs()
-  claim after.is_complete() == before.is_complete()
+  claim after.is_whole() == before.is_whole()
 
   same_meaning_same_runs(before, after, Int.max_value())
   prove every last: PartNumber { after.ends_at(last) == before.ends_at(last) }
@@ -212,7 +213,7 @@ spec fn joins(earlier: Part, later: Part) -> Bool {
 
 // Says what keeps the series from being complete.
 pub fn Series.faults(self) -> List<Text> {
-  claim result.is_empty() == @is_complete()
+  claim result.is_empty() == @is_whole()
 
   var faults = List<Text>(), previous = 0, has_ended = false
   numbers = @slots.keys().sorted()

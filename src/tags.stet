@@ -107,7 +107,7 @@ spec fn are_longest(ranges: [Range]) -> Bool {
   every i in 1..ranges.size { not ranges[i - 1].can_extend_to(ranges[i].first) }
 }
 
-spec fn spelled_out(ranges: [Range]) -> [Int] { ranges.flat_map(range => covered(range)) }
+pub spec fn spelled_out(ranges: [Range]) -> [Int] { ranges.flat_map(range => covered(range)) }
 
 // Abbreviates each run of consecutive tags, as far as a range can reach.
 pub fn abbreviate(tags: [Tag]) -> List<Range> {

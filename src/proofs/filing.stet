@@ -12,34 +12,42 @@ spec fn are_corrected(
   }
 }
 
-spec fn adds_title(before: Inboxes, after: Inboxes, title: Title) -> Bool {
+spec fn adds_title(before: Inboxes, after: Inboxes, title: Title, is_correction: Bool) -> Bool {
   (every flight: Flight {
     after.has(flight) == (before.has(flight) or flight == title.inbound)
   })
     and every other: Title {
       (series_of(after, other) is not none)
-        == (other == title or series_of(before, other) is not none)
+          == (other == title or series_of(before, other) is not none)
+        and is_marked_corrected(after, other)
+          == ((other == title and is_correction) or is_marked_corrected(before, other))
     }
 }
 
 spec fn adds_message(before: Inboxes, after: Inboxes, received: Message) -> Bool {
-  adds_title(before, after, received.title) and every title: Title, number: PartNumber {
-    earlier = slot_of(before, title, number)
-    slot_of(after, title, number)
-      == if is_copy(received, title, number) { with_copy(earlier, received.part) } else { earlier }
-  }
+  adds_title(before, after, received.title, received.is_correction)
+    and every title: Title, number: PartNumber {
+      earlier = slot_of(before, title, number)
+      slot_of(after, title, number)
+        == if is_copy(received, title, number) {
+          with_copy(earlier, received.part)
+        } else {
+          earlier
+        }
+    }
 }
 
 spec fn adds_header(before: Inboxes, after: Inboxes, header: Header) -> Bool {
-  adds_title(before, after, header.title) and every title: Title, number: PartNumber {
-    earlier = slot_of(before, title, number)
-    slot_of(after, title, number)
-      == if earlier is none and title == header.title and number == header.number {
-        :garbled
-      } else {
-        earlier
-      }
-  }
+  adds_title(before, after, header.title, header.is_correction)
+    and every title: Title, number: PartNumber {
+      earlier = slot_of(before, title, number)
+      slot_of(after, title, number)
+        == if earlier is none and title == header.title and number == header.number {
+          :garbled
+        } else {
+          earlier
+        }
+    }
 }
 
 proof fn message_is_filed(

@@ -50,7 +50,7 @@ proof fn same_from_there(a: Inbox, one: BagList, b: Inbox, other: BagList, editi
   series.same_parts_same_runs(a.lists[edition], b.lists[edition])
   if one.revision != other.revision {
     next = min(one.revision, other.revision) + 1
-    prove a.has_whole_amendment(next) != b.has_whole_amendment(next)
+    prove a.is_whole_amendment(next) != b.is_whole_amendment(next)
     series.same_parts_same_runs(a.amendments[next], b.amendments[next])
   }
 

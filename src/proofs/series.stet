@@ -68,7 +68,7 @@ proof fn next_part(series: Series, parts: [Part], i: Int) {
 pub proof fn same_parts_same_runs(a: Series, b: Series) {
   require a.is_like(b)
   claim a.all_runs() == b.all_runs()
-  claim a.is_complete() == b.is_complete() and a.has_any_part() == b.has_any_part()
+  claim a.is_whole() == b.is_whole() and a.has_any_part() == b.has_any_part()
 
   same_meaning_same_runs(a, b, Int.max_value())
 }
@@ -91,7 +91,8 @@ proof fn same_meaning_same_runs(a: Series, b: Series, last: Int) {
 }
 
 pub spec fn Series.is_like(self, other: Series) -> Bool {
-  every number: PartNumber { @slots.get(number) == other.slots.get(number) }
+  @is_corrected == other.is_corrected
+    and every number: PartNumber { @slots.get(number) == other.slots.get(number) }
 }
 
 pub spec fn are_alike(a: Series?, b: Series?) -> Bool {
