@@ -137,6 +137,23 @@ pub spec fn Inbox.compares_its_corrections(self) -> Bool {
   }
 }
 
+// Whether this list or amendment has gone into `list`, or into one that's compared with the list in
+// use.
+pub spec fn Inbox.uses_or_compares(self, title: Title, list: BagList) -> Bool {
+  any in_use, _ in @lists {
+    @starts_from(in_use)
+      and if title.kind != :amendment {
+        edition_of(title) == in_use or @compares(edition_of(title), in_use)
+      } else if title.revision > in_use.revision {
+        title.revision <= list.revision
+      } else {
+        any earlier: Edition {
+          @compares(earlier, in_use) and earlier.revision < title.revision
+        }
+      }
+  }
+}
+
 fn is_whole_corrected(series: Series) -> Bool {
   claim result == (series.is_corrected and series.is_whole())
 

@@ -82,11 +82,13 @@ pub fn Desk.new(traffic: [Traffic]) -> Desk {
 }
 
 pub spec fn Desk.is_built_from(self, traffic: [Traffic]) -> Bool {
-  any inboxes: Inboxes {
-    is_filed(inboxes, standing_messages(traffic), all_dropped(traffic))
-      and are_assembled(@arrivals, inboxes)
-      and are_held_up(@arrivals, traffic, inboxes)
-  }
+  any inboxes: Inboxes { @is_built_on(traffic, inboxes) }
+}
+
+spec fn Desk.is_built_on(self, traffic: [Traffic], inboxes: Inboxes) -> Bool {
+  is_filed(inboxes, standing_messages(traffic), all_dropped(traffic))
+    and are_assembled(@arrivals, inboxes)
+    and are_held_up(@arrivals, traffic, inboxes)
 }
 
 // Each inbox has given its flight a list. Its waiting amendments, and what a fresh list changes, go
@@ -137,6 +139,38 @@ pub proof fn replaced_copies_are_ignored(
 
   filing.replaced_copies_never_stand(a, b, title, number)
   if Desk(a) returns one and Desk(b) returns other { same_messages_same_bags(a, one, b, other) }
+}
+
+// Unless some list is held up, every part with a correction, even a dropped one, has a good
+// correction in its place, and its list or amendment is used or compared.
+pub proof fn no_correction_is_passed_over(traffic: [Traffic], title: Title, number: PartNumber) {
+  require filing.has_correction(traffic, title, number)
+  claim if Desk(traffic) returns desk and desk.arrivals.all(arrival => arrival.holdups.is_empty()) {
+    any inboxes: Inboxes { desk.heeds(traffic, inboxes, title, number) }
+  }
+
+  if Desk(traffic) returns desk and desk.arrivals.all(arrival => arrival.holdups.is_empty()) {
+    prove every inboxes: Inboxes {
+      if desk.is_built_on(traffic, inboxes) { desk.heeds(traffic, inboxes, title, number) }
+    } by {
+      correction_is_heeded(desk, traffic, inboxes, title, number)
+    }
+  }
+}
+
+spec fn Desk.heeds(
+  self,
+  traffic: [Traffic],
+  inboxes: Inboxes,
+  title: Title,
+  number: PartNumber,
+) -> Bool {
+  @is_built_on(traffic, inboxes)
+    and filing.slot_of(inboxes, title, number) is some(:received(_))
+    and inboxes.get(title.inbound) is some(inbox)
+    and any arrival in @arrivals {
+      arrival.flight == title.inbound and inbox.uses_or_compares(title, arrival.list)
+    }
 }
 
 // They have the same bags, each from the same inbound flights and for the same onward ones.

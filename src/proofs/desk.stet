@@ -54,3 +54,25 @@ proof fn same_inboxes_same_lists(a: Desk, ours: Inboxes, b: Desk, theirs: Inboxe
     inbound.same_parts_same_list(theirs[one.flight], other.list, ours[one.flight], one.list)
   }
 }
+
+proof fn correction_is_heeded(
+  desk: Desk,
+  traffic: [Traffic],
+  inboxes: Inboxes,
+  title: Title,
+  number: PartNumber,
+) {
+  require desk.is_built_on(traffic, inboxes), filing.has_correction(traffic, title, number)
+  require every arrival in desk.arrivals { arrival.holdups.is_empty() }
+  claim desk.heeds(traffic, inboxes, title, number)
+
+  filing.correction_is_marked(traffic, inboxes, title, number)
+  prove every arrival in desk.arrivals {
+    if arrival.flight == title.inbound {
+      inboxes[title.inbound].uses_or_compares(title, arrival.list)
+        and filing.slot_of(inboxes, title, number) is some(:received(_))
+    }
+  } by {
+    inbound.corrected_is_taken_in(inboxes[title.inbound], arrival.list, title, number)
+  }
+}

@@ -148,3 +148,14 @@ proof fn same_slot(
   require is_slot_for(other, standing_messages(b), all_dropped(b), title, number)
   claim one == other
 }
+
+pub proof fn correction_is_marked(
+  traffic: [Traffic],
+  inboxes: Inboxes,
+  title: Title,
+  number: PartNumber,
+) {
+  require is_filed(inboxes, standing_messages(traffic), all_dropped(traffic))
+  require has_correction(traffic, title, number)
+  claim is_marked_corrected(inboxes, title) and slot_of(inboxes, title, number) is not none
+}

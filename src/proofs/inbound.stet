@@ -82,3 +82,9 @@ proof fn same_amendments(
     same_amendments(a, b, flights, from, to - 1, tag)
   }
 }
+
+pub proof fn corrected_is_taken_in(inbox: Inbox, list: BagList, title: Title, number: PartNumber) {
+  require inbox.gives(list), inbox.is_all_in(list), inbox.compares_its_corrections()
+  require inbox.find(title) is some(series) and series.is_corrected and series.slots.has(number)
+  claim inbox.uses_or_compares(title, list) and inbox.has_part(title, number)
+}
