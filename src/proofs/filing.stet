@@ -105,7 +105,6 @@ pub proof fn same_messages_same_inboxes(a: [Traffic], b: [Traffic], one: Inboxes
   prove every title: Title {
     series.are_alike(series_of(one, title), series_of(other, title))
   } by {
-    prove (series_of(one, title) is none) == (series_of(other, title) is none)
     prove every number: PartNumber {
       slot_of(one, title, number) == slot_of(other, title, number)
     } by {
