@@ -246,7 +246,6 @@ fn differing_tags(one: Bags, other: Bags) -> List<Tag> {
   }
 
   tags = one.onward.keys() + other.onward.keys().filter(tag => not one.onward.has(tag))
-
   tags.filter(tag => not agree_on(one, other, tag))
 }
 

@@ -239,6 +239,11 @@ fn pack(inbound: Flight, revision: Revision, entries: [Entry], limit: Size) -> L
 }
 
 fn runs_of(entries: [Entry]) -> List<Run> {
+  claim result.size == entries.size
+  claim every i, run in result {
+    run.heading == :add(entries[i].0) and run.ranges == [entries[i].1]
+  }
+
   entries.map(((flight, range)) => Run { heading: :add(flight), ranges: [range] })
 }
 

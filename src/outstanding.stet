@@ -4,7 +4,7 @@ import ./reader { Traffic, has_nameless_damage }
 import ./scans { ScanLog }
 
 pub data Outstanding {
-  lists: List<Arrival>,  // those that aren't up to date, or that a fresh list changes
+  lists: List<Arrival>,  // those that are held up, or that a fresh list changes
   unassigned_bags: Size,
   has_nameless_message: Bool,
   has_dropped_scan: Bool,

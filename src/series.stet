@@ -53,7 +53,11 @@ pub fn Series.receive(edit self, part: Part) {
     :received(held) => if not is_resend(held, part) {
       slot = :two_versions
     } else if held.follows != part.follows or held.seal != part.seal {
-      slot = :received(merged(held, part))
+      slot = :received(Part {
+        ..held,
+        follows: held.follows else part.follows,
+        seal: held.seal else part.seal,
+      })
     }
   }
 }
@@ -64,16 +68,16 @@ fn is_resend(held: Part, part: Part) -> Bool {
   held.is_last == part.is_last and held.leading == part.leading and held.sections == part.sections
 }
 
-fn merged(held: Part, part: Part) -> Part {
-  Part { ..held, follows: held.follows else part.follows, seal: held.seal else part.seal }
-}
-
 // A copy of the same version can only add its FOLLOWS line and its seal, and any other spoils its
 // part for good.
 pub spec fn with_copy(slot: Slot?, part: Part) -> Slot {
   match slot {
     none | some(:garbled) => :received(part)
-    some(:received(held)) if are_one_version(held, part) => :received(merged(held, part))
+    some(:received(held)) if are_one_version(held, part) => :received(Part {
+      ..part,
+      follows: part.follows else held.follows,
+      seal: part.seal else held.seal,
+    })
     else => :two_versions
   }
 }
