@@ -41,6 +41,24 @@ cmp fresh corrected
 "$PROGRAM" reconcile --scans scans wrong corrections wrong > corrected
 cmp reconciled corrected
 
+# Each fresh list is compared with its corrected original, and differs in every bag or in none.
+sed -e '/^LIST/s/$/ COR/' -e '/^AMEND/s/$/ COR/' wrong > wrong_corrections
+if "$PROGRAM" show fresh wrong_corrections > compared; then exit 1; fi
+test "$(grep -c ' changes ' compared)" = 580000
+"$PROGRAM" show fresh corrections > compared
+cmp shown compared
+
+# Every part has a dropped copy that may be another message.
+sed 's/^END.*/& CHECK 99999/' wrong > damaged
+if "$PROGRAM" reconcile --scans scans traffic damaged > doubted 2> warnings; then exit 1; fi
+test "$(grep -c 'may be another message$' doubted)" = 20000
+
+# Every fresh list has a part from another issue, in which one of its bags is different.
+sed '/^0...000102$/s/2$/1/' traffic | "$PROGRAM" issue > reissued
+awk 'BEGIN { RS = "" } (FILENAME == "reissued") == /AFTER 100 PART 1\n/' fresh reissued > mixed
+if "$PROGRAM" show mixed > mixed_shown; then exit 1; fi
+test "$(grep -c "its seal doesn't match$" mixed_shown)" = 100
+
 # All of the input is read, from a file or a pipe: an amendment after 20 MB of blank lines applies.
 {
   printf 'LIST EK202/07JAN PART 1\nONWARD EK510/08JAN\n0176100001\nEND LAST PART 1\n'
