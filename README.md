@@ -48,8 +48,8 @@ Bags with no heading are shown under `Unassigned`, and bags listed for two fligh
 `Lists` names any missing parts and waiting amendments.
 
 `./baglist issue traffic.txt` prints this, in as many parts as `--limit` requires (1,000 characters
-each by default). It refuses a list that's waiting for something, has an unassigned or disputed bag,
-or differs from the list that it replaces.
+each by default). It refuses a list that's waiting for something or in doubt, has an unassigned or
+disputed bag, or differs from a list that it replaces.
 
     FRESH EK202/07JAN AFTER 1 PART 1
     ONWARD EK510/08JAN
@@ -72,6 +72,7 @@ A message has a header, then lines of headings or tags, and then an end line.
 | `ONWARD EK510/08JAN` | In a list, the tags that follow go on that flight. |
 | `ADD EK510/08JAN`, `DELETE`, `REROUTE EK510/08JAN` | In an amendment, what to do with the tags that follow. |
 | `0176100001 0176100005/3` | Tags of ten digits. `/3` makes a range of three, and a count is from 1 to 999. |
+| `SEAL 04711` | Just before a fresh list's `END LAST`, gives the check of the whole list's bags. Anywhere else, it garbles its message. |
 | `END PART 1`, `END LAST PART 1` | Ends the part, and says whether it's the last. |
 | `END PART 2 CHECK 04711` | Any end line may finish with a check of exactly five digits. `issue` always writes one. |
 
@@ -83,8 +84,8 @@ number, a part that was never sent is awaited, and a resend doesn't clear that. 
 taken out of the input.
 
 Copies of a part are one version if they differ only in how the same tags, in the same order, are
-grouped into ranges, in their checks, or in one lacking `FOLLOWS`. A `FOLLOWS` line in any copy
-counts. Any other difference makes two versions, and neither is used.
+grouped into ranges, in their checks, or in one lacking `FOLLOWS` or `SEAL`. Either line counts if any
+copy has it. Any other difference makes two versions, and neither is used.
 
 ## Corrections
 To mend a slip, a station sends the whole part again, with `COR` at the end of its header. With this
@@ -101,11 +102,14 @@ work from the corrected parts, with no remark, and `issue` never writes `COR`.
 
 - A correction replaces no other part, list or amendment. So a fresh list that was issued with the
   slip in it is then reported as differing, and needs correcting too.
+- An incomplete list or amendment that has a correction, even a dropped one, gets its usual remarks
+  although a fresh list stands for it.
 - A check covers the word `COR`. A correction that's garbled or wrongly checked is dropped and
   reported. If its header is readable, its part counts as missing until a good correction comes.
 - **A part can be corrected only once.** Messages come in any order, so nothing says which of two
   corrections is later. Two that differ are two versions, and neither is used until the wrong one is
-  taken out of the input. A dropped correction beside a good one is taken for a bad copy of it.
+  taken out of the input. A dropped correction beside a good one is taken for a bad copy of it,
+  unless it has a check (see Checks).
 - A correction whose header is unreadable, or has lost its `COR`, replaces nothing. One whose header
   is damaged so as to name another part counts against that part, even if its check is wrong, and has
   to be taken out of the input.
@@ -117,32 +121,50 @@ remainder on dividing by 99991. Write the result as five digits. This gives 0263
 
     LIST EK202/07JAN PART 1 ONWARD EK510/08JAN 0176100001/3 END LAST PART 1
 
-A check always catches one changed digit. This damage can still pass:
-- In a message with no check, anything that leaves every line readable: a lost line, a changed digit,
-  or a dropout that joins two messages with the same part number. The same goes for a message that
-  has also lost the whole of its `CHECK` and digits.
-- In a checked message, a lost line or other wider damage that happens to give the same check, as
-  about one case in 100,000 does.
-- A message that's lost altogether, if nothing else shows that it was sent, such as the latest
-  amendment.
-- A mistake made before the check was worked out, or a change by someone who works it out again.
+A check always catches one changed digit, but doesn't say where. If it was in the header, what looks
+like a bad copy of a part is another message. So a dropped message whose end line has a check gets a
+line under `Lists`, once for each part, unless that part is missing or came in two versions:
+
+    amendment 1: a dropped copy of part 1 may be another message
+
+The good copy is still used, but the list is held up as by a missing part. The line goes once a good
+message for that inbound flight has the same words before its check, or words that give the dropped
+one's check. So resend the message word for word, or take the dropped copy out of the input. There's
+no line if the dropped message lacks `COR` and its part has a correction.
+
+## Seals
+When `issue` needs several parts, the last has a seal, so that parts of different issues don't pass
+for one list. If it doesn't fit there, a further part has just `FOLLOWS` and the seal. Its digits are
+the check of the list's tags in the order sent, each followed by its flight, if any, as `show` writes
+it:
+
+    0176100001 EK510/08JAN 0176100002 EK510/08JAN
+
+An otherwise complete fresh list whose seal is wrong is incomplete, with the remark
+`its seal doesn't match`. One with no seal, or with a correction, isn't checked.
 
 ## A fresh list that differs
-If the list in use is a complete fresh one, it's compared with the earliest complete list that
-complete amendments bring to the same amendment number. The original is earlier than `AFTER 0`. With
-no such list, nothing is compared. The fresh list decides the bags, but each one that differs gets a
-line under `Lists`:
+If the list in use is a complete fresh one, it's compared with earlier complete lists that complete
+amendments bring to the same amendment number: the earliest, and every other that has a correction.
+The original is earlier than `AFTER 0`. The fresh list decides the bags, but each distinct change gets
+a line under `Lists`, by tag and then from the earliest list:
 
     fresh list after 0 changes 0176100003 from EK510/08JAN to unlisted
 
-`show` then exits with 1, and `issue` refuses that list, until the wrong messages are corrected or
-taken out of the input.
+A complete, corrected list or amendment that it replaces, and that no comparison takes in, gets a line
+too, until the list or amendments that a comparison needs have come:
+
+    amendment 1: its correction can't be compared
+
+After either, `show` exits with 1 and `issue` refuses that list. A change stays until the wrong
+messages are corrected or taken out of the input.
 
 ## Reconciling
 SCANS is a file in time order. Each line has `LOAD` or `OFFLOAD`, a flight, and one or more tags or
 ranges. `LOAD` puts each bag aboard that flight and takes it off any other. `OFFLOAD` takes a bag off
 only if it's aboard that flight. Blank lines are ignored, and any other line is dropped whole and
-reported on standard error. Save this as scans.txt:
+reported on standard error. So is a last line with no line end, as the file may have been cut short.
+Save this as scans.txt:
 
     LOAD EK510/08JAN 0176100002 0176100020
     LOAD EK600/08JAN 0176100001/3
@@ -178,19 +200,47 @@ by inbound flight, then by number.
 A flight is `hold` if it has any line. Otherwise it's `provisional` if anything is outstanding, and
 else `clear`. A missing part could name any flight, so these count for every flight, and come in a
 last block, `Outstanding`:
-- each list that isn't up to date or that a fresh list changes, as `show` gives it under `Lists`
+- each list that isn't up to date, has a copy or a correction in doubt, or is changed by a fresh list,
+  as `show` gives it under `Lists`
 - the number of unassigned bags
 - `a message has no readable header`
 - `a scan was dropped`
 
 A disputed bag, a skipped tag or a garbled message that's been replaced isn't outstanding in itself.
-`clear` can't allow for the damage that passes unnoticed (see Checks), and scans have no checks.
+
+## What can still pass
+A flight can be clear with the wrong bags after any of these.
+
+Damage that isn't noticed:
+- In a message with no check, anything that leaves every line readable: a lost line, a changed digit,
+  or a dropout that joins two messages with the same part number. The same goes for a message that
+  has also lost the whole of its `CHECK` and digits.
+- In a checked message, a lost line or other wider damage that happens to give the same check, as
+  about one case in 100,000 does.
+- A message that's lost altogether, if nothing else shows that it was sent, such as the latest
+  amendment or a correction.
+- A mistake made before the check was worked out, or a change by someone who works it out again.
+- A scan file that's cut just after a line end, or a scan that's damaged but readable.
+
+A dropped message that's really another one, but is reported only on standard error:
+- It has no check, or has lost its end line or the start of it, as when a dropout swallows most of the
+  latest amendment.
+- It lacks `COR`, and names a part that has a correction.
+- It names a missing part of an uncorrected list or amendment that the list in use stands for.
+- One of that inbound flight's good messages happens to give its check.
+
+Parts and versions:
+- Parts of different issues, if the list has a correction, or its last part has no seal, as from an
+  older version of this program, or the seal matches by chance.
+- Trouble in an uncorrected list or amendment that the list in use stands for, such as a second
+  version of a part or a wrong seal. It isn't remarked on, and isn't compared.
+- An amendment's skipped tag, or a bag that one amendment reroutes twice, where the lower heading wins.
 
 ## Exit codes
 | Code | Meaning |
 |-|-|
 | 0 | All is well. For `reconcile`, some flight is printed, and all that are printed are clear. |
-| 1 | There's output, if any was possible, but something is missing, garbled, unassigned, disputed, skipped, changed by a fresh list or refused. For `reconcile`, no flight is printed, or one isn't clear. |
+| 1 | There's output, if any was possible, but something is missing, garbled, in doubt, unassigned, disputed, skipped, changed by a fresh list or refused. For `reconcile`, no flight is printed, or one isn't clear. |
 | 2 | The command line is wrong, or a file can't be read. |
 | 3 | The output couldn't be written. |
 | 141 | The output's reader went away, as after `\| head`. |
@@ -205,8 +255,8 @@ Two things limit the rules below:
   fresh, or else the latest of which a part has come. A bag is *listed* for a flight if a list in use,
   as amended, names that flight for it. What other lists say doesn't count.
 - **A complete fresh list is trusted over what it replaces.** If the earlier list or one of its
-  amendments is incomplete, even because of a correction, the two aren't compared. The correction then
-  has no effect, nothing is outstanding for it, and a flight can be clear with the wrong bags.
+  amendments is incomplete, the two aren't compared. That holds the list up only if a correction would
+  be left out.
 
 A copy that a correction has replaced doesn't count as having come. These are proved for every input.
 
@@ -224,20 +274,24 @@ Bags and headings:
 Lists and amendments:
 - A list or an amendment is complete exactly when its last part and all those before it have come,
   in one version, no other has come even garbled, and each `FOLLOWS` line names the tag that the
-  part before ends with.
+  part before ends with. Any seal also has to match, unless a part has a correction.
 - The latest complete list is the one that's amended. Until there is one, amendments wait. They're
   applied in order, up to the first that hasn't come whole, and each bag ends up as their headings say.
 - A list is up to date exactly when it's complete and includes every amendment that's known of,
-  whether from a part of that amendment or from a fresh list's header.
+  whether from a part of that amendment or from a fresh list's header, and each list or amendment that
+  has a correction is complete.
+- A list is held up exactly when it isn't up to date, a correction can't be compared, or a dropped
+  copy may be another message, as Checks describes.
 
 Fresh lists and checks:
 - A fresh list is compared as "A fresh list that differs" describes. Its changes are exactly the bags
-  that differ, each with its flights in both lists.
+  that differ from each list that it's compared with, each with its flights in both.
 - The messages that `issue` writes for a list are numbered from 1, spell out the same bags on the same
-  flights, end with the check of their own text, and are within the limit.
-- A list is refused if it isn't up to date, has an unassigned or disputed bag, or differs from the
-  list that it's compared with. Any other is issued if the limit is at least 172, or 150 for a list of
-  up to a million bags.
+  flights, end with the check of their own text, and are within the limit. The last of several has the
+  seal of those bags.
+- A list is refused if it's held up, has an unassigned or disputed bag, or differs from a list that
+  it's compared with. Any other is issued if the limit is at least 172, or 150 for a list of up to a
+  million bags.
 - Changing one digit of a text to another always changes its check.
 
 Resends and corrections:
@@ -247,9 +301,11 @@ Resends and corrections:
   difference either.
 - A good correction is used as its part, unless another correction of that part differs. If only
   dropped ones have come, the part is missing. Every copy of a part with no correction still counts.
+- Once a correction's header has been read, some list is held up, and so no flight is clear, unless a
+  good correction of that part has come and its list or amendment is used or compared.
 - How a part's tags are grouped into ranges makes no difference, so long as their order is the same.
 - Resending a part in the same version changes no tag or heading of its list or amendment, nor whether
-  that's complete, unless its `FOLLOWS` line doesn't fit.
+  that's complete, unless its `FOLLOWS` line or its seal doesn't fit.
 
 Reconciling:
 - A bag is aboard a flight exactly when it was loaded there, and hasn't since been offloaded from it
@@ -269,20 +325,24 @@ reader drops such a message as garbled, which is only tested.
 
 Only tested:
 - Reading text into messages, apart from ranges, and noticing that one is garbled. That includes
-  reading `COR`, gathering the words for its check, and dropping it if the check is wrong.
-- Reading scans, apart from ranges, and dropping a line that isn't one.
+  reading `COR` and `SEAL`, gathering the words and check of a good or dropped message, and dropping
+  it if the check is wrong.
+- Reading scans, apart from ranges, and dropping a line that isn't one or has no line end.
 - Otherwise, which of the table's lines a bag gets and what that names. Also the order of blocks and
   lines, and what the `Outstanding` block says.
-- How a flight is written, and so that a fresh list reads back with the same bags and passes its checks.
+- How a flight is written, and so that a fresh list reads back with the same bags and passes its checks
+  and its seal.
 - That a resend in other words leaves the whole report as it was.
-- That parts issued at different limits count as a whole list only if they have all its bags.
-- Printing the reports, the wording of what's awaited, the wording and order of a fresh list's
-  changes, and reporting what an amendment skipped.
+- That parts issued at different limits count as a whole list only if they have all its bags, and
+  parts of different issues only if it's one that was issued.
+- Printing the reports, the wording and order of what's awaited or in doubt and of a fresh list's
+  changes, giving each of those once, and reporting what an amendment skipped.
 - The command line, which lists `issue` is run on, and the exit codes.
 
 The bags shown, each list's state and changes, and whether anything needs attention are also compared
-with a separate model. Its traffic has fresh lists, and parts that are lost, garbled, wrongly checked,
-sent again, reworded, sent in two versions, repeated and shuffled, and corrections that fare likewise.
-So is the whole of `reconcile`'s report, with stray and garbled scans, except that an outstanding
-list's lines are taken from `show`. Scripts run 300,000 bags, 20,000 corrections and 20 MB of blank
-lines through each command, and issue a million bags at a limit of 150.
+with a separate model. Its traffic has fresh lists with right and wrong seals, and parts that are
+lost, garbled, wrongly checked, sent again, reworded, sent in two versions, repeated and shuffled,
+and corrections that fare likewise. So is the whole of `reconcile`'s report, with stray and garbled
+scans, except that an outstanding list's lines are taken from `show`. Scripts run 300,000 bags,
+20,000 corrections and 20 MB of blank lines through each command, try 580,000 changes, 20,000
+doubtful copies and 100 wrong seals, and issue a million bags at a limit of 150.
