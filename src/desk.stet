@@ -173,6 +173,20 @@ spec fn Desk.heeds(
     }
 }
 
+// Unless some list is held up, a fresh list that's incomplete only because of its seal has been
+// replaced by a complete one with a higher AFTER number.
+pub proof fn no_wrong_seal_is_passed_over(desk: Desk, traffic: [Traffic], inboxes: Inboxes) {
+  require desk.is_built_on(traffic, inboxes)
+  require every arrival in desk.arrivals { arrival.holdups.is_empty() }
+  claim every _, inbox in inboxes {
+    every edition, sealed in inbox.lists {
+      if edition.is_fresh and sealed.fails_only_its_seal() {
+        any later, list in inbox.lists { later.revision > edition.revision and list.is_whole() }
+      }
+    }
+  }
+}
+
 // They have the same bags, each from the same inbound flights and for the same onward ones.
 pub spec fn has_same_bags(a: Desk, b: Desk) -> Bool {
   every tag: Tag {

@@ -373,13 +373,21 @@ pub spec fn Inbox.has_waiting(self, list: BagList, waiting: [WaitingAmendment]) 
 }
 
 // Whether the list is complete, and includes every list and amendment that's known of. Those that
-// have a correction have to be complete themselves.
+// have a correction have to be complete themselves, and only a later list makes up for a wrong
+// seal.
 pub spec fn Inbox.is_all_in(self, list: BagList) -> Bool {
   list.is_complete
     and (every edition, _ in @lists { edition.revision <= list.revision })
     and (every number, _ in @amendments { number <= list.revision })
     and (every _, series in @lists { series.is_whole() or not series.is_corrected })
-    and every _, series in @amendments { series.is_whole() or not series.is_corrected }
+    and (every _, series in @amendments { series.is_whole() or not series.is_corrected })
+    and every edition, series in @lists {
+      @is_replaced(edition) or not series.fails_only_its_seal()
+    }
+}
+
+spec fn Inbox.is_replaced(self, edition: Edition) -> Bool {
+  any later, series in @lists { is_later(later, edition) and series.is_whole() }
 }
 
 // The list is complete if any has come whole, and it's no older than those that have.

@@ -298,6 +298,14 @@ fn model_changes(inbound: Str, sent: Sent) -> List<Text> {
   lines
 }
 
+// Only a complete fresh list with a higher AFTER number makes up for a wrong seal.
+fn model_seals(sent: Sent) -> List<Text> {
+  sent.lists
+    .filter(list => list.parts.all(part => has_come(part)) and not is_whole(list))
+    .filter(list => not sent.lists.any(later => later.revision > list.revision and is_whole(later)))
+    .map(list => "    {model_name(list)}: its seal doesn't match")
+}
+
 fn model_uncompared(sent: Sent) -> List<Text> {
   at = sent.lists.find_last_where(list => is_whole(list)) else return []
   compared = model_comparisons(sent).flat_map(documents => documents.map(one => one.title))
@@ -334,7 +342,11 @@ fn is_waiting(sent: Sent, modeled: Modeled) -> Bool {
   (sent.lists + sent.amendments).any(document => {
     (is_known(document) and (not modeled.is_complete or document.revision > modeled.revision))
       or (is_corrected(document) and not is_whole(document))
-  }) or not (model_uncompared(sent) + model_doubts(sent)).is_empty()
+  }) or not model_remarks(sent).is_empty()
+}
+
+fn model_remarks(sent: Sent) -> List<Text> {
+  model_seals(sent) + model_uncompared(sent) + model_doubts(sent)
 }
 
 fn model_status(inbound: Str, modeled: Modeled) -> Text {
@@ -383,11 +395,11 @@ fn bag_blocks(messages: [Text]) -> Text {
 fn is_change(line: Str) -> Bool { line.starts_with("    fresh") and line.contains(" changes ") }
 
 fn is_doubt(line: Str) -> Bool {
-  line.ends_with("compared") or line.ends_with("another message")
+  ["doesn't match", "compared", "another message"].any(ending => line.ends_with(ending))
 }
 
-// Each list's state, its uncompared corrections and doubtful copies, and what its fresh list
-// changes.
+// Each list's state, its wrong seals, uncompared corrections and doubtful copies, and what its
+// fresh list changes.
 fn status_lines(shown: Str) -> List<Text> {
   shown.lines()
     .filter(line => line.starts_with("  EK") or is_doubt(line) or is_change(line))
@@ -412,7 +424,7 @@ test "the report matches the model, however parts are spoiled, repeated and shuf
     if is_waiting(sent, modeled) { is_any_waiting = true }
     if documents.any(document => is_known(document)) {
       statuses.push(model_status(inbound, modeled))
-      statuses.append(model_uncompared(sent) + model_doubts(sent) + model_changes(inbound, sent))
+      statuses.append(model_remarks(sent) + model_changes(inbound, sent))
     }
   }
 
@@ -448,6 +460,25 @@ test "every bag that a fresh list changes is reported, and stops it being issued
     if changes.is_empty() { continue }
 
     expect shown.ends_with("{changes.join("\n")}\n")
+    expect not desk.is_settled()
+    expect fresh.issue(desk, desk.arrivals[0], 1000) fails _
+  }
+}
+
+test "every wrong seal that no later list replaces is reported, and stops its list being issued" (
+  seed: u64,
+) {
+  var rng = random.new(seed)
+  inbound = inbound_flights[0]
+
+  // Most draws have no such seal.
+  for _ in 0..10 {
+    sent = random_sent(edit rng)
+    desk = desk_of(arriving_messages(inbound, sent.lists + sent.amendments))
+    seals = model_seals(sent)
+    expect status_lines(report(desk)).filter(line => line.contains("seal")) == seals
+    if seals.is_empty() { continue }
+
     expect not desk.is_settled()
     expect fresh.issue(desk, desk.arrivals[0], 1000) fails _
   }

@@ -147,6 +147,11 @@ pub spec fn Series.is_whole(self) -> Bool {
   }
 }
 
+// It has every part, so nothing but its seal can keep it from being whole, and that does.
+pub spec fn Series.fails_only_its_seal(self) -> Bool {
+  (any last: PartNumber { @ends_at(last) }) and not @is_whole()
+}
+
 // A correction changes the bags that were sealed, so the seal isn't checked after one.
 spec fn Series.fits_seal_of(self, part: Part) -> Bool {
   seal = part.seal else return true
