@@ -17,6 +17,7 @@ pub data Inbox { lists: Map<Edition, Series> = Map(), amendments: Map<Revision, 
 
 pub data BagList {
   bags: Bags = Bags(),
+  edition: Edition? = none,   // the list in use, if any has come
   is_complete: Bool = false,  // whether every part of the list itself has come
   revision: Revision = 0,     // the last amendment that `bags` includes
   skipped: List<Text> = [],   // what the amendments asked for that couldn't be done
@@ -159,6 +160,7 @@ fn Inbox.unamended(self) -> BagList {
   claim if @lists.is_empty() { result == BagList {} }
   claim @lists.is_empty() or any edition, list in @lists {
     @starts_from(edition)
+      and result.edition == edition
       and result.revision == edition.revision
       and result.is_complete == list.is_whole()
       and every tag: Tag { result.bags.onward.get(tag) == listed(list.all_runs(), tag) }
@@ -180,7 +182,12 @@ fn Inbox.edition_in_use(self) -> Edition? {
 
 fn Inbox.as_sent(self, edition: Edition) -> BagList {
   list = @lists[edition]
-  BagList { bags: listed_bags(list), is_complete: list.is_complete(), revision: edition.revision }
+  BagList {
+    bags: listed_bags(list),
+    edition,
+    is_complete: list.is_complete(),
+    revision: edition.revision,
+  }
 }
 
 // Whether this is the latest complete list or, failing that, the latest of which any part has come.
@@ -250,7 +257,7 @@ spec fn amended(flights: [Flight]?, runs: [Run], tag: Tag) -> [Flight]? {
 
 fn BagList.amend(edit self, number: Revision, amendment: Series) {
   proved require @is_complete and amendment.is_whole() and number == @revision + 1
-  claim @revision == number and @is_complete
+  claim @revision == number and @is_complete and @edition == old @edition
   claim every tag: Tag {
     @bags.onward.get(tag) == amended((old @bags).onward.get(tag), amendment.all_runs(), tag)
   }
@@ -292,27 +299,8 @@ pub fn Inbox.holdups(self, list: BagList) -> List<Text> {
   proved require @is_source_of(list)
   claim result.is_empty() == @is_all_in(list)
 
-  var holdups = List<Text>()
-  if @lists.is_empty() { holdups.push("the list hasn't come") }
-
-  editions = @lists.keys()
-    .filter(edition => {
-      not list.is_complete or edition.revision > list.revision or @lists[edition].is_corrected
-    })
-    .sorted()
-  for at, edition in editions {
-    invariant holdups.is_empty()
-      == (not @lists.is_empty() and every i in 0..at { @lists[editions[i]].is_whole() })
-
-    for fault in @lists[edition].faults() { holdups.push("{list_name(edition)}: {fault}") }
-  }
-
+  var holdups = @list_holdups(list)
   spec are_lists_in = holdups.is_empty()
-  prove are_lists_in
-    == (list.is_complete and every edition, series in @lists {
-      edition.revision <= list.revision and (series.is_whole() or not series.is_corrected)
-    })
-
   corrected = @amendments
     .filter_map((number, amendment) => {
       if number <= list.revision and amendment.is_corrected { number } else { none }
@@ -351,6 +339,33 @@ pub fn Inbox.holdups(self, list: BagList) -> List<Text> {
   holdups
 }
 
+// A list that's later than the one in use is incomplete. If it has every part, its seal is wrong,
+// and that may be the only sign of a lost correction. So `list` doesn't stand for it either.
+fn Inbox.list_holdups(self, list: BagList) -> List<Text> {
+  proved require @is_source_of(list)
+  claim result.is_empty() == @are_lists_in(list)
+
+  var holdups = List<Text>()
+  if @lists.is_empty() { holdups.push("the list hasn't come") }
+
+  editions = @lists.keys()
+    .filter(edition => {
+      not list.is_complete
+        or edition.revision > list.revision
+        or @lists[edition].is_corrected
+        or (list.edition is some(in_use) and edition > in_use and @lists[edition].has_every_part())
+    })
+    .sorted()
+  for at, edition in editions {
+    invariant holdups.is_empty()
+      == (not @lists.is_empty() and every i in 0..at { @lists[editions[i]].is_whole() })
+
+    for fault in @lists[edition].faults() { holdups.push("{list_name(edition)}: {fault}") }
+  }
+
+  holdups
+}
+
 // Returns the amendments, whole or not, that `list` doesn't include yet.
 pub fn Inbox.waiting(self, list: BagList) -> List<WaitingAmendment> {
   claim @has_waiting(list, result)
@@ -373,26 +388,31 @@ pub spec fn Inbox.has_waiting(self, list: BagList, waiting: [WaitingAmendment]) 
 }
 
 // Whether the list is complete, and includes every list and amendment that's known of. Those that
-// have a correction have to be complete themselves, and only a later list makes up for a wrong
-// seal.
+// have a correction have to be complete themselves.
 pub spec fn Inbox.is_all_in(self, list: BagList) -> Bool {
-  list.is_complete
-    and (every edition, _ in @lists { edition.revision <= list.revision })
+  @are_lists_in(list)
     and (every number, _ in @amendments { number <= list.revision })
-    and (every _, series in @lists { series.is_whole() or not series.is_corrected })
-    and (every _, series in @amendments { series.is_whole() or not series.is_corrected })
-    and every edition, series in @lists {
-      @is_replaced(edition) or not series.fails_only_its_seal()
-    }
+    and every _, series in @amendments { series.is_whole() or not series.is_corrected }
+}
+
+// The same, for the lists alone. Only a later complete one makes up for a wrong seal.
+spec fn Inbox.are_lists_in(self, list: BagList) -> Bool {
+  list.is_complete and every edition, series in @lists {
+    edition.revision <= list.revision
+      and (series.is_whole() or not series.is_corrected)
+      and (@is_replaced(edition) or not series.fails_only_its_seal())
+  }
 }
 
 spec fn Inbox.is_replaced(self, edition: Edition) -> Bool {
   any later, series in @lists { is_later(later, edition) and series.is_whole() }
 }
 
-// The list is complete if any has come whole, and it's no older than those that have.
+// The list names the edition in use. It's complete if any has come whole, and it's no older than
+// those that have.
 pub spec fn Inbox.is_source_of(self, list: BagList) -> Bool {
-  list.is_complete == (any _, series in @lists { series.is_whole() })
+  (if list.edition is some(in_use) { @starts_from(in_use) } else { @lists.is_empty() })
+    and list.is_complete == (any _, series in @lists { series.is_whole() })
     and every edition, series in @lists {
       edition.revision <= list.revision or not series.is_whole()
     }

@@ -172,6 +172,14 @@ pub fn Series.is_complete(self) -> Bool {
     }
   }
 
+  @has_every_part() and not @has_wrong_seal()
+}
+
+// Whether it's complete, leaving its seal aside.
+pub fn Series.has_every_part(self) -> Bool {
+  claim result == any last: PartNumber { @ends_at(last) }
+  claim if result { @ends_at(@slots.size) }
+
   prove every last: PartNumber {
     if @ends_at(last) { last == @slots.size }
   } by {
@@ -184,7 +192,7 @@ pub fn Series.is_complete(self) -> Bool {
   }
 
   proof has_room_for(self, @slots.size)
-  not @slots.is_empty() and not @has_wrong_seal()
+  not @slots.is_empty()
 }
 
 // This is for a series that has every part.
