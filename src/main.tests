@@ -1187,6 +1187,21 @@ test "a fresh list with a wrong seal is used and compared once it's corrected" w
   })
 }
 
+test "a seal's remark outlasts the lost correction, and goes once the stray part is swapped"
+    with scenarios {
+  corrected =
+    correction(stale_original().replace("0176100002 ", "").replace("0176100003", "0176100002/2"))
+  bags = [1, 2, 3, 5, 7, 9, 11]
+  with_tool(() => {
+    expect run_command("show", input: stale_original() + corrected + mixed_issues())
+      == CommandResult { exit_code: 1, stdout: shown_with(bags, [20], ["complete", wrong_seal]) }
+
+    one_issue = part_1_after_correction() + part_2_after_correction
+    expect run_command("show", input: stale_original() + corrected + one_issue)
+      == CommandResult { stdout: shown_with(bags, [20], ["complete"]) }
+  })
+}
+
 test "beside a complete list, a part that's missing, in two versions or broken off gets no remark"
     with scenarios {
   part_1 = each(

@@ -59,6 +59,16 @@ awk 'BEGIN { RS = "" } (FILENAME == "reissued") == /AFTER 100 PART 1\n/' fresh r
 if "$PROGRAM" show mixed > mixed_shown; then exit 1; fi
 test "$(grep -c "its seal doesn't match$" mixed_shown)" = 100
 
+# Beside the complete lists, those seals change no bag, but hold everything up.
+if "$PROGRAM" show traffic mixed > mixed_shown; then exit 1; fi
+test "$(grep -c "its seal doesn't match$" mixed_shown)" = 100
+grep -v "its seal doesn't match$" mixed_shown | cmp shown -
+if "$PROGRAM" issue traffic mixed > refused 2> warnings; then exit 1; fi
+test ! -s refused
+test "$(grep -c "its seal doesn't match$" warnings)" = 100
+if "$PROGRAM" reconcile --scans scans traffic mixed > held; then exit 1; fi
+test "$(grep -c '^EK.*: provisional, 5,800 of 5,800 loaded$' held)" = 50
+
 # All of the input is read, from a file or a pipe: an amendment after 20 MB of blank lines applies.
 {
   printf 'LIST EK202/07JAN PART 1\nONWARD EK510/08JAN\n0176100001\nEND LAST PART 1\n'
