@@ -1,10 +1,10 @@
 # Notes
 
 ## Open questions
-- **Should a wrong seal be remarked on even beside a complete list that's as far on?** The ticket makes
-  such a fresh list incomplete, and an incomplete one with no correction holds nothing up there. So a
-  receiver who has the original list but lost its correction, and gets parts of two issues, goes on
-  with the original and isn't warned. The same happens if a part of the second issue is just lost.
+- **Should a wrong seal's remark go when its list gains another fault?** The ticket gives no remark,
+  beside a complete list that's as far on, to a fresh list with a part in two versions. So if a desk
+  with mixed issues has the whole list resent, and leaves the stray part in, the remark goes and the
+  old list is used unwarned. README.md says to take the stray part out.
 
 ## Rules that must always hold
 1. No bag is expected on two onward flights.
@@ -31,6 +31,8 @@
     a good correction of that part is.
 15. With no correction among them, parts of different issues never pass for a whole list that wasn't
     issued, unless a seal matches by chance.
+16. No flight is clear while a fresh list is incomplete only because of its seal, unless a later
+    complete fresh list replaces it. That seal changes no bag of a complete list.
 
 ## Other rules
 - A list is known by its inbound flight and date. Dates have no year, and a tag is one bag throughout
@@ -62,7 +64,8 @@
   and counts the other bags, ahead of any other reason to refuse. What was skipped by the amendments
   that a fresh list includes isn't reported.
 - An incomplete list or amendment holds nothing up if the list in use is complete and has been brought
-  to its number. But one that has a correction, even a dropped one, always gets its remarks.
+  to its number. But one that has a correction, even a dropped one, always gets its remarks. So does
+  a fresh list that fails only its seal, unless the list in use has a higher `AFTER` number.
 - Each part of a fresh list repeats the heading that it begins under.
 - The limit includes the check, and counts a line's end as one character, so leave room if the
   circuit sends CR LF.

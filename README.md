@@ -143,6 +143,22 @@ it:
 An otherwise complete fresh list whose seal is wrong is incomplete, with the remark
 `its seal doesn't match`. One with no seal, or with a correction, isn't checked.
 
+It may be the only sign that a correction was lost. So the remark is given even beside a complete list
+that's as far on or further, unless that's a fresh list with a higher `AFTER` number. The complete list
+still decides the bags, and the two aren't compared. But the remark is outstanding, `show` exits with
+1, and `issue` refuses that list.
+
+To get rid of it, do one of these. Further amendments, or a correction of the original, don't clear it.
+- Take that fresh list's parts out of the input, and put in all the parts of its latest issue.
+- Have every part of the latest issue sent as a correction, and take out any old part after its last.
+- Get a complete fresh list with a higher `AFTER` number.
+
+The new list is then compared as usual, so a lost correction shows as a change until it's resent.
+
+**Don't just add a resend.** Beside a complete list that's as far on, an uncorrected fresh list with a
+part missing, a part in two versions or a break gets no remark, and its seal isn't checked. So a resend
+that differs from a part in the input makes the remark go, and leaves the old list in use.
+
 ## A fresh list that differs
 If the list in use is a complete fresh one, it's compared with earlier complete lists that complete
 amendments bring to the same amendment number: the earliest, and every other that has a correction.
@@ -200,8 +216,8 @@ by inbound flight, then by number.
 A flight is `hold` if it has any line. Otherwise it's `provisional` if anything is outstanding, and
 else `clear`. A missing part could name any flight, so these count for every flight, and come in a
 last block, `Outstanding`:
-- each list that isn't up to date, has a copy or a correction in doubt, or is changed by a fresh list,
-  as `show` gives it under `Lists`
+- each list that isn't up to date, has a copy, a correction or a seal in doubt, or is changed by a
+  fresh list, as `show` gives it under `Lists`
 - the number of unassigned bags
 - `a message has no readable header`
 - `a scan was dropped`
@@ -232,8 +248,9 @@ A dropped message that's really another one, but is reported only on standard er
 Parts and versions:
 - Parts of different issues, if the list has a correction, or its last part has no seal, as from an
   older version of this program, or the seal matches by chance.
-- Trouble in an uncorrected list or amendment that the list in use stands for, such as a second
-  version of a part or a wrong seal. It isn't remarked on, and isn't compared.
+- A missing part, a part in two versions or a break, in an uncorrected list or amendment that the list
+  in use stands for. It isn't remarked on, any seal isn't checked, and it isn't compared.
+- A wrong seal, once a complete fresh list with a higher `AFTER` number has come.
 - An amendment's skipped tag, or a bag that one amendment reroutes twice, where the lower heading wins.
 
 ## Exit codes
@@ -278,8 +295,8 @@ Lists and amendments:
 - The latest complete list is the one that's amended. Until there is one, amendments wait. They're
   applied in order, up to the first that hasn't come whole, and each bag ends up as their headings say.
 - A list is up to date exactly when it's complete and includes every amendment that's known of,
-  whether from a part of that amendment or from a fresh list's header, and each list or amendment that
-  has a correction is complete.
+  whether from a part of that amendment or from a fresh list's header, each list or amendment that
+  has a correction is complete, and a later complete list replaces any list that fails only its seal.
 - A list is held up exactly when it isn't up to date, a correction can't be compared, or a dropped
   copy may be another message, as Checks describes.
 
@@ -289,6 +306,8 @@ Fresh lists and checks:
 - The messages that `issue` writes for a list are numbered from 1, spell out the same bags on the same
   flights, end with the check of their own text, and are within the limit. The last of several has the
   seal of those bags.
+- While a fresh list is incomplete only because of its seal, some list is held up, and so no flight is
+  clear, unless that inbound flight has a complete fresh list with a higher `AFTER` number.
 - A list is refused if it's held up, has an unassigned or disputed bag, or differs from a list that
   it's compared with. Any other is issued if the limit is at least 172, or 150 for a list of up to a
   million bags.
@@ -339,10 +358,11 @@ Only tested:
   changes, giving each of those once, and reporting what an amendment skipped.
 - The command line, which lists `issue` is run on, and the exit codes.
 
-The bags shown, each list's state and changes, and whether anything needs attention are also compared
-with a separate model. Its traffic has fresh lists with right and wrong seals, and parts that are
-lost, garbled, wrongly checked, sent again, reworded, sent in two versions, repeated and shuffled,
-and corrections that fare likewise. So is the whole of `reconcile`'s report, with stray and garbled
-scans, except that an outstanding list's lines are taken from `show`. Scripts run 300,000 bags,
-20,000 corrections and 20 MB of blank lines through each command, try 580,000 changes, 20,000
-doubtful copies and 100 wrong seals, and issue a million bags at a limit of 150.
+The bags shown, each list's state, wrong seals and changes, and whether anything needs attention are
+also compared with a separate model. Its traffic has fresh lists with right and wrong seals, and parts
+that are lost, garbled, wrongly checked, sent again, reworded, sent in two versions, repeated and
+shuffled, and corrections that fare likewise. So is the whole of `reconcile`'s report, with stray and
+garbled scans, except that an outstanding list's lines are taken from `show`. Scripts run 300,000
+bags, 20,000 corrections and 20 MB of blank lines through each command, try 580,000 changes, 20,000
+doubtful copies and 100 wrong seals, alone and beside complete lists, and issue a million bags at a
+limit of 150.
