@@ -1,11 +1,5 @@
 # Notes
 
-## Open questions
-- **Should a wrong seal's remark go when its list gains another fault?** The ticket gives no remark,
-  beside a complete list that's as far on, to a fresh list with a part in two versions. So if a desk
-  with mixed issues has the whole list resent, and leaves the stray part in, the remark goes and the
-  old list is used unwarned. README.md says to take the stray part out.
-
 ## Rules that must always hold
 1. No bag is expected on two onward flights.
 2. A heading applies to the tags after it, even in the next part, but never across a missing part.
@@ -13,26 +7,22 @@
 3. A range stands for exactly as many consecutive tags as it states.
 4. An amendment changes nothing until its list is complete, and then amendments apply whole and in
    the order of their numbers.
-5. A fresh list has the same bags on the same flights, and none of its messages is over the limit.
-   Parts that were issued at different limits never pass for a whole list with bags left out.
-6. The order in which messages arrive, and repeats of them, make no difference to the bags shown.
-7. A checked message with one digit changed to another is never used, and every message that `issue`
-   writes passes its check.
-8. A fresh list never differs unreported from the list that it's compared with.
-9. Resending a part with the same meaning, in any order, never loses a bag or its flight, unless its
-   `FOLLOWS` line or its seal shows a break.
-10. A flight is never clear unless the bags aboard it are exactly those that `show` expects there,
-    and nothing is outstanding.
-11. No bag is aboard two flights, and every bag that's expected or aboard is counted as loaded or has
-    a line.
-12. Scans never change which bags are expected.
-13. No bag or heading is ever taken from a copy that a correction has replaced.
-14. No flight is clear while a correction with a readable header is neither used nor compared, unless
-    a good correction of that part is.
-15. With no correction among them, parts of different issues never pass for a whole list that wasn't
-    issued, unless a seal matches by chance.
-16. No flight is clear while a fresh list is incomplete only because of its seal, unless a later
-    complete fresh list replaces it. That seal changes no bag of a complete list.
+5. The order in which messages arrive, and repeats of them, make no difference to the bags shown. Nor
+   does a resend with the same meaning, unless its `FOLLOWS` line or its seal shows a break.
+6. A checked message with one digit changed to another is never used.
+7. No bag or heading is ever taken from a copy that a correction has replaced.
+8. A list that `issue` writes has the same bags on the same flights, and each of its messages is
+   within the limit and passes its check.
+9. Parts that were issued at different limits never pass for a whole list with bags left out. Nor do
+   parts of any two issues pass for a list that wasn't issued, unless there's a correction among them
+   or a seal matches by chance.
+10. A fresh list never differs unreported from a list that it's compared with.
+11. A flight is never clear unless the bags aboard it are exactly those that `show` expects there, and
+    nothing is outstanding. A correction with a readable header is outstanding until it, or a good
+    correction of the same part, is used or compared. So is a fresh list that's incomplete only because
+    of its seal, until a later complete fresh list replaces it.
+12. No bag is aboard two flights. Whatever was scanned, every bag that `show` expects, or that's aboard,
+    is counted as loaded or has a line.
 
 ## Other rules
 - A list is known by its inbound flight and date. Dates have no year, and a tag is one bag throughout
