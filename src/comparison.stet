@@ -114,7 +114,7 @@ pub fn Inbox.uncompared(self) -> List<Text> {
   }
 
   names = lists.sorted().map(edition => list_name(edition))
-    + amendments.sorted().map(number => "amendment {number}")
+    + amendments.sorted().map(number => amendment_name(number))
   names.map(name => "{name}: its correction can't be compared")
 }
 

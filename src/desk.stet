@@ -4,18 +4,18 @@ part proofs/desk
 import ./doubts { doubts, is_in_doubt }
 import ./filing { Inboxes, all_dropped, file_traffic, is_filed, standing_messages }
 import ./flight { Flight }
-import ./inbound { BagList, Change, WaitingAmendment }
+import ./inbound { BagList, Change, Inbox, WaitingAmendment }
 import ./message { PartNumber, Revision, Title }
 import ./reader { Traffic }
 import ./tags { Tag }
 
-// An inbound flight, its list, what that's waiting for, and what it has changed if it's fresh.
+// An inbound flight, and what the desk makes of its messages.
 pub data Arrival {
   flight: Flight,
   list: BagList,
-  holdups: List<Text>,
-  waiting: List<WaitingAmendment>,
-  changes: List<Change>,
+  holdups: List<Text>,              // why the list can't be relied on yet, from `holdups_of`
+  waiting: List<WaitingAmendment>,  // the amendments that the list doesn't include yet
+  changes: List<Change>,            // how the list, if it's fresh, differs from those it replaces
 }
 
 // Names an amendment. They sort by inbound flight, and then by number.
@@ -68,17 +68,26 @@ pub fn Desk.new(traffic: [Traffic]) -> Desk {
   inboxes = file_traffic(traffic)
   doubts_by_flight = doubts(traffic, inboxes)
   arrivals = inboxes.keys().sorted().map(flight => {
-    list = inboxes[flight].assemble()
-    holdups = inboxes[flight].holdups(list)
-      + inboxes[flight].uncompared()
-      + (doubts_by_flight.get(flight) else [])
-    waiting = inboxes[flight].waiting(list)
-    Arrival { flight, list, holdups, waiting, changes: inboxes[flight].changes() }
+    inbox = inboxes[flight]
+    list = inbox.assemble()
+    holdups = holdups_of(inbox, list, doubts_by_flight.get(flight) else [])
+    waiting = inbox.waiting(list)
+    Arrival { flight, list, holdups, waiting, changes: inbox.changes() }
   })
 
   bags = merged_bags(arrivals)
   prove are_assembled(arrivals, inboxes) and are_held_up(arrivals, traffic, inboxes)
   Desk { arrivals, bags }
+}
+
+// A list is held up by anything that's missing or waiting, by a correction that can't be compared,
+// and by a dropped copy that may be another message. The remarks come in that order.
+fn holdups_of(inbox: Inbox, list: BagList, doubted_copies: [Text]) -> List<Text> {
+  proved require inbox.is_source_of(list)
+  claim result.is_empty()
+    == (inbox.is_all_in(list) and inbox.compares_its_corrections() and doubted_copies.is_empty())
+
+  inbox.awaited(list) + inbox.uncompared() + doubted_copies
 }
 
 pub spec fn Desk.is_built_from(self, traffic: [Traffic]) -> Bool {

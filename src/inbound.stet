@@ -1,5 +1,5 @@
 // Works out one inbound flight's list from all the messages about it.
-part comparison, proofs/inbound
+part awaited, comparison, proofs/inbound
 
 import ./bags { Bags, changed }
 import ./flight { Flight, flight_names }
@@ -61,9 +61,15 @@ fn edition_of(title: Title) -> Edition {
   Edition { revision: title.revision, is_fresh: title.kind == :fresh }
 }
 
+// What the remarks call a list or an amendment.
 pub fn series_name(title: Title) -> Text {
-  if title.kind == :amendment { "amendment {title.revision}" } else { list_name(edition_of(title)) }
+  match title.kind {
+    :list | :fresh => list_name(edition_of(title))
+    :amendment => amendment_name(title.revision)
+  }
 }
+
+fn amendment_name(number: Revision) -> Text { "amendment {number}" }
 
 fn list_name(edition: Edition) -> Text {
   if edition.is_fresh { "fresh list after {edition.revision}" } else { "list" }
@@ -263,6 +269,7 @@ fn BagList.amend(edit self, number: Revision, amendment: Series) {
   }
 
   spec before = @bags.onward
+  name = amendment_name(number)
   runs = amendment.runs()
   for done, run in runs {
     invariant every tag: Tag {
@@ -280,90 +287,17 @@ fn BagList.amend(edit self, number: Revision, amendment: Series) {
       }
 
       heading = run.heading else {
-        @skipped.push("amendment {number} has no heading for {tag_text(tag)}")
+        @skipped.push("{name} has no heading for {tag_text(tag)}")
         continue
       }
 
       if not @bags.apply(heading, tag) {
-        @skipped.push("amendment {number} changes {tag_text(tag)}, which isn't on the list")
+        @skipped.push("{name} changes {tag_text(tag)}, which isn't on the list")
       }
     }
   }
 
   @revision = number
-}
-
-// Says what `list`, which was assembled from this inbox, still needs to be up to date. It stands
-// for what it includes, but not for a correction, which may have been sent since.
-pub fn Inbox.holdups(self, list: BagList) -> List<Text> {
-  proved require @is_source_of(list)
-  claim result.is_empty() == @is_all_in(list)
-
-  var holdups = @list_holdups(list)
-  spec are_lists_in = holdups.is_empty()
-  corrected = @amendments
-    .filter_map((number, amendment) => {
-      if number <= list.revision and amendment.is_corrected { number } else { none }
-    })
-    .sorted()
-  for at, number in corrected {
-    invariant holdups.is_empty()
-      == (are_lists_in and every i in 0..at { @amendments[corrected[i]].is_whole() })
-
-    for fault in @amendments[number].faults() { holdups.push("amendment {number}: {fault}") }
-  }
-
-  var previous = list.revision
-  numbers = @amendments.keys().filter(number => number > list.revision).sorted()
-  spec is_list_in = holdups.is_empty()
-  prove is_list_in
-    == (are_lists_in and every number, series in @amendments {
-      number > list.revision or series.is_whole() or not series.is_corrected
-    })
-
-  prove numbers.is_empty() == every number, _ in @amendments { number <= list.revision }
-  for at, number in numbers {
-    invariant holdups.is_empty() == (is_list_in and at == 0)
-
-    if number - previous == 2 {
-      holdups.push("amendment {number - 1} is missing")
-    } else if number - previous > 2 {
-      holdups.push("amendments {previous + 1} to {number - 1} are missing")
-    }
-
-    if @has_whole_amendment(number) { holdups.push("amendment {number} is waiting") }
-    for fault in @amendments[number].faults() { holdups.push("amendment {number}: {fault}") }
-    previous = number
-  }
-
-  holdups
-}
-
-// A list that's later than the one in use is incomplete. If it has every part, its seal is wrong,
-// and that may be the only sign of a lost correction. So `list` doesn't stand for it either.
-fn Inbox.list_holdups(self, list: BagList) -> List<Text> {
-  proved require @is_source_of(list)
-  claim result.is_empty() == @are_lists_in(list)
-
-  var holdups = List<Text>()
-  if @lists.is_empty() { holdups.push("the list hasn't come") }
-
-  editions = @lists.keys()
-    .filter(edition => {
-      not list.is_complete
-        or edition.revision > list.revision
-        or @lists[edition].is_corrected
-        or (list.edition is some(in_use) and edition > in_use and @lists[edition].has_every_part())
-    })
-    .sorted()
-  for at, edition in editions {
-    invariant holdups.is_empty()
-      == (not @lists.is_empty() and every i in 0..at { @lists[editions[i]].is_whole() })
-
-    for fault in @lists[edition].faults() { holdups.push("{list_name(edition)}: {fault}") }
-  }
-
-  holdups
 }
 
 // Returns the amendments, whole or not, that `list` doesn't include yet.
@@ -385,27 +319,6 @@ pub spec fn Inbox.has_waiting(self, list: BagList, waiting: [WaitingAmendment]) 
         and @amendments.get(amendment.number) is some(parts)
         and amendment.runs == parts.all_runs()
     }
-}
-
-// Whether the list is complete, and includes every list and amendment that's known of. Those that
-// have a correction have to be complete themselves.
-pub spec fn Inbox.is_all_in(self, list: BagList) -> Bool {
-  @are_lists_in(list)
-    and (every number, _ in @amendments { number <= list.revision })
-    and every _, series in @amendments { series.is_whole() or not series.is_corrected }
-}
-
-// The same, for the lists alone. Only a later complete one makes up for a wrong seal.
-spec fn Inbox.are_lists_in(self, list: BagList) -> Bool {
-  list.is_complete and every edition, series in @lists {
-    edition.revision <= list.revision
-      and (series.is_whole() or not series.is_corrected)
-      and (@is_replaced(edition) or not series.fails_only_its_seal())
-  }
-}
-
-spec fn Inbox.is_replaced(self, edition: Edition) -> Bool {
-  any later, series in @lists { is_later(later, edition) and series.is_whole() }
 }
 
 // The list names the edition in use. It's complete if any has come whole, and it's no older than

@@ -24,7 +24,7 @@ fn outcome(messages: [Text]) -> List<Text> {
   inbox = inbox_of(messages)
   list = inbox.assemble()
   bags = list.bags.onward.map((tag, flights) => "{tag} {flights}")
-  bags.sorted() + inbox.holdups(list) + list.skipped
+  bags.sorted() + inbox.awaited(list) + list.skipped
 }
 
 test "an amendment waits until its list is complete" {
