@@ -19,10 +19,11 @@ fn side_text(side: List<Flight>?) -> Text {
 }
 
 // Returns each distinct change once, by tag, and then by the earliest list that shows it.
-pub fn Inbox.changes(self) -> List<Change> {
+pub fn Inbox.changes(self, list: BagList) -> List<Change> {
+  proved require @is_source_of(list)
   claim @has_changes(result)
 
-  fresh = @edition_in_use() else return []
+  fresh = list.edition else return []
   compared = @compared_with(fresh)
   if compared.is_empty() { return [] }
 
@@ -86,11 +87,12 @@ spec fn Inbox.shows(self, change: Change, earlier: Edition, fresh: Edition) -> B
 
 // Remarks on each complete, corrected list or amendment that the list in use replaces, and that no
 // comparison takes in.
-pub fn Inbox.uncompared(self) -> List<Text> {
+pub fn Inbox.uncompared(self, list: BagList) -> List<Text> {
+  proved require @is_source_of(list)
   claim result.is_empty() == @compares_its_corrections()
 
-  fresh = @edition_in_use() else return []
-  if not @lists[fresh].is_complete() { return [] }
+  fresh = list.edition else return []
+  if not list.is_complete { return [] }
 
   // The comparisons take in everything from here on.
   start = @earliest_leading_to(fresh) else fresh
@@ -98,6 +100,7 @@ pub fn Inbox.uncompared(self) -> List<Text> {
   amendments = @amendments.keys()
     .filter(number => number <= start.revision and is_whole_corrected(@amendments[number]))
 
+  prove @starts_from(fresh) and @lists[fresh].is_whole()
   prove every other: Edition {
     if @starts_from(other) { other == fresh }
   }

@@ -72,7 +72,7 @@ pub fn Desk.new(traffic: [Traffic]) -> Desk {
     list = inbox.assemble()
     holdups = holdups_of(inbox, list, doubts_by_flight.get(flight) else [])
     waiting = inbox.waiting(list)
-    Arrival { flight, list, holdups, waiting, changes: inbox.changes() }
+    Arrival { flight, list, holdups, waiting, changes: inbox.changes(list) }
   })
 
   bags = merged_bags(arrivals)
@@ -87,7 +87,7 @@ fn holdups_of(inbox: Inbox, list: BagList, doubted_copies: [Text]) -> List<Text>
   claim result.is_empty()
     == (inbox.is_all_in(list) and inbox.compares_its_corrections() and doubted_copies.is_empty())
 
-  inbox.awaited(list) + inbox.uncompared() + doubted_copies
+  inbox.awaited(list) + inbox.uncompared(list) + doubted_copies
 }
 
 pub spec fn Desk.is_built_from(self, traffic: [Traffic]) -> Bool {

@@ -176,11 +176,12 @@ fn Inbox.unamended(self) -> BagList {
     any edition, list in @lists { edition.revision == result.revision and list.is_whole() }
   }
 
-  edition = @edition_in_use() else return BagList {}
+  edition = @choose_edition() else return BagList {}
   @as_sent(edition)
 }
 
-fn Inbox.edition_in_use(self) -> Edition? {
+// `BagList.edition` keeps this choice, for everything that needs it later.
+fn Inbox.choose_edition(self) -> Edition? {
   claim if result is some(edition) { @starts_from(edition) } else { @lists.is_empty() }
 
   @lists.keys().max_by(key => (@lists[key].is_complete(), @lists[key].has_any_part(), key))

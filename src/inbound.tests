@@ -115,7 +115,13 @@ test "an amendment's number can be as large as any" {
 }
 
 fn changes(messages: [Text]) -> List<Text> {
-  inbox_of(messages).changes().map(change => "{change}")
+  inbox = inbox_of(messages)
+  inbox.changes(inbox.assemble()).map(change => "{change}")
+}
+
+fn uncompared(messages: [Text]) -> List<Text> {
+  inbox = inbox_of(messages)
+  inbox.uncompared(inbox.assemble())
 }
 
 fn fresh_after(revision: Int, tags: Str) -> Text {
@@ -169,7 +175,7 @@ test "corrections can't be compared across a missing amendment" {
   remarks = ["list", "fresh list after 0", "amendment 2", "amendment 3"].map(
     name => "{name}: its correction can't be compared"
   )
-  expect inbox_of(corrected + [latest]).uncompared() == remarks
-  expect inbox_of(corrected + [latest, fresh_after(2, "")]).uncompared() == remarks[..3]
-  expect inbox_of(corrected + [latest, delete_1()]).uncompared() == []
+  expect uncompared(corrected + [latest]) == remarks
+  expect uncompared(corrected + [latest, fresh_after(2, "")]) == remarks[..3]
+  expect uncompared(corrected + [latest, delete_1()]) == []
 }
