@@ -4,7 +4,7 @@
 // keeping the tags below it would send them to the flight above it.
 import ./check { Check, check_of }
 import ./flight { Flight }
-import ./message { Header, Message, Part, PartNumber, Section, Title }
+import ./message { Header, Message, Part, Section }
 import ./tags { Range, RangeError }
 
 // A message that was dropped. It has no header if that was unreadable too.
@@ -31,19 +31,22 @@ pub fn has_nameless_damage(traffic: [Traffic]) -> Bool {
 type State =
   | between_messages
   | reading(Draft)
-  | skipping_damage(PartNumber?)  // with the number in its header, if that was readable
+  | skipping_nameless  // the rest of a message that was reported for having no readable header
 
-type Draft { title: Title, part: Part, is_correction: Bool, header_line: Int }
+// A message whose header has been read. Even a damaged one is followed to its end, for its check.
+type Draft {
+  header: Header,
+  header_line: Int,
+  words: Text,  // from the header on, as a check covers them
+  part: Part,
+  damage: Damage? = none,  // the first fault, after which `part` is left as it is
+}
 
 type Unreadable { reason: Text }
 
 const misplaced_seal = "a seal comes just before END LAST"
 
-type Reader {
-  state: State = :between_messages,
-  text: Text = "",  // the words from the last header on, as a check covers them
-  traffic: Traffic = Traffic {},
-}
+type Reader { state: State = :between_messages, traffic: Traffic = Traffic {} }
 
 pub fn read_traffic(input: [u8]) -> Traffic {
   var reader = Reader {}
@@ -57,91 +60,78 @@ fn Reader.read_line(edit self, words: [Str], line_number: Int) {
   if words.is_empty() { return }
   if message.is_header(words) { return @start_message(words, line_number) }
 
-  @add_text(message.before_check(words))
-  open = @open_part()
-  is_end = words[0] == "END"
-  match replace(edit @state, if is_end { :between_messages } else { :skipping_damage(open) }) {
-    :between_messages => @report(line_number, none, "this line isn't a header")
-    :skipping_damage(number) => if number is not none { @note_check(words) }
-    :reading(draft) => @continue_message(draft, words, line_number)
+  match edit @state {
+    :between_messages => @skip_nameless(line_number, "this line isn't a header")
+    :reading(draft) => draft.read_line(words, line_number)
+    :skipping_nameless => {}
   }
 
-  // This may be all that shows of a second message, which resending the first wouldn't replace.
-  if open is some(begun) and message.parse_end(words) is some(end) and end.number != begun {
-    @report(line_number, none, "part {end.number} ends here, but has no header")
-  }
+  if is_end_line(words) { @end_message(words, line_number) }
 }
 
-fn Reader.open_part(self) -> PartNumber? {
-  match @state {
-    :between_messages => none
-    :reading(draft) => draft.part.number
-    :skipping_damage(number) => number
-  }
-}
+// It ends its message even if the rest of it is garbled.
+fn is_end_line(words: [Str]) -> Bool { words is ["END", ..] }
 
 fn Reader.start_message(edit self, words: [Str], line_number: Int) {
   @drop_unfinished()
-  Header { title, number, is_correction } = message.parse_header(words) else {
-    @state = :skipping_damage(none)
-    return @report(line_number, none, "the header is garbled")
-  }
-
-  part = Part { number, is_last: false }
-  @text = words.join(" ")
-  @state = :reading(Draft { title, part, is_correction, header_line: line_number })
+  header =
+    message.parse_header(words) else return @skip_nameless(line_number, "the header is garbled")
+  part = Part { number: header.number, is_last: false }
+  @state = :reading(Draft { header, header_line: line_number, words: words.join(" "), part })
 }
 
-// The caller has set the state that follows if this line ends the message or spoils it.
-fn Reader.continue_message(edit self, take draft: Draft, words: [Str], line_number: Int) {
-  is_finished = draft.read_line(words, @text) catch e {
-    @report(line_number, draft.header(), e.reason)
-    return @note_check(words)
+fn Reader.end_message(edit self, end_line: [Str], line_number: Int) {
+  :reading(draft) = replace(edit @state, :between_messages) else return
+  Draft { header, words, part, damage, .. } = take draft
+  Header { title, number, is_correction } = header
+  if damage is some(found) {
+    checked = message.stated_check(end_line).map(stated => Checked { words, check: stated })
+    @traffic.damage.push(Damage { ..found, checked })
+  } else {
+    @traffic.wordings.push(Wording { inbound: title.inbound, words })
+    @traffic.messages.push(Message { title, part, is_correction })
   }
 
-  if is_finished {
-    Draft { title, part, is_correction, .. } = take draft
-    @traffic.wordings.push(Wording { inbound: title.inbound, words: replace(edit @text, "") })
-    @traffic.messages.push(Message { title, part, is_correction })
-  } else {
-    @state = :reading(draft)
+  // This may be all that shows of a second message, which resending the first wouldn't replace.
+  if message.parse_end(end_line) is some(end) and end.number != number {
+    @report_nameless(line_number, "part {end.number} ends here, but has no header")
   }
 }
 
 fn Reader.drop_unfinished(edit self) {
-  if replace(edit @state, :between_messages) is :reading(draft) {
-    @report(draft.header_line, draft.header(), "this message has no end line")
+  :reading(draft) = replace(edit @state, :between_messages) else return
+  @traffic.damage.push(
+    draft.damage else draft.damage_at(draft.header_line, "this message has no end line")
+  )
+}
+
+fn Reader.skip_nameless(edit self, line_number: Int, reason: Str) {
+  @report_nameless(line_number, reason)
+  @state = :skipping_nameless
+}
+
+fn Reader.report_nameless(edit self, line_number: Int, reason: Str) {
+  @traffic.damage.push(Damage { line_number, header: none, reason })
+}
+
+fn Draft.read_line(edit self, words: [Str], line_number: Int) {
+  for word in message.before_check(words) {
+    @words.push(' ')
+    @words.add(word)
+  }
+
+  if @damage is not none { return }
+  (if is_end_line(words) { @read_end(words) } else { @read_body_line(words) }) catch e {
+    @damage = @damage_at(line_number, e.reason)
   }
 }
 
-fn Reader.report(edit self, line_number: Int, header: Header?, reason: Str) {
-  @traffic.damage.push(Damage { line_number, header, reason })
+// It counts against the number in `part`, which `read_end` may have lowered.
+fn Draft.damage_at(self, line_number: Int, reason: Str) -> Damage {
+  Damage { line_number, header: Header { ..@header, number: @part.number }, reason }
 }
 
-// This line is part of the message that was dropped last.
-fn Reader.note_check(edit self, words: [Str]) {
-  stated = message.stated_check(words) else return
-  @traffic.damage[@traffic.damage.size - 1].checked = Checked { words: @text, check: stated }
-}
-
-fn Reader.add_text(edit self, words: [Str]) {
-  for word in words {
-    @text.push(' ')
-    @text.add(word)
-  }
-}
-
-fn Draft.header(self) -> Header {
-  Header { title: @title, number: @part.number, is_correction: @is_correction }
-}
-
-// Returns true if this line ends the message, whose words so far are `text`.
-fn Draft.read_line(edit self, words: [Str], text: Str) -> Bool {
-  if words[0] == "END" {
-    @read_end(words, text)
-    return true
-  }
-
+fn Draft.read_body_line(edit self, words: [Str]) {
   if @part.seal is not none { fail Unreadable { reason: misplaced_seal } }
   if words[0][0].is_digit() {
     for word in words {
@@ -149,28 +139,26 @@ fn Draft.read_line(edit self, words: [Str], text: Str) -> Bool {
     }
   } else if @may_say_what_it_follows() and message.parse_follows(words) is some(tag) {
     @part.follows = tag
-  } else if @title.kind == :fresh and message.parse_seal(words) is some(seal) {
+  } else if @header.title.kind == :fresh and message.parse_seal(words) is some(seal) {
     @part.seal = seal
   } else {
-    heading = message.parse_heading(words, @title.kind)
+    heading = message.parse_heading(words, @header.title.kind)
       else fail Unreadable { reason: "this isn't a heading for this kind of message" }
     @part.sections.push(Section { heading })
   }
-
-  false
 }
 
-fn Draft.read_end(edit self, words: [Str], text: Str) {
+fn Draft.read_end(edit self, words: [Str]) {
   end = message.parse_end(words) else fail Unreadable { reason: "the end line is garbled" }
   if end.number != @part.number {
     // Either number may be the garbled one, so only the lower part is sure to exist. But a
     // correction keeps its header's, or it would replace another part and leave its own in use.
-    if not @is_correction { @part.number = min(@part.number, end.number) }
+    if not @header.is_correction { @part.number = min(@part.number, end.number) }
     fail Unreadable { reason: "the end line is another part's" }
   }
 
   if @part.seal is not none and not end.is_last { fail Unreadable { reason: misplaced_seal } }
-  if end.check is some(stated) and stated != check_of(text) {
+  if end.check is some(stated) and stated != check_of(@words) {
     fail Unreadable { reason: "the check doesn't match" }
   }
 
@@ -179,7 +167,7 @@ fn Draft.read_end(edit self, words: [Str], text: Str) {
 
 // That line comes straight after the header, in a fresh list's later parts.
 fn Draft.may_say_what_it_follows(self) -> Bool {
-  @title.kind == :fresh
+  @header.title.kind == :fresh
     and @part.number > 1
     and @part == Part { number: @part.number, is_last: false }
 }

@@ -21,7 +21,7 @@ test "a message has a title, leading tags and sections" {
     sections: [Section { heading: :add(flight("EK510/08JAN")), tags: headed }],
   }
 
-  title = Title { inbound: flight("EK202/07JAN"), kind: :list, revision: 0 }
+  title = message.Title { inbound: flight("EK202/07JAN"), kind: :list, revision: 0 }
   expect traffic == Traffic { messages: [Message { title, part }] }
 }
 
@@ -34,7 +34,7 @@ test "an amendment has three kinds of heading" {
     END PART 1
     """)
   expect traffic.messages[0].title
-    == Title { inbound: flight("EK202/07JAN"), kind: :amendment, revision: 3 }
+    == message.Title { inbound: flight("EK202/07JAN"), kind: :amendment, revision: 3 }
   expect traffic.messages[0].part.sections.map(section => section.heading)
     == [:add(flight("EK510/08JAN")), :delete, :reroute(flight("EK600/08JAN"))]
 }
@@ -226,7 +226,7 @@ test "a check covers the word COR" {
 test "a dropped correction names the part in its header, whatever its end line says" {
   ending = each("", "#?#\nEND PART 2", "END PART 2 CHECK 00000", "END PART 1", "END PART 3")
   traffic = read_traffic("LIST EK202/07JAN PART 2 COR\n0176100001\n{ending}")
-  title = Title { inbound: flight("EK202/07JAN"), kind: :list, revision: 0 }
+  title = message.Title { inbound: flight("EK202/07JAN"), kind: :list, revision: 0 }
   expect traffic.messages == []
   expect traffic.damage.filter_map(damage => damage.header)
     == [Header { title, number: 2, is_correction: true }]
