@@ -7,7 +7,7 @@ import ./filing { Inboxes, corrected_parts, has_correction, slot_of }
 import ./flight { Flight }
 import ./inbound { series_name }
 import ./message { Header, PartNumber, Title }
-import ./reader { Checked, Damage, Traffic, Wording }
+import ./reader { Checked, Damage, Traffic }
 
 // Returns a remark on each part that has such a copy, for each inbound flight that has any.
 pub fn doubts(traffic: [Traffic], inboxes: Inboxes) -> Map<Flight, List<Text>> {
@@ -43,7 +43,7 @@ fn doubted_parts(traffic: [Traffic], inboxes: Inboxes) -> Set<(Title, PartNumber
   if dropped.is_empty() { return parts }
 
   corrected = corrected_parts(traffic)
-  good = GoodMessages(traffic)
+  good = GoodWords(traffic)
   for at, damage in dropped {
     invariant every flight: Flight {
       (any part in parts { part.0.inbound == flight })
@@ -66,20 +66,21 @@ fn doubted_parts(traffic: [Traffic], inboxes: Inboxes) -> Set<(Title, PartNumber
 }
 
 // The words of each inbound flight's good messages, and the checks that those give.
-type GoodMessages { wordings: Set<Wording>, checks: Set<(Flight, Check)> }
+type GoodWords { wordings: Set<(Flight, Text)>, checks: Set<(Flight, Check)> }
 
-fn GoodMessages.new(traffic: [Traffic]) -> GoodMessages {
+fn GoodWords.new(traffic: [Traffic]) -> GoodWords {
   claim every flight: Flight, checked: Checked {
     result.account_for(flight, checked) == is_accounted_for(checked, flight, traffic)
   }
 
-  wordings = traffic.flat_map(batch => batch.wordings)
-  checks = wordings.map(good => (good.inbound, check_of(good.words)))
-  GoodMessages { wordings: Set.of(wordings), checks: Set.of(checks) }
+  wordings =
+    traffic.flat_map(batch => batch.good.map(good => (good.message.title.inbound, good.words)))
+  checks = wordings.map(((inbound, words)) => (inbound, check_of(words)))
+  GoodWords { wordings: Set.of(wordings), checks: Set.of(checks) }
 }
 
-fn GoodMessages.account_for(self, inbound: Flight, checked: Checked) -> Bool {
-  @wordings.has(Wording { inbound, words: checked.words }) or @checks.has((inbound, checked.check))
+fn GoodWords.account_for(self, inbound: Flight, checked: Checked) -> Bool {
+  @wordings.has((inbound, checked.words)) or @checks.has((inbound, checked.check))
 }
 
 pub spec fn is_in_doubt(flight: Flight, traffic: [Traffic], inboxes: Inboxes) -> Bool {
@@ -101,8 +102,8 @@ spec fn casts_doubt(damage: Damage, flight: Flight, traffic: [Traffic], inboxes:
 
 spec fn is_accounted_for(checked: Checked, flight: Flight, traffic: [Traffic]) -> Bool {
   any batch in traffic {
-    any good in batch.wordings {
-      good.inbound == flight
+    any good in batch.good {
+      good.message.title.inbound == flight
         and (good.words == checked.words or checksum(good.words.bytes) == checked.check)
     }
   }

@@ -30,22 +30,23 @@ pub fn file_traffic(traffic: [Traffic]) -> Inboxes {
     spec messages = standing(all_messages(traffic[..done]), traffic)
     spec dropped = all_dropped(traffic[..done])
 
-    for at, received in batch.messages {
+    for at, good in batch.good {
       // The inboxes hold just what the messages so far say.
-      invariant is_filed(inboxes, messages + standing(batch.messages[..at], traffic), dropped)
+      invariant is_filed(inboxes, messages + standing(batch.messages()[..at], traffic), dropped)
 
+      received = good.message
       is_corrected = corrected.has((received.title, received.part.number))
       if is_corrected and not received.is_correction { continue }
 
       spec before = inboxes
-      spec filed = messages + standing(batch.messages[..at], traffic)
+      spec filed = messages + standing(batch.messages()[..at], traffic)
       file_message(edit inboxes, received)
       proof message_is_filed(before, inboxes, filed, dropped, received)
     }
 
     // A dropped message still shows that its part exists, so that's now awaited.
     headers = batch.damage.filter_map(damage => damage.header)
-    spec filed = messages + standing(batch.messages, traffic)
+    spec filed = messages + standing(batch.messages(), traffic)
     for at, header in headers {
       invariant is_filed(inboxes, filed, dropped + headers[..at])
 
@@ -72,15 +73,16 @@ pub fn corrected_parts(traffic: [Traffic]) -> Set<(Title, PartNumber)> {
     spec messages = all_messages(traffic[..done])
     spec dropped = all_dropped(traffic[..done])
 
-    for at, received in batch.messages {
-      invariant are_corrected(parts, messages + batch.messages[..at], dropped)
+    for at, good in batch.good {
+      invariant are_corrected(parts, messages + batch.messages()[..at], dropped)
 
+      received = good.message
       if received.is_correction { parts.add((received.title, received.part.number)) }
     }
 
     headers = batch.damage.filter_map(damage => damage.header)
     for at, header in headers {
-      invariant are_corrected(parts, messages + batch.messages, dropped + headers[..at])
+      invariant are_corrected(parts, messages + batch.messages(), dropped + headers[..at])
 
       if header.is_correction { parts.add((header.title, header.number)) }
     }
@@ -148,7 +150,7 @@ pub proof fn other_parts_are_left_alone(
 }
 
 pub spec fn all_messages(traffic: [Traffic]) -> [Message] {
-  traffic.flat_map(batch => batch.messages)
+  traffic.flat_map(batch => batch.messages())
 }
 
 // The headers of the messages that were dropped as garbled.

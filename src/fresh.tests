@@ -99,7 +99,7 @@ test "a fresh list reads back the same" (serials: List<Serial>, limit: Limit) {
   expect Desk([traffic]).bags == Desk([reader.read_traffic(input)]).bags
 
   // Each part makes sense without the others.
-  expect traffic.messages.all(received => received.part.leading.ranges.is_empty())
+  expect traffic.good.all(one => one.message.part.leading.ranges.is_empty())
 }
 
 type BagCount = Int where 0 <= it <= 40

@@ -1,3 +1,4 @@
+import ./filing { file_traffic }
 import ./helpers { correction, message }
 import ./reader
 
@@ -10,13 +11,7 @@ fn add_1() -> Text {
 }
 
 fn inbox_of(messages: [Text]) -> Inbox {
-  var inbox = Inbox {}
-  for received in reader.read_traffic(messages.join("")).messages {
-    inbox.series(received.title).receive(received.part)
-    if received.is_correction { inbox.series(received.title).note_correction() }
-  }
-
-  inbox
+  file_traffic([reader.read_traffic(messages.join(""))])[helpers.flight("EK202/07JAN")]
 }
 
 // Returns each bag with its flights, and then what's awaited and what was skipped.

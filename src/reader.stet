@@ -3,7 +3,6 @@
 // A message with any unreadable line is dropped whole. That line might have been a heading, and
 // keeping the tags below it would send them to the flight above it.
 import ./check { Check, check_of }
-import ./flight { Flight }
 import ./message { Header, Message, Part, Section }
 import ./tags { Range, RangeError }
 
@@ -13,14 +12,13 @@ pub data Damage { line_number: Int, header: Header?, reason: Text, checked: Chec
 // The check in a dropped message's end line, and the words that came before it.
 pub data Checked { words: Text, check: Check }
 
-// A good message's words, as a check covers them.
-pub data Wording { inbound: Flight, words: Text }
+// What a message says, and its words as a check covers them. The words aren't in `Message`, so that
+// copies which say the same in other words are equal.
+pub data GoodMessage { message: Message, words: Text }
 
-pub data Traffic {
-  messages: List<Message> = [],
-  wordings: List<Wording> = [],
-  damage: List<Damage> = [],
-}
+pub data Traffic { good: List<GoodMessage> = [], damage: List<Damage> = [] }
+
+pub spec fn Traffic.messages(self) -> [Message] { @good.map(one => one.message) }
 
 // A dropped message that has a header holds up its list until it's replaced. Nothing can tell
 // whether one without a header has been.
@@ -88,8 +86,7 @@ fn Reader.end_message(edit self, end_line: [Str], line_number: Int) {
     checked = message.stated_check(end_line).map(stated => Checked { words, check: stated })
     @traffic.damage.push(Damage { ..found, checked })
   } else {
-    @traffic.wordings.push(Wording { inbound: title.inbound, words })
-    @traffic.messages.push(Message { title, part, is_correction })
+    @traffic.good.push(GoodMessage { message: Message { title, part, is_correction }, words })
   }
 
   // This may be all that shows of a second message, which resending the first wouldn't replace.

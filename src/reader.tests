@@ -2,11 +2,14 @@ import ./helpers { checked, correction, flight, message, tags_of }
 
 const good = "LIST EK202/07JAN PART 9\n0176100001\nEND PART 9\n"
 
-// What was read, whatever words it came in.
-fn meaning_of(input: Str) -> Traffic { Traffic { ..read_traffic(input), wordings: [] } }
+// What was read and what was dropped, whatever words it came in.
+fn meaning_of(input: Str) -> (List<Message>, List<Damage>) {
+  traffic = read_traffic(input)
+  (traffic.good.map(one => one.message), traffic.damage)
+}
 
 test "a message has a title, leading tags and sections" {
-  traffic = meaning_of("""
+  meaning = meaning_of("""
     LIST EK202/07JAN PART 2
     0176100001/2
     ONWARD EK510/08JAN
@@ -22,7 +25,7 @@ test "a message has a title, leading tags and sections" {
   }
 
   title = message.Title { inbound: flight("EK202/07JAN"), kind: :list, revision: 0 }
-  expect traffic == Traffic { messages: [Message { title, part }] }
+  expect meaning == ([Message { title, part }], [])
 }
 
 test "an amendment has three kinds of heading" {
@@ -33,9 +36,9 @@ test "an amendment has three kinds of heading" {
     REROUTE EK600/08JAN
     END PART 1
     """)
-  expect traffic.messages[0].title
+  expect traffic.good[0].message.title
     == message.Title { inbound: flight("EK202/07JAN"), kind: :amendment, revision: 3 }
-  expect traffic.messages[0].part.sections.map(section => section.heading)
+  expect traffic.good[0].message.part.sections.map(section => section.heading)
     == [:add(flight("EK510/08JAN")), :delete, :reroute(flight("EK600/08JAN"))]
 }
 
@@ -47,7 +50,7 @@ test "case, spacing, blank lines and teletype line ends don't matter" {
 test "a garbled line drops its whole message, and no other" {
   line = each("ONWRAD EK600/08JAN", "ONWARD EK600", "DELETE", "017610000", "0176100002 X", "É")
   traffic = read_traffic("LIST EK202/07JAN PART 1\n{line}\n0176100003\nEND PART 1\n{good}")
-  expect traffic.messages == read_traffic(good).messages
+  expect traffic.good == read_traffic(good).good
   expect traffic.damage is [Damage { line_number: 2, header: some(_), .. }]
 }
 
@@ -57,12 +60,12 @@ test "a heading is read only in its own kind of message, and with nothing after 
   more = each("", " 0176100001")
   traffic = read_traffic("{title} PART 1\n{heading}{more}\n0176100003\nEND PART 1\n")
   belongs = title.starts_with("AMEND") != heading.starts_with("ONWARD") and more == ""
-  expect (traffic.messages.size, traffic.damage.size) == if belongs { (1, 0) } else { (0, 1) }
+  expect (traffic.good.size, traffic.damage.size) == if belongs { (1, 0) } else { (0, 1) }
 }
 
 test "only a fresh list's later part can say which tag it follows, and only at its top" {
   line = "FOLLOWS 0176100001"
-  expect read_traffic(message("FRESH AFTER 1", "2", line)).messages[0].part.follows == 176100001
+  expect read_traffic(message("FRESH AFTER 1", "2", line)).good[0].message.part.follows == 176100001
 
   misplaced = each(
     message("FRESH AFTER 1", "1", line),
@@ -70,13 +73,13 @@ test "only a fresh list's later part can say which tag it follows, and only at i
     message("FRESH AFTER 1", "2", "{each(line, "0176100003", "ONWARD EK510/08JAN")}, {line}"),
     message("FRESH AFTER 1", "2", each("FOLLOWS", "FOLLOWS 176100001", "{line}/2", "{line} 1")),
   )
-  expect read_traffic(misplaced) is Traffic { messages: [], damage: [_], .. }
+  expect read_traffic(misplaced) is Traffic { good: [], damage: [_], .. }
 }
 
 test "only a fresh list can have a seal, and only just before END LAST" {
   sealed =
     message("FRESH AFTER 1", each("1 LAST", "2 LAST"), "{each("", "0176100001")}, seal 04711")
-  expect read_traffic(each(sealed, checked(sealed), correction(sealed))).messages[0].part.seal
+  expect read_traffic(each(sealed, checked(sealed), correction(sealed))).good[0].message.part.seal
     == 4711
 
   line = "SEAL 04711"
@@ -87,21 +90,21 @@ test "only a fresh list can have a seal, and only just before END LAST" {
     message("FRESH AFTER 1", "2 LAST", "{line}, {below}"),
     message("FRESH AFTER 1", "2 LAST", each("SEAL", "SEAL 4711", "{line}0", "{line} 1")),
   )
-  expect read_traffic(misplaced) is Traffic { messages: [], damage: [_], .. }
+  expect read_traffic(misplaced) is Traffic { good: [], damage: [_], .. }
 }
 
 test "a message is dropped without its own end line" {
   end = each("", "END", "END LAST PART", "END LSAT PART 1")
   cut_off = "LIST EK202/07JAN PART 1\n0176100003\n{end}\n"
   traffic = read_traffic(each(cut_off + good, good + cut_off))
-  expect traffic.messages == read_traffic(good).messages
+  expect traffic.good == read_traffic(good).good
   expect traffic.damage is [Damage { header: some(_), .. }]
 }
 
 test "another part's end line drops the message, and is reported by itself too" {
   cut_off = "LIST EK202/07JAN PART 1\n0176100003\n{each("END PART 2", "END LAST PART 12")}\n"
   traffic = read_traffic(each(cut_off + good, good + cut_off))
-  expect traffic.messages == read_traffic(good).messages
+  expect traffic.good == read_traffic(good).good
   expect traffic.damage is [Damage { header: some(_), .. }, Damage { header: none, .. }]
 }
 
@@ -120,7 +123,7 @@ test "each message with a garbled header is reported once" {
   )
   garbled = "{header}\n0176100003\nEND PART 1\n"
   traffic = read_traffic(garbled + garbled + good)
-  expect traffic.messages == read_traffic(good).messages
+  expect traffic.good == read_traffic(good).good
   expect traffic.damage.map(damage => (damage.line_number, damage.header)) == [(1, none), (4, none)]
 }
 
@@ -128,7 +131,7 @@ test "a garbled header is reported even if the message before it has no readable
   broken = "LIST EK202/07JAN PART 1\n0176100003\n{each("", "EDN PART 1")}\n"
   header = each("AMNED EK202/07JAN NO 1 PART 1", "1IST EK202/07JAN PART 2", "EK202/07JAN PART 2")
   traffic = read_traffic("{broken}{header}\n0176100004\nEND PART 2\n{good}")
-  expect traffic.messages == read_traffic(good).messages
+  expect traffic.good == read_traffic(good).good
   expect traffic.damage
     is [Damage { header: some(_), .. }, Damage { line_number: 4, header: none, .. }]
 }
@@ -142,7 +145,7 @@ test "whatever happens to one byte of such a header, its message is kept or repo
       var input = concat([broken, header, "\n0176100004\nEND PART 1\n"])
       input[broken.size + position] = byte
       traffic = read_traffic(input)
-      expect traffic.messages.size == 1 or traffic.damage.size >= 2
+      expect traffic.good.size == 1 or traffic.damage.size >= 2
     }
   }
 }
@@ -157,7 +160,7 @@ test "whatever happens to one byte, the message is kept or reported" (position: 
   var input = copy "AMEND EK2/07JAN NO 1 PART 1\nADD EK5/08JAN\n0176100001/2\nEND PART 1".bytes
   input[Int(position) % input.size] = byte
   traffic = read_traffic(input)
-  expect traffic.messages.size == 1 or not traffic.damage.is_empty()
+  expect traffic.good.size == 1 or not traffic.damage.is_empty()
 }
 
 test "a check covers the words as written, but not their case or spacing" {
@@ -167,7 +170,7 @@ test "a check covers the words as written, but not their case or spacing" {
   expect read_traffic(each(sent, respaced)) == read_traffic(plain)
 
   respelled = each(sent.replace("EK510", "EK0510"), sent.replace("/3", "/03"))
-  expect read_traffic(respelled).messages == []
+  expect read_traffic(respelled).good == []
   expect meaning_of(checked(respelled.cut_text(" CHECK").0)) == meaning_of(plain)
 }
 
@@ -181,15 +184,16 @@ test "a wrong or malformed check drops its message, and no other" {
   )
   sent = "LIST EK202/07JAN PART 1\nONWARD EK510/08JAN\n0176100001/3\nEND LAST PART 1 CHECK"
   traffic = read_traffic("{sent} {ending}\n{checked(good)}")
-  expect traffic.messages == read_traffic(good).messages
+  expect traffic.good == read_traffic(good).good
   expect traffic.damage is [Damage { line_number: 4, header: some(_), .. }]
   expect traffic.damage[0].reason == reason
 }
 
 test "a good message's words are kept, without its check" {
   words = "LIST EK202/07JAN PART 9 0176100001 END PART 9"
-  expect read_traffic("hello\n" + each(good.lower_ascii(), checked(good))).wordings
-    == [Wording { inbound: flight("EK202/07JAN"), words }]
+  traffic = read_traffic("hello\n" + each(good.lower_ascii(), checked(good)))
+  expect traffic.good.map(one => (one.message.title.inbound, one.words))
+    == [(flight("EK202/07JAN"), words)]
 }
 
 test "a dropped message keeps its words and its check, wherever it was garbled" {
@@ -210,16 +214,16 @@ test "any header may end with COR, and its message is otherwise read as usual" {
     message("FRESH AFTER 1", "2", "FOLLOWS 0176100001, 0176100002"),
   )
   sent = correction(plain)
-  usual = read_traffic(plain).messages[0]
+  usual = read_traffic(plain).good[0].message
   expect not usual.is_correction
   expect meaning_of(each(sent, checked(sent), checked(sent).replace(" COR", "\t cor \r")))
-    == Traffic { messages: [Message { ..usual, is_correction: true }] }
+    == ([Message { ..usual, is_correction: true }], [])
 }
 
 test "a check covers the word COR" {
   gained_or_lost = each(correction(checked(good)), checked(correction(good)).replace(" COR", ""))
   traffic = read_traffic(gained_or_lost)
-  expect traffic.messages == []
+  expect traffic.good == []
   expect traffic.damage.map(damage => damage.reason) == ["the check doesn't match"]
 }
 
@@ -227,7 +231,7 @@ test "a dropped correction names the part in its header, whatever its end line s
   ending = each("", "#?#\nEND PART 2", "END PART 2 CHECK 00000", "END PART 1", "END PART 3")
   traffic = read_traffic("LIST EK202/07JAN PART 2 COR\n0176100001\n{ending}")
   title = message.Title { inbound: flight("EK202/07JAN"), kind: :list, revision: 0 }
-  expect traffic.messages == []
+  expect traffic.good == []
   expect traffic.damage.filter_map(damage => damage.header)
     == [Header { title, number: 2, is_correction: true }]
 }
@@ -243,12 +247,12 @@ fn checked_samples() -> List<Text> {
 
 test "a checked message with one digit changed is never used" {
   sent = each(checked_samples())
-  expect read_traffic(sent) is Traffic { messages: [_], damage: [], .. }
+  expect read_traffic(sent) is Traffic { good: [_], damage: [], .. }
   for at, byte in sent.bytes {
     for digit in "0123456789".bytes {
       if not byte.is_digit() or digit == byte { continue }
       traffic = read_traffic(concat([sent.bytes[..at], [digit], sent.bytes[at + 1..]]))
-      expect traffic.messages == [] and not traffic.damage.is_empty()
+      expect traffic.good == [] and not traffic.damage.is_empty()
     }
   }
 }
@@ -256,7 +260,7 @@ test "a checked message with one digit changed is never used" {
 test "a checked message that has lost a line is dropped" {
   sent = each(checked_samples())
   line = each(sent.lines())
-  expect read_traffic(sent.replace("{line}\n", "")) is Traffic { messages: [], damage: [_], .. }
+  expect read_traffic(sent.replace("{line}\n", "")) is Traffic { good: [], damage: [_], .. }
 }
 
 type LineFate = intact | lost | noise

@@ -74,8 +74,8 @@ test "one copy can give a part its FOLLOWS line and another its seal, but two se
 fn sealed_parts(words: Str) -> List<Part> {
   first = message("FRESH AFTER 0", "1", "0000000009, ONWARD ek0051/08jan, 0000000002/2")
   last = "0000000001, ONWARD EK2/08JAN, ONWARD EK1/08JAN, 0000000001, SEAL {check_digits(words)}"
-  reader.read_traffic(first + message("FRESH AFTER 0", "2 LAST", last)).messages
-    .map(one => one.part)
+  reader.read_traffic(first + message("FRESH AFTER 0", "2 LAST", last)).good
+    .map(one => one.message.part)
 }
 
 test "a seal covers the tags in the order sent, each with any flight as show writes it" {
@@ -150,7 +150,7 @@ fn random_copy(edit rng: random.Rng, meaning: Meaning, follows: Tag?) -> Part {
   headed = grouped_at_random(edit rng, meaning.headed)
   body = "{top}, {leading}, ONWARD EK{meaning.onward}/08JAN, {headed}"
   text = message("FRESH AFTER 0", if meaning.is_last { "2 LAST" } else { "2" }, body)
-  reader.read_traffic(text).messages[0].part
+  reader.read_traffic(text).good[0].message.part
 }
 
 fn sometimes_altered(edit rng: random.Rng, meaning: Meaning) -> Meaning {
@@ -173,7 +173,7 @@ test "copies are one version exactly when they say the same" (seed: u64) {
   meanings.insert(rng.below(meanings.size + 1), meaning)
 
   first = reader.read_traffic(message("FRESH AFTER 0", "1", "ONWARD EK1/08JAN, 0000000007"))
-  var series = series_of([first.messages[0].part]), named = Set<Tag>()
+  var series = series_of([first.good[0].message.part]), named = Set<Tag>()
   for one in meanings {
     follows: Tag? = match rng.below(5) {
       0 => 8
