@@ -174,68 +174,108 @@ fn pack(inbound: Flight, revision: Revision, entries: [Entry], limit: Size) -> L
   claim if is_ample(limit, entries.size) { succeeds }
   claim if succeeds { spell_out(result, inbound, revision, entries) }
 
-  var messages = List<Text>(), number: PartNumber = 1, heading: Flight? = none
-  var text = fresh_header_line(inbound, revision, number)
-  if not has_room(text, "", number, limit) { fail Refusal.limit_too_small }
+  var writer = Writer { inbound, revision, limit, text: fresh_header_line(inbound, revision, 1) }
+  if not writer.has_room("") { fail Refusal.limit_too_small }
 
+  var heading: Flight? = none
   spec var finished: [[Entry]] = []
   spec var current: [Entry] = []
   for at, (flight, range) in entries {
-    invariant number == messages.size + 1 and finished.size == messages.size
+    invariant writer.inbound == inbound and writer.revision == revision and writer.limit == limit
     invariant finished.flat_map(part => part) + current == entries[..at]
-    invariant every sent in messages { sent.size <= limit }
-    invariant has_room(text, "", number, limit)
-    invariant heading == current.last()?.0
-    invariant every i, sent in messages {
-      sent.bytes == part_text(inbound, revision, i + 1, before(finished, i), finished[i], [], false)
-    }
-
-    invariant text.bytes
-      == header_text(inbound, revision, number, before(finished, finished.size))
-        + body_text(current)
+    invariant heading == current.last()?.0 and current.last() == entries[..at].last()
+    invariant writer.number <= max(at, 1)
+    invariant writer.has_room("") and writer.has_written(finished, current)
 
     var lines = entry_lines(flight, range, heading)
-    if heading is not none and not has_room(text, lines, number, limit) {
-      messages.push(with_check(text + end_words(number, is_last: false)))
-      number += 1
-      text = fresh_header_line(inbound, revision, number) + follows_line(entries[at - 1].1.last())
+    if heading is not none and not writer.has_room(lines) {
+      writer.begin_next_part(follows: entries[at - 1].1.last())
       lines = entry_lines(flight, range, heading: none)
       spec finished = finished + [current]
       spec current = []
     }
 
-    if not has_room(text, lines, number, limit) { fail Refusal.limit_too_small }
-    text.add(lines)
+    prove writer.has_written(finished, current)
+    writer.add(lines)
     heading = flight
     spec current = current + [(flight, range)]
   }
 
-  if number > 1 {
+  if writer.number > 1 {
     seal = seal_line(seal_of(runs_of(entries)))
     prove seal.bytes == seal_text(entries)
-    if not has_room(text, seal, number, limit) {
-      messages.push(with_check(text + end_words(number, is_last: false)))
-      number += 1
-      text = fresh_header_line(inbound, revision, number)
-        + follows_line(entries[entries.size - 1].1.last())
+    if not writer.has_room(seal) {
+      writer.begin_next_part(follows: entries[entries.size - 1].1.last())
       spec finished = finished + [current]
       spec current = []
     }
 
-    prove every i, sent in messages {
-      sent.bytes == part_text(inbound, revision, i + 1, before(finished, i), finished[i], [], false)
-    }
-
-    prove text.bytes
-      == header_text(inbound, revision, number, before(finished, finished.size))
-        + body_text(current)
-    if not has_room(text, seal, number, limit) { fail Refusal.limit_too_small }
-    text.add(seal)
+    prove writer.has_written(finished, current)
+    writer.add(seal)
   }
 
-  messages.push(with_check(text + end_words(number, is_last: true)))
-  prove are_written(messages, inbound, revision, Split { parts: finished + [current] }, entries)
-  messages
+  writer.finish_part(is_last: true)
+  prove are_written(
+    writer.messages,
+    inbound,
+    revision,
+    Split { parts: finished + [current] },
+    entries,
+  )
+  writer.messages
+}
+
+// A fresh list's finished messages, and the part that's being written.
+type Writer {
+  inbound: Flight,
+  revision: Revision,
+  limit: Size,
+  messages: List<Text> = [],
+  number: PartNumber = 1,
+  text: Text,
+}
+
+// Any part might turn out to be the last, so this leaves room for that longer end line.
+fn Writer.has_room(self, lines: Str) -> Bool {
+  @text.size + lines.size + end_words(@number, is_last: true).size + check_size <= @limit
+}
+
+fn Writer.add(edit self, lines: Str) {
+  if not @has_room(lines) { fail Refusal.limit_too_small }
+  @text.add(lines)
+}
+
+fn Writer.begin_next_part(edit self, follows: Tag) {
+  claim every finished: List<List<Entry>>, current: List<Entry> {
+    if (old self).has_written(finished, current)
+        and (old self).has_room("")
+        and current.last() is some((_, range))
+        and range.last() == follows {
+      @has_written(finished + [current], [])
+    }
+  }
+
+  @finish_part(is_last: false)
+  @number += 1
+  @text = fresh_header_line(@inbound, @revision, @number) + follows_line(follows)
+}
+
+fn Writer.finish_part(edit self, is_last: Bool) {
+  @messages.push(with_check(@text + end_words(@number, is_last)))
+}
+
+// Its messages spell out the `finished` parts within the limit, and its text the `current` one.
+spec fn Writer.has_written(self, finished: [[Entry]], current: [Entry]) -> Bool {
+  @number == @messages.size + 1
+    and finished.size == @messages.size
+    and (every sent in @messages { sent.size <= @limit })
+    and (every i, sent in @messages {
+      sent.bytes
+        == part_text(@inbound, @revision, i + 1, before(finished, i), finished[i], [], false)
+    })
+    and @text.bytes
+      == header_text(@inbound, @revision, @number, before(finished, finished.size))
+        + body_text(current)
 }
 
 fn runs_of(entries: [Entry]) -> List<Run> {
@@ -320,9 +360,4 @@ fn entry_lines(flight: Flight, range: Range, heading: Flight?) -> Text {
   claim result.size <= 36
 
   if heading == flight { "{range}\n" } else { "{onward_line(flight)}{range}\n" }
-}
-
-// Any part might turn out to be the last, so this leaves room for that longer end line.
-fn has_room(text: Str, more: Str, number: PartNumber, limit: Size) -> Bool {
-  text.size + more.size + end_words(number, is_last: true).size + check_size <= limit
 }
