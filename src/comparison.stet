@@ -96,9 +96,10 @@ pub fn Inbox.uncompared(self, list: BagList) -> List<Text> {
 
   // The comparisons take in everything from here on.
   start = @earliest_leading_to(fresh) else fresh
-  lists = @lists.keys().filter(edition => edition < start and is_whole_corrected(@lists[edition]))
+  lists =
+    @lists.keys().filter(edition => edition < start and is_complete_and_corrected(@lists[edition]))
   amendments = @amendments.keys()
-    .filter(number => number <= start.revision and is_whole_corrected(@amendments[number]))
+    .filter(number => number <= start.revision and is_complete_and_corrected(@amendments[number]))
 
   prove @starts_from(fresh) and @lists[fresh].is_whole()
   prove every other: Edition {
@@ -157,7 +158,7 @@ pub spec fn Inbox.uses_or_compares(self, title: Title, list: BagList) -> Bool {
   }
 }
 
-fn is_whole_corrected(series: Series) -> Bool {
+fn is_complete_and_corrected(series: Series) -> Bool {
   claim result == (series.is_corrected and series.is_whole())
 
   series.is_corrected and series.is_complete()
@@ -169,7 +170,8 @@ fn Inbox.compared_with(self, fresh: Edition) -> List<Edition> {
 
   earliest = @earliest_leading_to(fresh) else return []
   @lists.keys().sorted().filter(edition => {
-    edition == earliest or (earliest < edition < fresh and is_whole_corrected(@lists[edition]))
+    edition == earliest
+      or (earliest < edition < fresh and is_complete_and_corrected(@lists[edition]))
   })
 }
 
@@ -180,7 +182,7 @@ fn Inbox.earliest_leading_to(self, fresh: Edition) -> Edition? {
   }
 
   var oldest = fresh.revision
-  while oldest > 0 and @has_whole_amendment(oldest) { oldest -= 1 }
+  while oldest > 0 and @has_complete_amendment(oldest) { oldest -= 1 }
 
   @lists.keys().sorted().first_where(edition => {
     edition < fresh and edition.revision >= oldest and @lists[edition].is_complete()
@@ -249,11 +251,11 @@ fn differing_tags(one: Bags, other: Bags) -> List<Tag> {
   }
 
   tags = one.onward.keys() + other.onward.keys().filter(tag => not one.onward.has(tag))
-  tags.filter(tag => not agree_on(one, other, tag))
+  tags.filter(tag => not is_listed_alike(one, other, tag))
 }
 
 // Whether both have the bag, for the same flights.
-fn agree_on(one: Bags, other: Bags, tag: Tag) -> Bool {
+fn is_listed_alike(one: Bags, other: Bags, tag: Tag) -> Bool {
   claim result
     == (one.onward.has(tag) and is_same_listing(one.onward.get(tag), other.onward.get(tag)))
 

@@ -6,7 +6,7 @@ import ./inbound { Change }
 import ./message {
   PartNumber, Revision, end_words, follows_line, fresh_header_line, onward_line, seal_line,
 }
-import ./seal { seal_for, seal_of }
+import ./seal { seal_of, seal_spec }
 import ./series { Run }
 import ./tags { Range, Tag, abbreviate, tag_text }
 
@@ -335,7 +335,7 @@ spec fn part_text(
 }
 
 spec fn seal_text(entries: [Entry]) -> [u8] {
-  "SEAL ".bytes + zero_padded(seal_for(runs_of(entries)), 5) + "\n".bytes
+  "SEAL ".bytes + zero_padded(seal_spec(runs_of(entries)), 5) + "\n".bytes
 }
 
 spec fn header_text(inbound: Flight, revision: Revision, number: Int, previous: Entry?) -> [u8] {

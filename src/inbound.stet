@@ -18,7 +18,7 @@ pub data Inbox { lists: Map<Edition, Series> = Map(), amendments: Map<Revision, 
 pub data BagList {
   bags: Bags = Bags(),
   edition: Edition? = none,   // the list in use, if any has come
-  is_complete: Bool = false,  // whether every part of the list itself has come
+  is_complete: Bool = false,  // whether that list has every part, and they fit any seal
   revision: Revision = 0,     // the last amendment that `bags` includes
   skipped: List<Text> = [],   // what the amendments asked for that couldn't be done
 }
@@ -46,8 +46,7 @@ pub fn Inbox.series(edit self, title: Title) -> edit Series {
 
 pub fn Inbox.find(self, title: Title) -> read Series? {
   match title.kind {
-    :list => @lists.get(Edition { revision: title.revision, is_fresh: false })
-    :fresh => @lists.get(Edition { revision: title.revision, is_fresh: true })
+    :list | :fresh => @lists.get(edition_of(title))
     :amendment => @amendments.get(title.revision)
   }
 }
@@ -97,7 +96,7 @@ pub fn Inbox.assemble(self) -> BagList {
   var list = @unamended()
   if not list.is_complete { return list }
 
-  while list.revision.checked_add(1) is some(next) and @has_whole_amendment(next) {
+  while list.revision.checked_add(1) is some(next) and @has_complete_amendment(next) {
     invariant every tag: Tag {
       list.bags.onward.get(tag)
         == @after_amendments(base.bags.onward.get(tag), base.revision, list.revision, tag)
@@ -152,7 +151,7 @@ spec fn Inbox.after_amendments(
   amended(@after_amendments(flights, from, to - 1, tag), amendment.all_runs(), tag)
 }
 
-fn Inbox.has_whole_amendment(self, number: Revision) -> Bool {
+fn Inbox.has_complete_amendment(self, number: Revision) -> Bool {
   claim result == @is_whole_amendment(number)
 
   @amendments.get(number) is some(amendment) and amendment.is_complete()

@@ -6,7 +6,7 @@ import ./tags { spelled_out, tag_text }
 
 // Returns the check of the tags in order, each followed by its flight, if it has one.
 pub fn seal_of(runs: [Run]) -> Check {
-  claim result == seal_for(runs)
+  claim result == seal_spec(runs)
 
   var text = ""
   for run in runs {
@@ -17,7 +17,8 @@ pub fn seal_of(runs: [Run]) -> Check {
   if text.is_empty() { 0 } else { check_of(text.bytes[1..]) }
 }
 
-pub spec fn seal_for(runs: [Run]) -> Int {
+// The spec of `seal_of`, which claims use in its place.
+pub spec fn seal_spec(runs: [Run]) -> Int {
   text = runs.flat_map(run => run_words(run))
   if text.size == 0 { 0 } else { checksum(text[1..]) }
 }

@@ -2,7 +2,7 @@
 part proofs/series
 
 import ./message { Heading, Part, PartNumber, Section }
-import ./seal { seal_for, seal_of }
+import ./seal { seal_of, seal_spec }
 import ./tags { Range, Tag, spelled_out }
 
 // Nothing says which of two different copies is right, so such a part counts as missing. So does
@@ -140,7 +140,8 @@ pub spec fn Series.ends_at(self, last: PartNumber) -> Bool {
   }
 }
 
-// It has every part, and they fit the seal.
+// It has every part, and they fit the seal. This is the spec of `is_complete`. Throughout the
+// program, a name with "whole" is a spec, and the code says "complete" for the same thing.
 pub spec fn Series.is_whole(self) -> Bool {
   any last: PartNumber {
     @ends_at(last) and @part(last) is some(part) and @fits_seal_of(part)
@@ -155,9 +156,10 @@ pub spec fn Series.fails_only_its_seal(self) -> Bool {
 // A correction changes the bags that were sealed, so the seal isn't checked after one.
 spec fn Series.fits_seal_of(self, part: Part) -> Bool {
   seal = part.seal else return true
-  @is_corrected or seal == seal_for(@all_runs())
+  @is_corrected or seal == seal_spec(@all_runs())
 }
 
+// Whether every part has come, and they fit any seal.
 pub fn Series.is_complete(self) -> Bool {
   claim result == @is_whole()
 
