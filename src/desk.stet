@@ -5,7 +5,7 @@ import ./doubts { doubts, is_in_doubt }
 import ./filing { Inboxes, all_dropped, file_traffic, is_filed, standing_messages }
 import ./flight { Flight }
 import ./inbound { BagList, Change, Inbox, WaitingAmendment }
-import ./message { PartNumber, Revision, Title }
+import ./message { PartNumber, Title }
 import ./reader { Traffic }
 import ./tags { Tag }
 
@@ -17,11 +17,6 @@ pub data Arrival {
   waiting: List<WaitingAmendment>,  // the amendments that the list doesn't include yet
   changes: List<Change>,            // how the list, if it's fresh, differs from those it replaces
 }
-
-// Names an amendment. They sort by inbound flight, and then by number.
-pub data AmendmentId { inbound: Flight, number: Revision }
-
-pub AmendmentId is Ordered
 
 // The flights whose lists have a bag, and all the onward flights that those name for it.
 pub data Bag { inbound: List<Flight> = [], onward: List<Flight> = [] }
@@ -294,87 +289,6 @@ pub fn Desk.expected(self) -> Map<Flight, Set<Tag>> {
   }
 
   expected
-}
-
-// Returns the first waiting amendment that names each bag, for the bags that any of them names.
-pub fn Desk.first_waiting(self) -> Map<Tag, AmendmentId> {
-  claim every tag: Tag { is_first_waiting(result.get(tag), @arrivals, tag) }
-
-  var first = Map<Tag, AmendmentId>()
-  for done, arrival in @arrivals {
-    invariant every tag, id in first {
-      any own in @arrivals { own.awaits(id, tag) }
-    }
-
-    invariant every own in @arrivals[..done] {
-      every amendment in own.waiting { is_noted(first, own.flight, amendment) }
-    }
-
-    for at, amendment in arrival.waiting {
-      invariant every own in @arrivals[..done] {
-        every earlier in own.waiting { is_noted(first, own.flight, earlier) }
-      }
-
-      invariant every earlier in arrival.waiting[..at] { is_noted(first, arrival.flight, earlier) }
-
-      keep_earlier(
-        edit first,
-        AmendmentId { inbound: arrival.flight, number: amendment.number },
-        amendment.tags(),
-      )
-    }
-  }
-
-  first
-}
-
-// Gives each of these tags that amendment, unless it has an earlier one.
-fn keep_earlier(edit first: Map<Tag, AmendmentId>, id: AmendmentId, tags: [Tag]) {
-  claim every tag: Tag {
-    held = (old first).get(tag)
-    first.get(tag)
-      == if tags.has(tag) and not (held is some(other) and other <= id) { id } else { held }
-  }
-
-  for tag in tags {
-    edit held = first.get_or_insert(tag, id)
-    if id < held { held = id }
-  }
-}
-
-spec fn is_noted(
-  first: Map<Tag, AmendmentId>,
-  inbound: Flight,
-  amendment: WaitingAmendment,
-) -> Bool {
-  every tag: Tag {
-    if amendment.names(tag) {
-      first.get(tag) is some(id) and id.is_no_later_than(inbound, amendment.number)
-    }
-  }
-}
-
-// It's the first waiting amendment that names the bag, or none if none does.
-pub spec fn is_first_waiting(first: AmendmentId?, arrivals: [Arrival], tag: Tag) -> Bool {
-  (if first is some(id) {
-    any arrival in arrivals { arrival.awaits(id, tag) }
-  })
-    and every arrival in arrivals {
-      every amendment in arrival.waiting {
-        if amendment.names(tag) {
-          first is some(id) and id.is_no_later_than(arrival.flight, amendment.number)
-        }
-      }
-    }
-}
-
-spec fn Arrival.awaits(self, id: AmendmentId, tag: Tag) -> Bool {
-  @flight == id.inbound
-    and any amendment in @waiting { amendment.number == id.number and amendment.names(tag) }
-}
-
-spec fn AmendmentId.is_no_later_than(self, inbound: Flight, number: Revision) -> Bool {
-  @inbound < inbound or (@inbound == inbound and @number <= number)
 }
 
 // Whether every list is up to date, was amended as asked and agrees with the one that it replaces,

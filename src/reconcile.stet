@@ -1,10 +1,11 @@
 // Compares the bags that are aboard each flight with those that are expected there.
-import ./desk { AmendmentId, Desk, agree_on, has_one_flight }
+import ./desk { Desk, agree_on, has_one_flight }
 import ./flight { Flight }
 import ./outstanding { Outstanding, is_nothing_outstanding }
 import ./reader { Traffic }
 import ./scans { ScanLog, bags_aboard, whereabouts }
 import ./tags { Tag }
+import ./waiting { AmendmentId, first_waiting }
 
 // Why a bag holds up a flight.
 pub type Finding =
@@ -70,7 +71,7 @@ pub fn reconcile(traffic: [Traffic], log: ScanLog, wanted: Flight?) -> Reconcili
 
   desk = Desk(traffic)
   outstanding = Outstanding(desk, traffic, log)
-  waiting = desk.first_waiting()
+  waiting = first_waiting(desk.arrivals)
   facts = Facts {
     desk,
     aboard: bags_aboard(log.scans),
