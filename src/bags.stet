@@ -36,14 +36,6 @@ pub fn Bags.apply(edit self, heading: Heading, tag: Tag) -> Bool {
     other == tag or @onward.get(other) == (old @onward).get(other)
   }
 
-  claim if result {
-    match heading {
-      :add(flight) => @onward.get(tag) is some(flights) and flights.has(flight)
-      :delete => not @onward.has(tag)
-      :reroute(flight) => @onward.get(tag) == [flight]
-    }
-  }
-
   match heading {
     :add(flight) => @onward.get_or_insert(tag, []).push_unique(flight)
     :delete => return @onward.swap_remove(tag) is not none

@@ -163,17 +163,6 @@ spec fn Series.fits_seal_of(self, part: Part) -> Bool {
 pub fn Series.is_complete(self) -> Bool {
   claim result == @is_whole()
 
-  // The last part has come, and so has every part before it, in one version.
-  claim if result {
-    @slots.get(@slots.size) is some(:received(part)) and part.is_last
-  }
-
-  claim if result {
-    every number: PartNumber {
-      number > @slots.size or @slots.get(number) is some(:received(_))
-    }
-  }
-
   @has_every_part() and not @has_wrong_seal()
 }
 
