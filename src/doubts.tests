@@ -1,5 +1,5 @@
 import ./filing { file_traffic }
-import ./helpers { check_digits, checked, correction, message }
+import ./helpers { check_digits, checked, correction, message, one_part_list, with_wrong_check }
 import ./reader
 
 // Each message is in a file of its own, in either order.
@@ -8,38 +8,40 @@ fn remarks(messages: [Text]) -> List<Text> {
   doubts(traffic, file_traffic(traffic)).values().flat_map(own => own)
 }
 
-fn part(tags: Str) -> Text { message("LIST", "1 LAST", tags) }
-
-fn with_wrong_check(text: Str) -> Text { "{text.trim_end()} CHECK 99999\n" }
-
 const remark = "list: a dropped copy of part 1 may be another message"
 
 test "a dropped copy is doubted only if it has a check, and its part isn't missing" {
-  (good, dropped) = (part("0000000001"), with_wrong_check(part(each("0000000002", "#?#"))))
+  (good, dropped) =
+    (one_part_list("0000000001"), with_wrong_check(one_part_list(each("0000000002", "#?#"))))
   expect remarks([good, dropped]) == [remark]
-  expect remarks([good, part("#?#")]) == []
+  expect remarks([good, one_part_list("#?#")]) == []
   expect remarks([dropped]) == []
-  expect remarks([good, part("0000000003"), dropped]) == []
+  expect remarks([good, one_part_list("0000000003"), dropped]) == []
 }
 
 test "a good message with the same words or check accounts for it, if it's for the same flight" {
-  good = part("0000000001")
+  good = one_part_list("0000000001")
   expect remarks([each(good, checked(good)), with_wrong_check(good.lower_ascii())]) == []
 
-  dropped = "{part("#?#").trim_end()} CHECK"
+  dropped = "{one_part_list("#?#").trim_end()} CHECK"
   (ours, theirs) = (message("AMEND NO 1", "1", ""), message("LIST", "1", "", "EK30/07JAN"))
   expect remarks([good, each(ours, checked(ours)), "{dropped} {check_digits(ours)}"]) == []
   expect remarks([good, theirs, "{dropped} {check_digits(theirs)}"]) == [remark]
 }
 
 test "a correction accounts for a dropped copy of its part, unless that's a correction too" {
-  (good, dropped) = (correction(part("0000000001")), with_wrong_check(part("0000000002")))
+  (good, dropped) =
+    (correction(one_part_list("0000000001")), with_wrong_check(one_part_list("0000000002")))
   expect remarks([good, dropped]) == []
   expect remarks([good, correction(dropped)]) == [remark]
-  expect remarks([part(""), correction(message("LIST", "2", "")), dropped]) == [remark]
+  expect remarks([one_part_list(""), correction(message("LIST", "2", "")), dropped]) == [remark]
 
   // A copy that has been replaced is still a good message.
-  expect remarks([good, part("0000000002"), correction(checked(part("0000000002")))]) == []
+  expect remarks([
+    good,
+    one_part_list("0000000002"),
+    correction(checked(one_part_list("0000000002"))),
+  ]) == []
 }
 
 test "each part is named once, in the usual order" {

@@ -1,5 +1,5 @@
 import ./filing { file_traffic }
-import ./helpers { correction, message }
+import ./helpers { correction, message, one_part_list }
 import ./reader
 
 fn part_1() -> Text { message("LIST", "1", "ONWARD EK510/08JAN, 0000000001") }
@@ -38,7 +38,7 @@ test "amendments apply in the order of their numbers" {
 
 test "each gap between amendments is named once" {
   later = [2, 3, 6].map(number => message("AMEND NO {number}", "1 LAST", ""))
-  expect outcome([message("LIST", "1 LAST", "")] + later) == [
+  expect outcome([one_part_list("")] + later) == [
     "amendment 1 is missing",
     "amendment 2 is waiting",
     "amendment 3 is waiting",
@@ -105,7 +105,7 @@ test "if no list is complete, the latest of which a part has come is shown" {
 test "an amendment's number can be as large as any" {
   largest = Int.max_value()
   expect outcome([message("FRESH AFTER {largest}", "1 LAST", "")]) == []
-  expect outcome([message("LIST", "1 LAST", ""), message("AMEND NO {largest}", "1 LAST", "")])
+  expect outcome([one_part_list(""), message("AMEND NO {largest}", "1 LAST", "")])
     == ["amendments 1 to {largest - 1} are missing", "amendment {largest} is waiting"]
 }
 
@@ -134,7 +134,7 @@ test "a fresh list is compared with the earliest list that can be brought as far
 
 test "a bag's flights are compared in any order, and named in order" {
   (early, late) = ("ONWARD EK510/08JAN, 0000000002", "ONWARD EK600/08JAN, 0000000002")
-  original = message("LIST", "1 LAST", "0000000001, {late}, {early}")
+  original = one_part_list("0000000001, {late}, {early}")
   expect changes([original, message("FRESH AFTER 0", "1 LAST", "0000000001, {early}, {late}")])
     == []
   expect changes([original, message("FRESH AFTER 0", "1 LAST", "0000000002")]) == [
@@ -148,7 +148,7 @@ test "each distinct change is given once, by tag and then from the earliest list
   expect changes([
     correction(message("FRESH AFTER 1", "1 LAST", "ONWARD EK600/08JAN, 0000000001/2")),
     correction(message("FRESH AFTER 0", "1 LAST", "{late}, {early}")),
-    message("LIST", "1 LAST", "{early}, {late}, 0000000002"),
+    one_part_list("{early}, {late}, 0000000002"),
     message("AMEND NO 1", "1 LAST", ""),
     message("AMEND NO 2", "1 LAST", ""),
     fresh_after(2, "0000000002"),

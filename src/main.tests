@@ -1,6 +1,6 @@
 // These tests run the real main on a simulated machine.
 import server/scenarios { CommandResult, run_command, start_command, write_file }
-import ./helpers { checked, correction, message }
+import ./helpers { checked, correction, message, one_part_list }
 
 const first_part = """
   LIST EK202/07JAN PART 1
@@ -47,7 +47,7 @@ test "shows the bags by flight, from several files" with scenarios {
 }
 
 test "shows what's unassigned, disputed and awaited" with scenarios {
-  other = message("LIST", "1 LAST", "ONWARD EK380/08JAN, 0176100003", "EK30/07JAN")
+  other = one_part_list("ONWARD EK380/08JAN, 0176100003", "EK30/07JAN")
   stdout = """
     EK600/08JAN: 2 bags
       0176100001 from EK202/07JAN
@@ -73,7 +73,7 @@ test "shows what's unassigned, disputed and awaited" with scenarios {
 }
 
 test "anything awaited or skipped is shown, and is enough for exit code 1" with scenarios {
-  whole = message("LIST", "1 LAST", "ONWARD EK510/08JAN, 0176100001")
+  whole = one_part_list("ONWARD EK510/08JAN, 0176100001")
   (input, remarks) = each(
     (
       message("LIST", "1", "ONWARD EK510/08JAN, 0176100001"),
@@ -107,7 +107,7 @@ test "an unassigned or disputed bag is enough for exit code 1" with scenarios {
   body = each("0176100001", "ONWARD EK510/08JAN, 0176100001, ONWARD EK600/08JAN, 0176100001")
   command = each("show", "issue")
   with_tool(() => {
-    expect run_command(command, input: message("LIST", "1 LAST", body)).exit_code == 1
+    expect run_command(command, input: one_part_list(body)).exit_code == 1
   })
 }
 
@@ -213,7 +213,7 @@ test "a part with a wrong check counts as missing" with scenarios {
 }
 
 test "a resend replaces a part with a wrong check" with scenarios {
-  list = message("LIST", "1 LAST", "ONWARD EK510/08JAN, 0176100001/3")
+  list = one_part_list("ONWARD EK510/08JAN, 0176100001/3")
   amendment = "AMEND EK202/07JAN NO 1 PART 1\nREROUTE EK600/08JAN\n0176100002\nEND LAST PART 1"
   sent = "{amendment} CHECK 20563\n"
   input = list
@@ -277,7 +277,7 @@ test "a fresh list is issued within the limit, and shows the same bags" with sce
 }
 
 test "a fresh list that has lost a bag is reported, and isn't issued" with scenarios {
-  input = message("LIST", "1 LAST", "ONWARD EK510/08JAN, 0176100001/3")
+  input = one_part_list("ONWARD EK510/08JAN, 0176100001/3")
     + message("FRESH AFTER 0", "1 LAST", "ONWARD EK510/08JAN, 0176100001/2")
   remark = "fresh list after 0 changes 0176100003 from EK510/08JAN to unlisted"
   with_tool(() => {
@@ -289,7 +289,7 @@ test "a fresh list that has lost a bag is reported, and isn't issued" with scena
 }
 
 test "a fresh list that differs still decides the bags, and is amended" with scenarios {
-  input = message("LIST", "1 LAST", "ONWARD EK510/08JAN, 0176100001/3")
+  input = one_part_list("ONWARD EK510/08JAN, 0176100001/3")
     + message("AMEND NO 1", "1 LAST", "REROUTE EK600/08JAN, 0176100002")
     + message("FRESH AFTER 1", "1 LAST", "ONWARD EK510/08JAN, 0176100001/2, 0176100009")
     + message("AMEND NO 2", "1 LAST", "ADD EK600/08JAN, 0176100020")
@@ -318,9 +318,9 @@ test "a fresh list that differs still decides the bags, and is amended" with sce
 }
 
 test "a fresh list that differs doesn't hold back another flight's" with scenarios {
-  input = message("LIST", "1 LAST", "ONWARD EK510/08JAN, 0176100001/3")
+  input = one_part_list("ONWARD EK510/08JAN, 0176100001/3")
     + message("FRESH AFTER 0", "1 LAST", "ONWARD EK510/08JAN, 0176100001/2")
-    + message("LIST", "1 LAST", "ONWARD EK600/08JAN, 0157200001", "QR1002/07JAN")
+    + one_part_list("ONWARD EK600/08JAN, 0157200001", "QR1002/07JAN")
   with_tool(() => {
     issued = run_command("issue", input: input)
     expect issued.exit_code == 1 and issued.stderr.contains("EK202/07JAN isn't issued")
@@ -355,14 +355,13 @@ test "every part is issued with a check, within the limit" with scenarios {
 
     """
   with_tool(() => {
-    expect run_command("issue --limit 115", input: message("LIST", "1 LAST", body))
-      == CommandResult { stdout }
+    expect run_command("issue --limit 115", input: one_part_list(body)) == CommandResult { stdout }
   })
 }
 
 test "parts that were issued at two limits don't pass for a whole list" with scenarios {
   tags = List.filled_by(6, i => "{1_000_000_000 + i * 2}").join(" ")
-  input = message("LIST", "1 LAST", "ONWARD EK510/08JAN, {tags}")
+  input = one_part_list("ONWARD EK510/08JAN, {tags}")
   with_tool(() => {
     // Part 1 has four bags at one limit and five at the other, so neither part here has the fifth.
     shorter = run_command("issue --limit 124", input: input).stdout
@@ -382,17 +381,16 @@ test "the limit is 1,000 characters unless another is given" with scenarios {
   singles = List.filled_by(79, i => "{1_000_000_000 + i * 2}").join(" ")
   body = "ONWARD EK510/08JAN, {singles} 2000000000 3000000000/20 4000000000/2 5000000000/2"
   with_tool(() => {
-    full = run_command("issue", input: message("LIST", "1 LAST", body))
+    full = run_command("issue", input: one_part_list(body))
     expect full.stdout.size == 1000 and not full.stdout.contains("PART 2")
 
     // This makes the last range's count one digit longer.
-    expect run_command("issue", input: message("LIST", "1 LAST", body + "0")).stdout
-      .contains("PART 2")
+    expect run_command("issue", input: one_part_list(body + "0")).stdout.contains("PART 2")
   })
 }
 
 test "a list that's refused doesn't hold back the others" with scenarios {
-  input = first_part + message("LIST", "1 LAST", "", "EK30/07JAN")
+  input = first_part + one_part_list("", "EK30/07JAN")
   stdout = checked("FRESH EK030/07JAN AFTER 0 PART 1\nEND LAST PART 1")
   stderr = "baglist: EK202/07JAN isn't issued: list: the last part is missing\n"
   with_tool(() => {
@@ -417,7 +415,7 @@ test "every list is issued, unless one is asked for" with scenarios {
 }
 
 test "asking for one list doesn't hide that another disputes its bag" with scenarios {
-  input = message("LIST", "1 LAST", "ONWARD EK510/08JAN, 0176100001")
+  input = one_part_list("ONWARD EK510/08JAN, 0176100001")
     + message("LIST", "1", "ONWARD EK600/08JAN, 0176100001", "EK30/07JAN")
   reason = "0176100001 is listed for more than one onward flight"
   with_tool(() => {
@@ -427,7 +425,7 @@ test "asking for one list doesn't hide that another disputes its bag" with scena
 }
 
 test "issuing a list doesn't hide what an amendment skipped" with scenarios {
-  input = message("LIST", "1 LAST", "") + message("AMEND NO 1", "1 LAST", "DELETE, 0176100001")
+  input = one_part_list("") + message("AMEND NO 1", "1 LAST", "DELETE, 0176100001")
   stdout = checked("FRESH EK202/07JAN AFTER 1 PART 1\nEND LAST PART 1")
   stderr = "baglist: EK202/07JAN: amendment 1 changes 0176100001, which isn't on the list\n"
   with_tool(() => {
@@ -489,13 +487,9 @@ test "flights are clear once the scans leave just their bags aboard" with scenar
 }
 
 test "missing and stray bags hold their flights" with scenarios {
-  input = message(
-    "LIST",
-    "1 LAST",
-    "ONWARD EK510/08JAN, 0176100001/5, ONWARD EK600/08JAN, 0176100020",
-  )
+  input = one_part_list("ONWARD EK510/08JAN, 0176100001/5, ONWARD EK600/08JAN, 0176100020")
     + message("AMEND NO 1", "1 LAST", "DELETE, 0176100004")
-    + message("LIST", "1 LAST", "ONWARD EK510/08JAN, 0176100005", "EK030/07JAN")
+    + one_part_list("ONWARD EK510/08JAN, 0176100005", "EK030/07JAN")
   scanned = """
     LOAD EK510/08JAN 0176100001/2 0176100004
     LOAD EK600/08JAN 0176100020 0176100003
@@ -527,7 +521,7 @@ test "missing and stray bags hold their flights" with scenarios {
 test "a missing part makes every flight provisional at best" with scenarios {
   input = message("LIST", "1", "ONWARD EK510/08JAN, 0176100001/2")
     + message("LIST", "3 LAST", "0176100010/2")
-    + message("LIST", "1 LAST", "ONWARD EK600/08JAN, 0157200001", "QR1002/07JAN")
+    + one_part_list("ONWARD EK600/08JAN, 0157200001", "QR1002/07JAN")
   scanned = """
     LOAD EK510/08JAN 0176100001/2 0176100005 0176100010
     LOAD EK600/08JAN 0157200001
@@ -554,7 +548,7 @@ test "a missing part makes every flight provisional at best" with scenarios {
 }
 
 test "a bag that a waiting amendment names is queried, loaded or not" with scenarios {
-  input = message("LIST", "1 LAST", "ONWARD EK510/08JAN, 0176100001/4")
+  input = one_part_list("ONWARD EK510/08JAN, 0176100001/4")
     + message("AMEND NO 1", "1 LAST", "ADD EK510/08JAN, 0176100005")
     + message(
       "AMEND NO 3",
@@ -587,11 +581,8 @@ test "a bag that a waiting amendment names is queried, loaded or not" with scena
 
 test "a disputed bag holds the flights that it's listed for or aboard, and no other"
     with scenarios {
-  input = message(
-    "LIST",
-    "1 LAST",
-    "ONWARD EK510/08JAN, 0176100001/2, ONWARD EK700/08JAN, 0176100040",
-  ) + message("LIST", "1 LAST", "ONWARD EK600/08JAN, 0176100002", "QR1002/07JAN")
+  input = one_part_list("ONWARD EK510/08JAN, 0176100001/2, ONWARD EK700/08JAN, 0176100040")
+    + one_part_list("ONWARD EK600/08JAN, 0176100002", "QR1002/07JAN")
   scanned = """
     LOAD EK510/08JAN 0176100001
     LOAD FZ1/08JAN 0176100002
@@ -620,9 +611,9 @@ test "a disputed bag holds the flights that it's listed for or aboard, and no ot
 
 test "one flight can be asked for, and a garbled message that's been replaced doesn't hold it"
     with scenarios {
-  input = message("LIST", "1 LAST", "ONWARD EK600/08JAN, 01761X0002", "QR1002/07JAN")
-    + message("LIST", "1 LAST", "ONWARD EK510/08JAN, 0176100001/2, ONWARD EK700/08JAN, 0176100040")
-    + message("LIST", "1 LAST", "ONWARD EK600/08JAN, 0176100002", "QR1002/07JAN")
+  input = one_part_list("ONWARD EK600/08JAN, 01761X0002", "QR1002/07JAN")
+    + one_part_list("ONWARD EK510/08JAN, 0176100001/2, ONWARD EK700/08JAN, 0176100040")
+    + one_part_list("ONWARD EK600/08JAN, 0176100002", "QR1002/07JAN")
   scanned = """
     LOAD EK510/08JAN 0176100001
     LOAD FZ1/08JAN 0176100002
@@ -639,10 +630,10 @@ test "one flight can be asked for, and a garbled message that's been replaced do
 }
 
 test "everything that's outstanding is given in order" with scenarios {
-  input = message("LIST", "1 LAST", "ONWARD EK510/08JAN, 0176100001/3")
+  input = one_part_list("ONWARD EK510/08JAN, 0176100001/3")
     + message("FRESH AFTER 0", "1 LAST", "ONWARD EK510/08JAN, 0176100001/2")
-    + message("LIST", "1 LAST", "0157200001", "QR1002/07JAN")
-    + message("LIST", "1 LAST", "ONWARD EK510/08JAN, 0176300001", "EK030/37JAN")
+    + one_part_list("0157200001", "QR1002/07JAN")
+    + one_part_list("ONWARD EK510/08JAN, 0176300001", "EK030/37JAN")
   scanned = """
     LOAD EK510/08JAN 0176100001/2
     OFFLOAD EK510/08JAN 0176100001 017610002
@@ -672,7 +663,7 @@ test "everything that's outstanding is given in order" with scenarios {
 }
 
 test "a flight with no bags isn't clear" with scenarios {
-  input = message("LIST", "1 LAST", "ONWARD EK510/08JAN, 0176100001")
+  input = one_part_list("ONWARD EK510/08JAN, 0176100001")
   scanned = """
     LOAD EK510/09JAN 0176100001
     OFFLOAD EK510/09JAN 0176100001
@@ -701,7 +692,7 @@ test "reconcile stops if it has no scans, a file can't be read or the flight is 
 }
 
 test "a second scan file is refused, and doesn't hide the first one's stray bag" with scenarios {
-  input = message("LIST", "1 LAST", "ONWARD EK510/08JAN, 0176100001")
+  input = one_part_list("ONWARD EK510/08JAN, 0176100001")
   with_tool(() => {
     write_file("early", "LOAD EK510/08JAN 0176100099\n")
     write_file("late", "LOAD EK510/08JAN 0176100001\n")
@@ -744,7 +735,7 @@ test "a correction of a part that came in two versions clears its flight" with s
 }
 
 test "an amendment can be corrected, and so can which part is its last" with scenarios {
-  input = message("LIST", "1 LAST", "ONWARD EK510/08JAN, 0176100001/3")
+  input = one_part_list("ONWARD EK510/08JAN, 0176100001/3")
     + message("AMEND NO 1", "1", "DELETE, 0176100001")
     + correction(message("AMEND NO 1", "1 LAST", "DELETE, 0176100002"))
   stdout = """
@@ -810,7 +801,7 @@ test "a correction with a wrong check can be sent again" with scenarios {
 }
 
 test "a replaced copy's FOLLOWS line no longer counts" with scenarios {
-  input = message("LIST", "1 LAST", "ONWARD EK510/08JAN, 0176100001/3")
+  input = one_part_list("ONWARD EK510/08JAN, 0176100001/3")
     + message("FRESH AFTER 0", "1", "ONWARD EK510/08JAN, 0176100001/2")
     + message("FRESH AFTER 0", "2 LAST", "FOLLOWS 0176100009, ONWARD EK600/08JAN, 0176100003")
     + correction(message("FRESH AFTER 0", "2 LAST", "ONWARD EK510/08JAN, 0176100003"))
@@ -866,16 +857,14 @@ test "a fresh list that was issued before a correction is reported as differing"
   })
 }
 
-fn two_bags() -> Text {
-  message("LIST", "1 LAST", "ONWARD EK510/08JAN, 0176100001/2")
-}
+const two_bags = one_part_list("ONWARD EK510/08JAN, 0176100001/2")
 
 fn two_bags_issued() -> Text {
   checked(message("FRESH AFTER 0", "1 LAST", "ONWARD EK510/08JAN, 0176100001/2"))
 }
 
 test "a fresh list doesn't hide a correction that leaves its list incomplete" with scenarios {
-  moved = correction(two_bags().replace("EK510", "EK600"))
+  moved = correction(two_bags.replace("EK510", "EK600"))
   (corrections, fault) = each(
     (moved.replace("LAST ", ""), ""),
     (moved.replace("ONWARD", "ONWRAD"), "    list: part 1 is missing\n"),
@@ -884,7 +873,7 @@ test "a fresh list doesn't hide a correction that leaves its list incomplete" wi
 
   stdout = "EK510/08JAN: provisional, 2 of 2 loaded\n\nOutstanding\n  EK202/07JAN: complete\n"
     + "{fault}    list: the last part is missing\n"
-  input = two_bags() + two_bags_issued() + corrections
+  input = two_bags + two_bags_issued() + corrections
   with_tool(() => {
     write_file("scans.txt", "LOAD EK510/08JAN 0176100001/2\n")
     result = run_command("reconcile --scans scans.txt", input: input)
@@ -914,7 +903,7 @@ fn issued_after_1() -> Text {
 }
 
 test "a corrected fresh list is compared with a later one, as well as the original" with scenarios {
-  input = two_bags()
+  input = two_bags
     + two_bags_issued()
     + message("AMEND NO 1", "1 LAST", "ADD EK700/08JAN, 0176100009")
     + issued_after_1()
@@ -962,8 +951,8 @@ test "a correction that no comparison takes in is remarked on" with scenarios {
 test "parts that were issued before and after a correction don't pass for a whole list"
     with scenarios {
   both = "ONWARD EK510/08JAN, 0176100001 0176100003 0176100005 0176100007 0176100009 0176100011"
-  first = message("LIST", "1 LAST", "{both}, ONWARD EK600/08JAN, 0176100002 0176100020")
-  moved = correction(message("LIST", "1 LAST", "{both} 0176100002, ONWARD EK600/08JAN, 0176100020"))
+  first = one_part_list("{both}, ONWARD EK600/08JAN, 0176100002 0176100020")
+  moved = correction(one_part_list("{both} 0176100002, ONWARD EK600/08JAN, 0176100020"))
   stdout = """
     EK510/08JAN: 6 bags
       0176100001 from EK202/07JAN
@@ -1006,7 +995,7 @@ test "a damaged message isn't taken for a bad copy of another, until it's resent
   input.add(checked(correction(third.replace("0003", "0004"))).replace(" COR", ""))
   for (inbound, serial) in [("QR1002/07JAN", "01572"), ("QR1004/07JAN", "01573")] {
     second = checked(message("AMEND NO 2", "1 LAST", "DELETE, {serial}00001", inbound))
-    input.add(message("LIST", "1 LAST", "ONWARD EK600/08JAN, {serial}00001", inbound))
+    input.add(one_part_list("ONWARD EK600/08JAN, {serial}00001", inbound))
     input.add(checked(message("AMEND NO 1", "1 LAST", "ADD EK600/08JAN, {serial}00002", inbound)))
     input.add(second.replace("NO 2", "NO 1"))
     if inbound == "QR1004/07JAN" { input.add(second) }
@@ -1054,7 +1043,7 @@ test "a scan file that's cut short doesn't clear a flight" with scenarios {
   stderr = "baglist: scans.txt:1: scan dropped: it has no line end, so it may be cut short\n"
   with_tool(() => {
     write_file("scans.txt", "LOAD EK510/08JAN 0176100001/2")
-    expect run_command("reconcile --scans scans.txt", input: two_bags())
+    expect run_command("reconcile --scans scans.txt", input: two_bags)
       == CommandResult { exit_code: 1, stdout, stderr }
   })
 }
@@ -1063,7 +1052,7 @@ test "a scan file that's cut short doesn't clear a flight" with scenarios {
 fn stale_original() -> Text {
   early = "0176100001 0176100003 0176100005, 0176100007 0176100009 0176100011"
   late = "0176100002 0176100020"
-  message("LIST", "1 LAST", "ONWARD EK510/08JAN, {early}, ONWARD EK600/08JAN, {late}")
+  one_part_list("ONWARD EK510/08JAN, {early}, ONWARD EK600/08JAN, {late}")
 }
 
 const part_1_before_correction = """

@@ -1,4 +1,4 @@
-import ./helpers { message }
+import ./helpers { message, one_part_list }
 import ./reader
 import ./scans
 
@@ -7,18 +7,18 @@ fn outstanding_in(messages: Str, scanned: Str = "") -> Outstanding {
   Outstanding(Desk(traffic), traffic, scans.read_scans(scanned))
 }
 
-fn whole_list() -> Text { message("LIST", "1 LAST", "ONWARD EK510/08JAN, 0176100001") }
+const complete = one_part_list("ONWARD EK510/08JAN, 0176100001")
 
 test "a list that isn't up to date, or that a fresh list changes, is outstanding" {
-  other = message("LIST", "1 LAST", "", "EK30/07JAN")
+  other = one_part_list("", "EK30/07JAN")
   outstanding = outstanding_in(
     other + each(
       message("LIST", "1", "ONWARD EK510/08JAN, 0176100001"),
       message("AMEND NO 1", "1 LAST", ""),
-      whole_list() + message("AMEND NO 2", "1 LAST", ""),
-      whole_list() + message("AMEND NO 1", "1 LAST", "DELTE"),
-      whole_list() + message("FRESH AFTER 1", "1", ""),
-      whole_list() + message("FRESH AFTER 0", "1 LAST", ""),
+      complete + message("AMEND NO 2", "1 LAST", ""),
+      complete + message("AMEND NO 1", "1 LAST", "DELTE"),
+      complete + message("FRESH AFTER 1", "1", ""),
+      complete + message("FRESH AFTER 0", "1 LAST", ""),
     )
   )
   expect outstanding.lists.map(arrival => "{arrival.flight}") == ["EK202/07JAN"]
@@ -27,12 +27,12 @@ test "a list that isn't up to date, or that a fresh list changes, is outstanding
 
 test "so is an unassigned bag, a message with no readable header or a dropped scan" {
   (messages, scanned, expected) = each(
-    (message("LIST", "1 LAST", "0176100001/3", "EK30/07JAN"), "", (2, false, false)),
+    (one_part_list("0176100001/3", "EK30/07JAN"), "", (2, false, false)),
     ("hello", "", (0, true, false)),
     ("", "hello", (0, false, true)),
   )
 
-  found = outstanding_in(whole_list() + messages, scanned)
+  found = outstanding_in(complete + messages, scanned)
   expect found.lists.is_empty()
   expect (found.unassigned_bags, found.has_nameless_message, found.has_dropped_scan) == expected
   expect not found.is_empty()
@@ -40,10 +40,10 @@ test "so is an unassigned bag, a message with no readable header or a dropped sc
 
 test "a disputed bag, a skipped tag or a garbled message that's been replaced isn't" {
   expect outstanding_in(
-    whole_list() + each(
-      message("LIST", "1 LAST", "ONWARD EK600/08JAN, 0176100001", "EK30/07JAN"),
+    complete + each(
+      one_part_list("ONWARD EK600/08JAN, 0176100001", "EK30/07JAN"),
       message("AMEND NO 1", "1 LAST", "0176100001, DELETE, 0176100002"),
-      message("LIST", "1 LAST", "ONWRAD EK510/08JAN"),
+      one_part_list("ONWRAD EK510/08JAN"),
     )
   ).is_empty()
 }

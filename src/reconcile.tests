@@ -1,14 +1,12 @@
-import ./helpers { checked, correction, flight, message }
+import ./helpers { checked, correction, desk_of, flight, message, one_part_list, with_wrong_check }
 import ./reader
 import ./scans
 
 // Tag 1 is expected on EK510, and tag 2 on EK600.
 fn reconciled(more_messages: Str, scanned: Str, wanted: Flight? = none) -> Reconciliation {
-  list = message("LIST", "1 LAST", "ONWARD EK600/08JAN, 0000000002, ONWARD EK510/08JAN, 0000000001")
+  list = one_part_list("ONWARD EK600/08JAN, 0000000002, ONWARD EK510/08JAN, 0000000001")
   reconcile([reader.read_traffic(list + more_messages)], scans.read_scans("{scanned}\n"), wanted)
 }
-
-fn other_list(body: Str) -> Text { message("LIST", "1 LAST", body, "EK30/07JAN") }
 
 fn statuses(result: Reconciliation) -> List<Text> {
   result.blocks.map(block => "{block.flight} {block.status.name} {block.loaded}/{block.expected}")
@@ -29,12 +27,12 @@ test "flights that have just their bags are clear, unless something is outstandi
 test "a bag gets the first finding that fits" {
   (ek510, ek600) = (flight("EK510/08JAN"), flight("EK600/08JAN"))
   inbound = flight("EK202/07JAN")
-  dispute = other_list("ONWARD EK600/08JAN, 0000000001")
+  dispute = one_part_list("ONWARD EK600/08JAN, 0000000001", "EK30/07JAN")
   waiting = message("AMEND NO 2", "1 LAST", "DELETE, 0000000001")
   (messages, scanned, tag, finding): (Text, Str, Tag, Finding) = each(
     (dispute + waiting, "", 1, :named_by(AmendmentId { inbound, number: 2 })),
     (dispute, "", 1, :disputed([ek600, ek510])),
-    (other_list("0000000003"), "LOAD EK510/08JAN 0000000003", 3, :unassigned),
+    (one_part_list("0000000003", "EK30/07JAN"), "LOAD EK510/08JAN 0000000003", 3, :unassigned),
     ("hello", "LOAD EK510/08JAN 0000000003", 3, :not_listed_yet),
     ("", "LOAD EK510/08JAN 0000000003", 3, :not_listed),
     ("", "LOAD EK510/08JAN 0000000002", 2, :expected_on(ek600)),
@@ -100,7 +98,7 @@ test "no flight is clear without a bag that a correction adds, whatever else has
     sent.replace("PART 1", "PART 2"),
     sent.replace("0099", "00?9"),
     sent.replace("END", "EDN"),
-    "{sent.trim_end()} CHECK 99999\n",
+    with_wrong_check(sent),
     sent + sent.replace("0099", "0099/2"),
     sent + message(title, "2", ""),
   )
@@ -111,7 +109,7 @@ test "no flight is clear without a bag that a correction adds, whatever else has
       if (arrived >> at) % 2 == 1 { input.add(message(other_title, "1 LAST", other_body)) }
     }
 
-    if can_be_cleared(input) { expect Desk([reader.read_traffic(input)]).bags.has(99) }
+    if can_be_cleared(input) { expect desk_of([input]).bags.has(99) }
   }
 
   // Only the correction is in the way.
@@ -146,8 +144,6 @@ test "no flight is clear with the wrong bags because a checked message was damag
   joined = sent.map(other => "{other.cut('\n').0}\n{sent[at].cut('\n').1 else ""}")
   for damaged in damaged_copies(sent[at]) + joined {
     input = others + damaged
-    if can_be_cleared(input) {
-      expect Desk([reader.read_traffic(input)]).bags.keys().sorted() == [3, 4]
-    }
+    if can_be_cleared(input) { expect desk_of([input]).bags.keys().sorted() == [3, 4] }
   }
 }

@@ -2,7 +2,9 @@
 // model knows what was sent and what became of it, where the program has to work that out.
 import random
 import ./fresh
-import ./helpers { check_digits, checked, correction, message }
+import ./helpers {
+  check_digits, checked, correction, desk_of, message, one_part_list, with_wrong_check,
+}
 import ./reader
 import ./reconcile { reconcile }
 import ./scans
@@ -175,7 +177,7 @@ fn arriving_copies(
     :garbled(garbling) => [garbled(text, garbling)]
     :sent_again(garbling) => [garbled(text, garbling), text]
     :reworded => [text, checked(in_other_words)]
-    :shadowed => [text, "{garbled(text, :bad_line).trim_end()} CHECK 99999\n"]
+    :shadowed => [text, with_wrong_check(garbled(text, :bad_line))]
     :two_versions => [text, text.replace("\nEND", "\n0176100009\nEND")]
   }
 }
@@ -384,11 +386,9 @@ fn model_blocks(mentions: [Mention]) -> Text {
   blocks
 }
 
-fn desk_of(messages: [Text]) -> Desk { Desk([reader.read_traffic(messages.join(""))]) }
-
 // The report without its last block, which is about the lists.
 fn bag_blocks(messages: [Text]) -> Text {
-  whole = report(desk_of(messages))
+  whole = report(desk_of([messages.join("")]))
   if whole.cut_text("Lists\n") is (blocks, some(_)) { blocks } else { whole + "\n" }
 }
 
@@ -428,10 +428,10 @@ test "the report matches the model, however parts are spoiled, repeated and shuf
     }
   }
 
-  in_order = report(desk_of(messages))
+  in_order = report(desk_of([messages.join("")]))
   messages.append(messages.filter(_ => rng.below(4) == 0))
   rng.shuffle(edit messages)
-  desk = desk_of(messages)
+  desk = desk_of([messages.join("")])
   blocks = model_blocks(mentions)
   expect bag_blocks(messages) == blocks
   expect report(desk) == in_order
@@ -453,7 +453,7 @@ test "every bag that a fresh list changes is reported, and stops it being issued
   // Most draws have nothing to compare.
   for _ in 0..10 {
     sent = random_sent(edit rng)
-    desk = desk_of(arriving_messages(inbound, sent.lists + sent.amendments))
+    desk = desk_of([arriving_messages(inbound, sent.lists + sent.amendments).join("")])
     changes = model_changes(inbound, sent)
     shown = report(desk)
     expect status_lines(shown).filter(line => is_change(line)) == changes
@@ -474,7 +474,7 @@ test "every wrong seal that no later list replaces is reported, and stops its li
   // Most draws have no such seal.
   for _ in 0..10 {
     sent = random_sent(edit rng)
-    desk = desk_of(arriving_messages(inbound, sent.lists + sent.amendments))
+    desk = desk_of([arriving_messages(inbound, sent.lists + sent.amendments).join("")])
     seals = model_seals(sent)
     expect status_lines(report(desk)).filter(line => line.contains("seal")) == seals
     if seals.is_empty() { continue }
@@ -486,7 +486,7 @@ test "every wrong seal that no later list replaces is reported, and stops its li
 
 test "a bag that's listed for three flights is disputed too" {
   body = [3, 1, 2].map(number => "ONWARD EK{number}/08JAN, 0176100001").join(",")
-  expect bag_blocks([message("LIST", "1 LAST", body)]) == """
+  expect bag_blocks([one_part_list(body)]) == """
     No bags are expected on any flight.
 
     Disputed: 1 bag
@@ -508,7 +508,7 @@ test "a fresh list stands for its list and amendments when later ones come" (see
   included = rng.below(amendments.size + 1)
   so_far = Sent { lists: [list], amendments: amendments[..included] }
   modeled = model(inbound, so_far)
-  desk = desk_of(arriving_messages(inbound, so_far.lists + so_far.amendments))
+  desk = desk_of([arriving_messages(inbound, so_far.lists + so_far.amendments).join("")])
   if is_waiting(so_far, modeled) {
     expect fresh.issue(desk, desk.arrivals[0], 112) fails :held_up(_)
   } else if model_blocks(modeled.mentions).contains("Disputed") {
@@ -655,7 +655,7 @@ fn model_loading(bags: [ModeledBag], flight: Str, is_any_outstanding: Bool) -> T
 // The model says which lists are outstanding, and `show` gives their lines.
 fn model_outstanding(day: Day, sent: [SentScan], bags: [ModeledBag]) -> Text {
   var lines = "", is_wanted = false
-  shown = report(desk_of(day.messages))
+  shown = report(desk_of([day.messages.join("")]))
   for line in (shown.cut_text("Lists\n").1 else "").lines() {
     if line.starts_with("  EK") {
       is_wanted = day.outstanding_lists.any(list => line.contains(list))
@@ -703,7 +703,7 @@ test "reconciling matches the model, whatever is sent and scanned" (seed: u64) {
 }
 
 test "counts have commas and an amendment's number doesn't, as in show" {
-  input = message("LIST", "1 LAST", "0176100000/999 0176200000")
+  input = one_part_list("0176100000/999 0176200000")
     + message("AMEND NO 1000", "1 LAST", "DELETE, 0176200000")
   log = scans.read_scans("LOAD EK510/08JAN 0176200000\n")
   expect loading_report(reconcile([reader.read_traffic(input)], log, none)) == """

@@ -1,9 +1,7 @@
-import ./desk { Desk }
-import ./helpers { message }
-import ./reader
+import ./helpers { desk_of, message, one_part_list }
 
 fn waiting_for(messages: [Text]) -> List<Text> {
-  first = first_waiting(Desk(messages.map(text => reader.read_traffic(text))).arrivals)
+  first = first_waiting(desk_of(messages).arrivals)
   first.keys().sorted().map(tag => "{tag}: {first[tag].number} of {first[tag].inbound}")
 }
 
@@ -12,7 +10,7 @@ test "an amendment is waiting only until its list includes it" {
   expect waiting_for([amendments]) == ["1: 1 of EK202/07JAN", "3: 3 of EK202/07JAN"]
 
   list = each(
-    message("LIST", "1 LAST", ""),
+    one_part_list(""),
     message("FRESH AFTER 1", "1 LAST", ""),
     message("FRESH AFTER 1", "1", ""),
   )
@@ -21,7 +19,7 @@ test "an amendment is waiting only until its list includes it" {
 
 test "a waiting amendment names the tags of the parts that came readable and in one version" {
   expect waiting_for([
-    message("LIST", "1 LAST", ""),
+    one_part_list(""),
     message("AMEND NO 1", "1", "DELTE, 0000000001"),
     message("AMEND NO 1", "2", "0000000002/2"),
     message("AMEND NO 1", "3", "DELETE, 0000000004"),
