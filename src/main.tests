@@ -1,114 +1,86 @@
-// These tests run the real main on a simulated machine.
+// Tests the command line, its files and its output. What the commands answer is tested in
+// commands/.
 import server/scenarios { CommandResult, run_command, start_command, write_file }
+import ./commands/samples { first_part, last_part, reroute, second_part, two_bags }
 import ./helpers { checked, correction, message, one_part_list }
 
-const first_part = """
-  LIST EK202/07JAN PART 1
-  ONWARD EK600/08JAN
-  0176100001/2
-  ONWARD EK510/08JAN
-  END PART 1
-
-  """
-
-fn second_part() -> Text { message("LIST", "2", "0176100009") }
-
-fn last_part() -> Text {
-  message("LIST", "3 LAST", "0176100010, ONWARD EK600/08JAN, 0176100003")
-}
-
-fn reroute() -> Text {
-  message("AMEND NO 1", "1 LAST", "REROUTE EK510/08JAN, 0176100002")
-}
-
-fn with_tool(scene: fn()) {
+// Runs the real main on a simulated machine, which has `first_part` in a file named "first".
+pub fn with_tool(scene: fn()) {
   scenarios.run(main, autostart: false, files: [("first", first_part)], scene)
 }
 
-test "shows the bags by flight, from several files" with scenarios {
-  stdout = """
-    EK510/08JAN: 3 bags
-      0176100002 from EK202/07JAN
-      0176100009 from EK202/07JAN
-      0176100010 from EK202/07JAN
-
-    EK600/08JAN: 2 bags
-      0176100001 from EK202/07JAN
-      0176100003 from EK202/07JAN
-
-    Lists
-      EK202/07JAN: complete, with 1 amendment
-
-    """
-  with_tool(() => {
-    write_file("rest", last_part() + second_part())
-    expect run_command("show - rest first", input: reroute()) == CommandResult { stdout }
-  })
+fn list_with_slip() -> Text {
+  message("LIST", "1", "ONWARD EK510/08JAN, 0176100001/2") + message("LIST", "2 LAST", "0176100020")
 }
 
-test "shows what's unassigned, disputed and awaited" with scenarios {
-  other = one_part_list("ONWARD EK380/08JAN, 0176100003", "EK30/07JAN")
-  stdout = """
-    EK600/08JAN: 2 bags
-      0176100001 from EK202/07JAN
-      0176100002 from EK202/07JAN
+const first_corrected = "LIST EK202/07JAN PART 1 COR\nONWARD EK600/08JAN\n0176100001\nEND PART 1"
 
-    Unassigned: 1 bag
-      0176100010 from EK202/07JAN
+const shown_corrected = """
+  EK600/08JAN: 2 bags
+    0176100001 from EK202/07JAN
+    0176100020 from EK202/07JAN
 
-    Disputed: 1 bag
-      0176100003 from EK030/07JAN and EK202/07JAN, listed for EK380/08JAN and EK600/08JAN
+  Lists
+    EK202/07JAN: complete
 
-    Lists
-      EK030/07JAN: complete
-      EK202/07JAN: incomplete
-        list: part 2 is missing
-        amendment 1 is waiting
+  """
 
-    """
-  with_tool(() => {
-    expect run_command("show", input: first_part + last_part() + reroute() + other)
-      == CommandResult { exit_code: 1, stdout }
-  })
+fn two_bags_issued() -> Text {
+  checked(message("FRESH AFTER 0", "1 LAST", "ONWARD EK510/08JAN, 0176100001/2"))
 }
 
-test "anything awaited or skipped is shown, and is enough for exit code 1" with scenarios {
-  whole = one_part_list("ONWARD EK510/08JAN, 0176100001")
-  (input, remarks) = each(
-    (
-      message("LIST", "1", "ONWARD EK510/08JAN, 0176100001"),
-      "incomplete\n    list: the last part is missing",
-    ),
-    (
-      whole + message("AMEND NO 2", "1 LAST", "DELETE, 0176100001"),
-      "complete\n    amendment 1 is missing\n    amendment 2 is waiting",
-    ),
-    (
-      whole + message("FRESH AFTER 1", "2 LAST", ""),
-      "complete\n    fresh list after 1: part 1 is missing",
-    ),
-    (
-      whole + message("AMEND NO 1", "1 LAST", "DELETE, 0176100002"),
-      "complete, with 1 amendment\n    amendment 1 changes 0176100002, which isn't on the list",
-    ),
-    (
-      whole + message("AMEND NO 1", "1 LAST", "0176100001"),
-      "complete, with 1 amendment\n    amendment 1 has no heading for 0176100001",
-    ),
-  )
-
-  stdout = "EK510/08JAN: 1 bag\n  0176100001 from EK202/07JAN\n\nLists\n  EK202/07JAN: {remarks}\n"
-  with_tool(() => {
-    expect run_command("show", input: input) == CommandResult { exit_code: 1, stdout }
-  })
+fn issued_after_1() -> Text {
+  body = "ONWARD EK510/08JAN, 0176100001/2, ONWARD EK700/08JAN, 0176100009"
+  checked(message("FRESH AFTER 1", "1 LAST", body))
 }
 
-test "an unassigned or disputed bag is enough for exit code 1" with scenarios {
-  body = each("0176100001", "ONWARD EK510/08JAN, 0176100001, ONWARD EK600/08JAN, 0176100001")
-  command = each("show", "issue")
-  with_tool(() => {
-    expect run_command(command, input: one_part_list(body)).exit_code == 1
+// It has 0176100002 on EK600/08JAN. A correction that moves it to EK510/08JAN never comes.
+fn stale_original() -> Text {
+  early = "0176100001 0176100003 0176100005, 0176100007 0176100009 0176100011"
+  late = "0176100002 0176100020"
+  one_part_list("ONWARD EK510/08JAN, {early}, ONWARD EK600/08JAN, {late}")
+}
+
+const part_1_before_correction = """
+  FRESH EK202/07JAN AFTER 0 PART 1
+  ONWARD EK510/08JAN
+  0176100001
+  0176100003
+  0176100005
+  0176100007
+  0176100009
+  0176100011
+  END PART 1 CHECK 20981
+
+  """
+
+const part_2_after_correction = """
+  FRESH EK202/07JAN AFTER 0 PART 2
+  FOLLOWS 0176100011
+  ONWARD EK600/08JAN
+  0176100020
+  SEAL 69109
+  END LAST PART 2 CHECK 25554
+
+  """
+
+fn mixed_issues() -> Text { part_1_before_correction + part_2_after_correction }
+
+// What `show` prints for these bags on EK510/08JAN and on EK600/08JAN, given the lines of `Lists`.
+fn shown_with(early: [Int], late: [Int], lists: [Str]) -> Text {
+  blocks = [("EK510/08JAN", early), ("EK600/08JAN", late)].map(((flight, serials)) => {
+    lines = serials.map(serial => "  01761000{serial.zero_pad(2)} from EK202/07JAN\n")
+    "{flight}: {serials.size.with_noun("bag", "bags")}\n{lines.join("")}\n"
   })
+
+  "{blocks.join("")}Lists\n  EK202/07JAN: {lists.join("\n    ")}\n"
+}
+
+const wrong_seal = "fresh list after 0: its seal doesn't match"
+
+fn part_1_after_correction() -> Text {
+  tags = "0176100001/3 0176100005 0176100007 0176100009 0176100011"
+  message("FRESH AFTER 0", "1", "ONWARD EK510/08JAN, {tags}")
 }
 
 test "an unreadable header in any file gives exit code 1, and holds up no list" with scenarios {
@@ -247,35 +219,6 @@ test "resending a part doesn't hide that the next message lost its header" with 
   })
 }
 
-test "a fresh list is issued within the limit, and shows the same bags" with scenarios {
-  input = first_part + second_part() + last_part() + reroute()
-  stdout = """
-    FRESH EK202/07JAN AFTER 1 PART 1
-    ONWARD EK510/08JAN
-    0176100002
-    0176100009/2
-    END PART 1 CHECK 34691
-
-    FRESH EK202/07JAN AFTER 1 PART 2
-    FOLLOWS 0176100010
-    ONWARD EK600/08JAN
-    0176100001
-    0176100003
-    END PART 2 CHECK 30948
-
-    FRESH EK202/07JAN AFTER 1 PART 3
-    FOLLOWS 0176100003
-    SEAL 69097
-    END LAST PART 3 CHECK 45063
-
-    """
-  with_tool(() => {
-    expect run_command("issue --limit 131", input: input) == CommandResult { stdout }
-    expect run_command("show", input: stdout) == run_command("show", input: input)
-    expect run_command("show", input: input + stdout) == run_command("show", input: input)
-  })
-}
-
 test "a fresh list that has lost a bag is reported, and isn't issued" with scenarios {
   input = one_part_list("ONWARD EK510/08JAN, 0176100001/3")
     + message("FRESH AFTER 0", "1 LAST", "ONWARD EK510/08JAN, 0176100001/2")
@@ -334,31 +277,6 @@ test "a fresh list that differs doesn't hold back another flight's" with scenari
   })
 }
 
-test "every part is issued with a check, within the limit" with scenarios {
-  body = "ONWARD EK510/08JAN, 0176100001/2, ONWARD EK600/08JAN, 0176100007"
-  stdout = """
-    FRESH EK202/07JAN AFTER 0 PART 1
-    ONWARD EK510/08JAN
-    0176100001/2
-    END PART 1 CHECK 59204
-
-    FRESH EK202/07JAN AFTER 0 PART 2
-    FOLLOWS 0176100002
-    ONWARD EK600/08JAN
-    0176100007
-    END PART 2 CHECK 84062
-
-    FRESH EK202/07JAN AFTER 0 PART 3
-    FOLLOWS 0176100007
-    SEAL 56593
-    END LAST PART 3 CHECK 61837
-
-    """
-  with_tool(() => {
-    expect run_command("issue --limit 115", input: one_part_list(body)) == CommandResult { stdout }
-  })
-}
-
 test "parts that were issued at two limits don't pass for a whole list" with scenarios {
   tags = List.filled_by(6, i => "{1_000_000_000 + i * 2}").join(" ")
   input = one_part_list("ONWARD EK510/08JAN, {tags}")
@@ -374,62 +292,6 @@ test "parts that were issued at two limits don't pass for a whole list" with sce
     expect shown.exit_code == 1 and shown.stdout.contains("EK202/07JAN: incomplete")
     expect run_command("issue", input: mixed).stdout == ""
     expect run_command("show", input: input + mixed) == run_command("show", input: input)
-  })
-}
-
-test "the limit is 1,000 characters unless another is given" with scenarios {
-  singles = List.filled_by(79, i => "{1_000_000_000 + i * 2}").join(" ")
-  body = "ONWARD EK510/08JAN, {singles} 2000000000 3000000000/20 4000000000/2 5000000000/2"
-  with_tool(() => {
-    full = run_command("issue", input: one_part_list(body))
-    expect full.stdout.size == 1000 and not full.stdout.contains("PART 2")
-
-    // This makes the last range's count one digit longer.
-    expect run_command("issue", input: one_part_list(body + "0")).stdout.contains("PART 2")
-  })
-}
-
-test "a list that's refused doesn't hold back the others" with scenarios {
-  input = first_part + one_part_list("", "EK30/07JAN")
-  stdout = checked("FRESH EK030/07JAN AFTER 0 PART 1\nEND LAST PART 1")
-  stderr = "baglist: EK202/07JAN isn't issued: list: the last part is missing\n"
-  with_tool(() => {
-    expect run_command("issue", input: input) == CommandResult { exit_code: 1, stdout, stderr }
-    expect run_command("issue --inbound ek30/07jan", input: input) == CommandResult { stdout }
-    expect run_command("issue --inbound EK31/07JAN", input: input)
-      == CommandResult { exit_code: 1, stderr: "baglist: there's no list to issue\n" }
-    expect run_command("issue --inbound EK30").exit_code == 2
-    expect run_command("issue --limit -1").exit_code == 2
-  })
-}
-
-test "every list is issued, unless one is asked for" with scenarios {
-  one = checked("FRESH EK030/07JAN AFTER 0 PART 1\nONWARD EK510/08JAN\n0176100001\nEND LAST PART 1")
-  other =
-    checked("FRESH EK202/07JAN AFTER 0 PART 1\nONWARD EK600/08JAN\n0176100002\nEND LAST PART 1")
-  with_tool(() => {
-    expect run_command("issue", input: other + one) == CommandResult { stdout: "{one}\n{other}" }
-    expect run_command("issue --inbound EK202/07JAN", input: other + one)
-      == CommandResult { stdout: other }
-  })
-}
-
-test "asking for one list doesn't hide that another disputes its bag" with scenarios {
-  input = one_part_list("ONWARD EK510/08JAN, 0176100001")
-    + message("LIST", "1", "ONWARD EK600/08JAN, 0176100001", "EK30/07JAN")
-  reason = "0176100001 is listed for more than one onward flight"
-  with_tool(() => {
-    expect run_command("issue --inbound EK202/07JAN", input: input)
-      == CommandResult { exit_code: 1, stderr: "baglist: EK202/07JAN isn't issued: {reason}\n" }
-  })
-}
-
-test "issuing a list doesn't hide what an amendment skipped" with scenarios {
-  input = one_part_list("") + message("AMEND NO 1", "1 LAST", "DELETE, 0176100001")
-  stdout = checked("FRESH EK202/07JAN AFTER 1 PART 1\nEND LAST PART 1")
-  stderr = "baglist: EK202/07JAN: amendment 1 changes 0176100001, which isn't on the list\n"
-  with_tool(() => {
-    expect run_command("issue", input: input) == CommandResult { exit_code: 1, stdout, stderr }
   })
 }
 
@@ -701,22 +563,6 @@ test "a second scan file is refused, and doesn't hide the first one's stray bag"
   })
 }
 
-fn list_with_slip() -> Text {
-  message("LIST", "1", "ONWARD EK510/08JAN, 0176100001/2") + message("LIST", "2 LAST", "0176100020")
-}
-
-const first_corrected = "LIST EK202/07JAN PART 1 COR\nONWARD EK600/08JAN\n0176100001\nEND PART 1"
-
-const shown_corrected = """
-  EK600/08JAN: 2 bags
-    0176100001 from EK202/07JAN
-    0176100020 from EK202/07JAN
-
-  Lists
-    EK202/07JAN: complete
-
-  """
-
 test "a correction replaces a part's tags, and the heading that it hands on" with scenarios {
   with_tool(() => {
     expect run_command("show", input: list_with_slip() + first_corrected)
@@ -857,12 +703,6 @@ test "a fresh list that was issued before a correction is reported as differing"
   })
 }
 
-const two_bags = one_part_list("ONWARD EK510/08JAN, 0176100001/2")
-
-fn two_bags_issued() -> Text {
-  checked(message("FRESH AFTER 0", "1 LAST", "ONWARD EK510/08JAN, 0176100001/2"))
-}
-
 test "a fresh list doesn't hide a correction that leaves its list incomplete" with scenarios {
   moved = correction(two_bags.replace("EK510", "EK600"))
   (corrections, fault) = each(
@@ -895,11 +735,6 @@ test "a list with a dropped correction isn't issued again from its fresh list" w
   with_tool(() => {
     expect run_command("issue", input: input) == CommandResult { exit_code: 1, stderr }
   })
-}
-
-fn issued_after_1() -> Text {
-  body = "ONWARD EK510/08JAN, 0176100001/2, ONWARD EK700/08JAN, 0176100009"
-  checked(message("FRESH AFTER 1", "1 LAST", body))
 }
 
 test "a corrected fresh list is compared with a later one, as well as the original" with scenarios {
@@ -1048,50 +883,6 @@ test "a scan file that's cut short doesn't clear a flight" with scenarios {
   })
 }
 
-// It has 0176100002 on EK600/08JAN. A correction that moves it to EK510/08JAN never comes.
-fn stale_original() -> Text {
-  early = "0176100001 0176100003 0176100005, 0176100007 0176100009 0176100011"
-  late = "0176100002 0176100020"
-  one_part_list("ONWARD EK510/08JAN, {early}, ONWARD EK600/08JAN, {late}")
-}
-
-const part_1_before_correction = """
-  FRESH EK202/07JAN AFTER 0 PART 1
-  ONWARD EK510/08JAN
-  0176100001
-  0176100003
-  0176100005
-  0176100007
-  0176100009
-  0176100011
-  END PART 1 CHECK 20981
-
-  """
-
-const part_2_after_correction = """
-  FRESH EK202/07JAN AFTER 0 PART 2
-  FOLLOWS 0176100011
-  ONWARD EK600/08JAN
-  0176100020
-  SEAL 69109
-  END LAST PART 2 CHECK 25554
-
-  """
-
-fn mixed_issues() -> Text { part_1_before_correction + part_2_after_correction }
-
-// What `show` prints for these bags on EK510/08JAN and on EK600/08JAN, given the lines of `Lists`.
-fn shown_with(early: [Int], late: [Int], lists: [Str]) -> Text {
-  blocks = [("EK510/08JAN", early), ("EK600/08JAN", late)].map(((flight, serials)) => {
-    lines = serials.map(serial => "  01761000{serial.zero_pad(2)} from EK202/07JAN\n")
-    "{flight}: {serials.size.with_noun("bag", "bags")}\n{lines.join("")}\n"
-  })
-
-  "{blocks.join("")}Lists\n  EK202/07JAN: {lists.join("\n    ")}\n"
-}
-
-const wrong_seal = "fresh list after 0: its seal doesn't match"
-
 test "a wrong seal beside a complete list keeps flights from being clear" with scenarios {
   scanned = """
     LOAD EK510/08JAN 0176100001 0176100003 0176100005 0176100007 0176100009 0176100011
@@ -1160,11 +951,6 @@ test "a later complete fresh list replaces one with a wrong seal" with scenarios
   with_tool(() => {
     expect run_command("show", input: mixed_issues() + later) == CommandResult { stdout }
   })
-}
-
-fn part_1_after_correction() -> Text {
-  tags = "0176100001/3 0176100005 0176100007 0176100009 0176100011"
-  message("FRESH AFTER 0", "1", "ONWARD EK510/08JAN, {tags}")
 }
 
 test "a fresh list with a wrong seal is used and compared once it's corrected" with scenarios {
