@@ -158,3 +158,78 @@ test "copies of a part may differ in their checks" with scenarios {
     expect run_command("show", input: input) == CommandResult { stdout }
   })
 }
+
+test "a resend accounts for a garbled, checked copy only if it gives that check" with scenarios {
+  input = """
+    LIST EK202/07JAN PART 1
+    ONWARD EK510/08JAN
+    0176100001/2
+    END LAST PART 1
+    AMEND EK202/07JAN NO 1 PART 1
+    DELTE
+    0176100002
+    END LAST PART 1 CHECK 62754
+    AMEND EK202/07JAN NO 1 PART 1
+    DELETE
+    0176100002
+    END LAST PART 1 CHECK 62754
+    LIST QR1002/07JAN PART 1
+    ONWRAD EK510/08JAN
+    0157200001/2
+    END LAST PART 1 CHECK 72555
+    LIST QR1002/07JAN PART 1
+    ONWARD EK510/08JAN
+    0157200001 0157200002
+    END LAST PART 1
+
+    """
+  stdout = """
+    EK510/08JAN: provisional, 3 of 3 loaded
+
+    Outstanding
+      QR1002/07JAN: complete
+        list: a dropped copy of part 1 may be another message
+
+    """
+  stderr = """
+    baglist: -:6: message dropped: this isn't a heading for this kind of message
+    baglist: -:14: message dropped: this isn't a heading for this kind of message
+
+    """
+  with_tool(() => {
+    write_file("scans.txt", "LOAD EK510/08JAN 0176100001 0157200001/2\n")
+    expect run_command("reconcile --scans scans.txt", input: input)
+      == CommandResult { exit_code: 1, stdout, stderr }
+  })
+}
+
+test "an end line with another part's number stays outstanding after a resend" with scenarios {
+  input = """
+    LIST EK202/07JAN PART 1
+    ONWARD EK510/08JAN
+    0176100001/2
+    END LAST PART 7
+    LIST EK202/07JAN PART 1
+    ONWARD EK510/08JAN
+    0176100001/2
+    END LAST PART 1
+
+    """
+  stdout = """
+    EK510/08JAN: provisional, 2 of 2 loaded
+
+    Outstanding
+      a message has no readable header
+
+    """
+  stderr = """
+    baglist: -:4: message dropped: the end line is another part's
+    baglist: -:4: message dropped: part 7 ends here, but has no header
+
+    """
+  with_tool(() => {
+    write_file("scans.txt", "LOAD EK510/08JAN 0176100001/2\n")
+    expect run_command("reconcile --scans scans.txt", input: input)
+      == CommandResult { exit_code: 1, stdout, stderr }
+  })
+}

@@ -113,3 +113,63 @@ test "issuing a list doesn't hide what an amendment skipped" with scenarios {
     expect run_command("issue", input: input) == CommandResult { exit_code: 1, stdout, stderr }
   })
 }
+
+test "an issued range stops at 999 tags, and at its issuer's last serial number" with scenarios {
+  input = """
+    LIST EK030/07JAN PART 1
+    ONWARD EK510/08JAN
+    0177000000 0176999998/2
+    0176100601/401 0176100001/600
+    END LAST PART 1
+    AMEND EK030/07JAN NO 1 PART 1
+    REROUTE EK600/08JAN
+    0176200001
+    END LAST PART 1
+    LIST QR1002/07JAN PART 1
+    ONWARD EK600/08JAN
+    0157200001
+    END LAST PART 1
+
+    """
+  stdout = """
+    FRESH EK030/07JAN AFTER 1 PART 1
+    ONWARD EK510/08JAN
+    0176100001/999
+    0176101000/2
+    0176999998/2
+    0177000000
+    END LAST PART 1 CHECK 55041
+
+    """
+  stderr = "baglist: EK030/07JAN: amendment 1 changes 0176200001, which isn't on the list\n"
+  with_tool(() => {
+    expect run_command("issue --inbound ek30/07jan", input: input)
+      == CommandResult { exit_code: 1, stdout, stderr }
+  })
+}
+
+test "a seal may fill its part to the limit, and a limit that's too small is refused"
+    with scenarios {
+  input = one_part_list("ONWARD EK510/08JAN, 0176100001 0176100003, ONWARD EK600/08JAN, 0176100006")
+  reason = "the limit has no room for a heading and a range"
+  stdout = """
+    FRESH EK202/07JAN AFTER 0 PART 1
+    ONWARD EK510/08JAN
+    0176100001
+    0176100003
+    END PART 1 CHECK 95195
+
+    FRESH EK202/07JAN AFTER 0 PART 2
+    FOLLOWS 0176100003
+    ONWARD EK600/08JAN
+    0176100006
+    SEAL 59918
+    END LAST PART 2 CHECK 97179
+
+    """
+  with_tool(() => {
+    expect run_command("issue --limit 121", input: input) == CommandResult { stdout }
+    expect run_command("issue --limit 109", input: input)
+      == CommandResult { exit_code: 1, stderr: "baglist: EK202/07JAN isn't issued: {reason}\n" }
+  })
+}
