@@ -2,7 +2,7 @@
 import server/scenarios { CommandResult, run_command, write_file }
 import ../helpers { checked, correction, message, one_part_list }
 import ../main { with_tool }
-import ./samples { first_part, last_part, reroute, second_part }
+import ./samples { first_part, last_part, reroute, second_part, two_bags }
 
 test "a garbled part counts as missing until it's sent again" with scenarios {
   input = message("LIST", "2", "017610009") + last_part()
@@ -230,6 +230,16 @@ test "an end line with another part's number stays outstanding after a resend" w
   with_tool(() => {
     write_file("scans.txt", "LOAD EK510/08JAN 0176100001/2\n")
     expect run_command("reconcile --scans scans.txt", input: input)
+      == CommandResult { exit_code: 1, stdout, stderr }
+  })
+}
+
+test "teletype framing is taken for messages with no header" with scenarios {
+  stderr =
+    [1, 6].map(line => "baglist: -:{line}: message dropped: this line isn't a header\n").join("")
+  with_tool(() => {
+    stdout = run_command("show", input: two_bags).stdout
+    expect run_command("show", input: "ZCZC\n{two_bags}NNNN\n")
       == CommandResult { exit_code: 1, stdout, stderr }
   })
 }

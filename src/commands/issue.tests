@@ -1,6 +1,6 @@
 // What `issue` writes, and for which lists.
 import server/scenarios { CommandResult, run_command }
-import ../helpers { checked, message, one_part_list }
+import ../helpers { checked, correction, message, one_part_list }
 import ../main { with_tool }
 import ./samples { first_part, last_part, reroute, second_part }
 
@@ -171,5 +171,25 @@ test "a seal may fill its part to the limit, and a limit that's too small is ref
     expect run_command("issue --limit 121", input: input) == CommandResult { stdout }
     expect run_command("issue --limit 109", input: input)
       == CommandResult { exit_code: 1, stderr: "baglist: EK202/07JAN isn't issued: {reason}\n" }
+  })
+}
+
+test "the last of two --inbound options is taken" with scenarios {
+  input = one_part_list("") + one_part_list("", "EK30/07JAN")
+  stdout = checked("FRESH EK030/07JAN AFTER 0 PART 1\nEND LAST PART 1")
+  with_tool(() => {
+    expect run_command("issue --inbound EK202/07JAN --inbound EK30/07JAN", input: input)
+      == CommandResult { stdout }
+  })
+}
+
+test "a list that's issued again after a correction is a second version to its receiver"
+    with scenarios {
+  list = one_part_list("ONWARD EK510/08JAN, 0176100001")
+  with_tool(() => {
+    before = run_command("issue", input: list).stdout
+    after = run_command("issue", input: list + correction(list.replace("EK510", "EK600"))).stdout
+    shown = run_command("show", input: before + after)
+    expect shown.exit_code == 1 and shown.stdout.contains("part 1 came in two versions")
   })
 }

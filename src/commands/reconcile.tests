@@ -262,3 +262,21 @@ test "reconcile stops if it has no scans, a file can't be read or the flight is 
     }
   })
 }
+
+test "a bag is to be offloaded if there's no traffic, or by a list that's in doubt" with scenarios {
+  (input, lines) = each(
+    ("", "not listed\n"),
+    (
+      message("LIST", "1", "ONWARD EK600/08JAN, 0176100001"),
+      "expected on EK600/08JAN\n\nOutstanding\n  EK202/07JAN: incomplete\n"
+        + "    list: the last part is missing\n",
+    ),
+  )
+
+  stdout = "EK510/08JAN: hold, 0 of 0 loaded\n  0176100001 offload, {lines}"
+  with_tool(() => {
+    write_file("scans.txt", "LOAD EK510/08JAN 0176100001\n")
+    expect run_command("reconcile --scans scans.txt --onward EK510/08JAN", input: input)
+      == CommandResult { exit_code: 1, stdout }
+  })
+}
