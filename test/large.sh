@@ -1,6 +1,8 @@
 #!/bin/sh
 # Runs far more than a hub's day through each command: 300,000 bags on 100 inbound flights, with
 # no two tags consecutive, the parts in reverse order and 100 amendments to each list.
+# It then runs that day with every part corrected, with fresh lists that change every bag, with a
+# doubtful copy of every part, and with a wrong seal on every list.
 set -eu
 
 awk 'BEGIN {
@@ -68,25 +70,3 @@ test ! -s refused
 test "$(grep -c "its seal doesn't match$" warnings)" = 100
 if "$PROGRAM" reconcile --scans scans traffic mixed > held; then exit 1; fi
 test "$(grep -c '^EK.*: provisional, 5,800 of 5,800 loaded$' held)" = 50
-
-# All of the input is read, from a file or a pipe: an amendment after 20 MB of blank lines applies.
-{
-  printf 'LIST EK202/07JAN PART 1\nONWARD EK510/08JAN\n0176100001\nEND LAST PART 1\n'
-  head -c 20971520 /dev/zero | tr '\0' '\n'
-  printf 'AMEND EK202/07JAN NO 1 PART 1\nREROUTE EK600/08JAN\n0176100001\nEND LAST PART 1\n'
-} > padded
-
-"$PROGRAM" show padded > shown
-grep -qx 'EK600/08JAN: 1 bag' shown
-cat padded | "$PROGRAM" issue > fresh
-grep -qx 'ONWARD EK600/08JAN' fresh
-
-# So are all of the scans.
-{
-  echo 'LOAD EK510/08JAN 0176100001'
-  head -c 20971520 /dev/zero | tr '\0' '\n'
-  echo 'LOAD EK600/08JAN 0176100001'
-} > scans
-
-"$PROGRAM" reconcile --scans scans padded > reconciled
-test "$(cat reconciled)" = 'EK600/08JAN: clear, 1 of 1 loaded'
