@@ -1,20 +1,27 @@
 # baglist
 
-Assembles multipart teletype bag lists and their amendments, and shows a transfer desk which bags to
-expect on each onward flight. It can also issue a fresh, consolidated list, and reconcile the bags
-that were loaded with those expected.
+A hub's transfer desk gets each inbound flight's bag list by teletype, in numbered parts, and then
+amendments to it. The parts can come late, twice, garbled or not at all. `baglist` puts them together,
+and has three commands:
 
-Build it with `stet build -o baglist`.
+- `show` prints the bags to expect on each onward flight, and what's still awaited.
+- `reconcile` compares the bags that were loaded with those expected, and says which flights are clear.
+- `issue` writes a fresh list with the amendments worked in, for sending on.
+
+## Everyday use
+Build the program with `stet build -o baglist`.
 
     ./baglist show [FILE...]
     ./baglist issue [--inbound FLIGHT] [--limit N] [FILE...]
     ./baglist reconcile --scans SCANS [--onward FLIGHT] [FILE...]
 
-Each reads standard input if there's no FILE. Nothing is saved between runs, so give it all the
+Each command reads standard input if there's no FILE. Nothing is saved between runs, so give it all the
 messages so far, in any order.
 
-## An example
-Save this as traffic.txt. The second part's tags come under the first part's last heading.
+### See which bags to expect
+Save this as traffic.txt. It's a list in two parts, and an amendment that reroutes one bag. A heading
+such as `ONWARD EK510/08JAN` applies to the tags after it, even in the next part, and `0176100001/2`
+stands for two consecutive tags.
 
     LIST EK202/07JAN PART 1
     ONWARD EK600/08JAN
@@ -47,9 +54,26 @@ Save this as traffic.txt. The second part's tags come under the first part's las
 Bags with no heading are shown under `Unassigned`, and bags listed for two flights under `Disputed`.
 `Lists` names any missing parts and waiting amendments.
 
-`./baglist issue traffic.txt` prints this, in as many parts as `--limit` requires (1,000 characters
-each by default). It refuses a list that's waiting for something or in doubt, has an unassigned or
-disputed bag, or differs from a list that it replaces.
+### Check what was loaded
+Save these scans, which are in time order, as scans.txt:
+
+    LOAD EK510/08JAN 0176100002 0176100020
+    LOAD EK600/08JAN 0176100001/3
+    OFFLOAD EK600/08JAN 0176100002/2
+    LOAD EK510/08JAN 0176100002
+
+`./baglist reconcile --scans scans.txt traffic.txt` prints:
+
+    EK510/08JAN: hold, 2 of 3 loaded
+      0176100003 missing, from EK202/07JAN
+
+    EK600/08JAN: clear, 1 of 1 loaded
+
+A flight is `hold` if any bag has a line under it. Otherwise it's `clear`, or `provisional` if
+something is outstanding, such as a missing part. A last block, `Outstanding`, then says what.
+
+### Send a fresh list
+`./baglist issue traffic.txt` prints:
 
     FRESH EK202/07JAN AFTER 1 PART 1
     ONWARD EK510/08JAN
@@ -59,7 +83,101 @@ disputed bag, or differs from a list that it replaces.
     0176100001
     END LAST PART 1 CHECK 33956
 
-## Messages
+A longer list is split into parts of at most `--limit` characters, 1,000 by default, and `--inbound`
+picks one flight's list. `issue` refuses a list that's waiting for something or in doubt, has an
+unassigned or disputed bag, or differs from a list that it replaces.
+
+### Before you act on an answer
+- Strip teletype framing, such as `ZCZC` and `NNNN`, from the input first. It's taken for a message
+  with no readable header, and then no flight is clear.
+- With no traffic, `reconcile` says to offload every bag. It can also say to offload a bag while a list
+  is in doubt, so read `Outstanding` before you act.
+- `issue` can't mend a list that it has sent. Under the same `AFTER` number, a changed part is a second
+  version to the receiver, who then uses neither.
+- `issue` still writes a list beside a message whose header is unreadable, and exits with 1. If you
+  give it two `--inbound` options, it takes the last.
+- Some damage can't be noticed at all. [What can still pass](#what-can-still-pass) lists it.
+
+### Exit codes
+| Code | Meaning |
+|-|-|
+| 0 | All is well. For `reconcile`, some flight is printed, and all that are printed are clear. |
+| 1 | There's output, if any was possible, but something is missing, garbled, in doubt, unassigned, disputed, skipped, changed by a fresh list or refused. For `reconcile`, no flight is printed, or one isn't clear. |
+| 2 | The command line is wrong, or a file can't be read. |
+| 3 | The output couldn't be written. |
+| 141 | The output's reader went away, as after `\| head`. |
+
+## What's proved, and what's only tested
+The proofs begin with the messages and scans as they were read. They end with each flight's bags for
+`show`, with the messages' text for `issue`, and with each flight's status, counts and bags that have
+lines for `reconcile`. They say nothing of a run that panics or runs out of memory.
+
+Two things limit what they promise:
+- **Only one list is in use for each inbound flight.** It's the latest complete one, original or fresh,
+  or else the latest of which a part has come, readable and in one version. A bag is *listed* for a
+  flight if a list in use, as amended, names that flight for it. What other lists say doesn't count.
+- **A complete fresh list is trusted over what it replaces.** If the earlier list or one of its
+  amendments is incomplete, the two aren't compared. That holds the list up only if a correction would
+  be left out.
+
+These rules are proved for every input. A copy that a correction has replaced doesn't count as having
+come.
+- **Bags.** No bag is expected on two onward flights. A flight's bags are exactly those that are listed
+  for it and for no other. A range expands to exactly as many consecutive tags as it states.
+- **Headings.** Each tag gets the nearest heading above it, even from an earlier part. But a heading
+  never carries across a part that's missing or came in two versions, out of a part that's marked
+  `LAST`, or into one whose `FOLLOWS` line doesn't fit.
+- **Complete lists.** A list or an amendment is complete exactly when its last part and all those
+  before it have come in one version, no other has come even garbled, and each `FOLLOWS` line fits.
+  Any seal also has to match, unless a part has a correction.
+- **Amendments.** They wait until their list is complete. Then they apply in order, up to the first
+  that isn't complete, and each bag ends up as their headings say.
+- **Holdups.** A list is *held up* exactly when it's incomplete, it lacks an amendment that's known of,
+  a corrected list or amendment is incomplete or can't be compared, no later complete list replaces one
+  that fails only its seal, or a dropped copy may be another message.
+- **Order and resends.** The order of the messages, repeats of them and the way that a part's tags are
+  grouped into ranges make no difference to the bags. Nor does a resend in the same version change a
+  tag, a heading or whether its list is complete, unless its `FOLLOWS` line or its seal doesn't fit.
+- **Corrections.** A good correction is used as its part, unless another correction of that part
+  differs, and it replaces no other part. Once a correction's header has been read, the copies without
+  `COR` make no difference to the bags. No flight is then clear until a good correction of that part
+  has come, and is used or compared.
+- **Fresh lists.** A fresh list's changes are exactly the bags that differ from each list that it's
+  compared with.
+- **Checks.** Changing one digit of a text to another always changes its check.
+- **Issuing.** The messages are numbered from 1, spell out the same bags on the same flights, end with
+  their own checks and are within the limit. The last of several has the seal. A list is refused if
+  it's held up, has an unassigned or disputed bag, or has changes. Any other is issued if the limit is
+  at least 172, or 150 for a list of up to a million bags.
+- **Scans.** A bag is aboard a flight exactly when it was loaded there, and hasn't since been offloaded
+  from it or loaded on another.
+- **Clear flights.** A clear flight has aboard exactly the bags that `show` expects there, and nothing
+  is outstanding, so no list is held up. A flight is held exactly when it has a line, and any other is
+  clear unless something is outstanding.
+- **Lines and counts.** Each bag that's listed for a flight or aboard it gets a line there, unless it's
+  expected, aboard and named by no waiting amendment, or `--onward` names another flight. The counts are
+  of the bags that `show` expects, whatever was scanned. A line says to offload a bag only if it's
+  aboard that flight, isn't listed for it, and is named by no waiting amendment.
+
+One rule is checked on every run: a list that held a `DELETE` or `REROUTE` heading would stop the
+program. The reader drops such a message as garbled, which is only tested.
+
+The rest is only tested:
+- Reading messages and scans isn't proved, apart from their ranges. That includes noticing that one is
+  garbled, cut short or wrongly checked, and gathering a message's words and check.
+- Tests show that an issued list reads back with the same bags, and passes its checks and its seal.
+  They also show that parts from different limits or issues don't pass for a list that wasn't issued,
+  and that a resend in other words leaves the whole report as it was.
+- The reports' wording and order are tested. So are which line a bag gets in `reconcile`, what
+  `Outstanding` says, and what an amendment is reported to have skipped.
+- The command line, which lists `issue` is run on, and the exit codes are tested.
+
+The tests also compare `show` and `reconcile` with separate slow models, on random scans and on traffic
+that's lost, damaged, resent, corrected and shuffled. Scripts run 300,000 bags through each command,
+and issue a million.
+
+## The rules in detail
+### Messages
 A message has a header, then lines of headings or tags, and then an end line.
 
 | Line | Meaning |
@@ -87,7 +205,7 @@ Copies of a part are one version if they differ only in how the same tags, in th
 grouped into ranges, in their checks, or in one lacking `FOLLOWS` or `SEAL`. Either line counts if any
 copy has it. Any other difference makes two versions, and neither is used.
 
-## Corrections
+### Corrections
 To mend a slip, a station sends the whole part again, with `COR` at the end of its header. With this
 beside traffic.txt, 0176100021 is expected in place of 0176100020:
 
@@ -114,7 +232,7 @@ work from the corrected parts, with no remark, and `issue` never writes `COR`.
   is damaged so as to name another part counts against that part, even if its check is wrong, and has
   to be taken out of the input.
 
-## Checks
+### Checks
 Take the message's words from its header up to but excluding `CHECK`, as written, in capitals, joined
 by single spaces. Start from 0. For each character, multiply by 256, add its ASCII code, and keep the
 remainder on dividing by 99991. Write the result as five digits. This gives 02631:
@@ -132,7 +250,7 @@ message for that inbound flight has the same words before its check, or words th
 one's check. So resend the message word for word, or take the dropped copy out of the input. There's
 no line if the dropped message lacks `COR` and its part has a correction.
 
-## Seals
+### Seals
 When `issue` needs several parts, the last has a seal, so that parts of different issues don't pass
 for one list. If it doesn't fit there, a further part has just `FOLLOWS` and the seal. Its digits are
 the check of the list's tags in the order sent, each followed by its flight, if any, as `show` writes
@@ -159,7 +277,7 @@ The new list is then compared as usual, so a lost correction shows as a change u
 part missing, a part in two versions or a break gets no remark, and its seal isn't checked. So a resend
 that differs from a part in the input makes the remark go, and leaves the old list in use.
 
-## A fresh list that differs
+### A fresh list that differs
 If the list in use is a complete fresh one, it's compared with earlier complete lists that complete
 amendments bring to the same amendment number: the earliest, and every other that has a correction.
 The original is earlier than `AFTER 0`. The fresh list decides the bags, but each distinct change gets
@@ -175,24 +293,11 @@ too, until the list or amendments that a comparison needs have come:
 After either, `show` exits with 1 and `issue` refuses that list. A change stays until the wrong
 messages are corrected or taken out of the input.
 
-## Reconciling
+### Reconciling
 SCANS is a file in time order. Each line has `LOAD` or `OFFLOAD`, a flight, and one or more tags or
 ranges. `LOAD` puts each bag aboard that flight and takes it off any other. `OFFLOAD` takes a bag off
 only if it's aboard that flight. Blank lines are ignored, and any other line is dropped whole and
 reported on standard error. So is a last line with no line end, as the file may have been cut short.
-Save this as scans.txt:
-
-    LOAD EK510/08JAN 0176100002 0176100020
-    LOAD EK600/08JAN 0176100001/3
-    OFFLOAD EK600/08JAN 0176100002/2
-    LOAD EK510/08JAN 0176100002
-
-`./baglist reconcile --scans scans.txt traffic.txt` prints:
-
-    EK510/08JAN: hold, 2 of 3 loaded
-      0176100003 missing, from EK202/07JAN
-
-    EK600/08JAN: clear, 1 of 1 loaded
 
 Each flight with a bag expected, disputed or aboard gets a block, and `--onward` keeps only one. The
 count is of its expected bags that are aboard it, out of all its expected bags. Each bag that's aboard
@@ -213,156 +318,45 @@ A waiting amendment is any, whole or not, that its list doesn't include yet. It 
 its parts that have come readable and in one version. If several name a bag, the line gives the first
 by inbound flight, then by number.
 
-A flight is `hold` if it has any line. Otherwise it's `provisional` if anything is outstanding, and
-else `clear`. A missing part could name any flight, so these count for every flight, and come in a
-last block, `Outstanding`:
-- each list that isn't up to date, has a copy, a correction or a seal in doubt, or is changed by a
-  fresh list, as `show` gives it under `Lists`
-- the number of unassigned bags
-- `a message has no readable header`
-- `a scan was dropped`
-
-A disputed bag, a skipped tag or a garbled message that's been replaced isn't outstanding in itself.
+A missing part could name any flight, so whatever is outstanding counts for every flight. The
+`Outstanding` block first gives each list that's held up or is changed by a fresh list, as `show` does
+under `Lists`. Then it gives the number of unassigned bags, `a message has no readable header` and
+`a scan was dropped`, where those apply. A disputed bag, a skipped tag or a garbled message that's been
+replaced isn't outstanding in itself.
 
 ## What can still pass
-A flight can be clear with the wrong bags after any of these.
+A flight can be clear with the wrong bags in any of these cases.
 
-Damage that isn't noticed:
-- In a message with no check, anything that leaves every line readable: a lost line, a changed digit,
-  or a dropout that joins two messages with the same part number. The same goes for a message that
-  has also lost the whole of its `CHECK` and digits.
-- In a checked message, a lost line or other wider damage that happens to give the same check, as
-  about one case in 100,000 does.
-- A message that's lost altogether, if nothing else shows that it was sent, such as the latest
-  amendment or a correction.
-- A mistake made before the check was worked out, or a change by someone who works it out again.
-- A scan file that's cut just after a line end, or a scan that's damaged but readable.
+Some damage isn't noticed:
+- A message with no check is damaged so that every line stays readable, as by a lost line, a changed
+  digit, or a dropout that joins two messages with the same part number. The same goes for a message
+  that has also lost the whole of its `CHECK` and digits.
+- A checked message has a lost line or other wider damage that happens to give the same check, as about
+  one case in 100,000 does.
+- A message is lost altogether, and nothing else shows that it was sent, as with the latest amendment
+  or a correction.
+- A mistake is made before the check is worked out, or someone changes a message and works it out again.
+- A scan file is cut just after a line end, or a scan is damaged but readable.
 
-A dropped message that's really another one, but is reported only on standard error:
+A dropped message may really be another one, and yet be reported only on standard error:
 - It has no check, or has lost its end line or the start of it, as when a dropout swallows most of the
   latest amendment.
 - It lacks `COR`, and names a part that has a correction.
 - It names a missing part of an uncorrected list or amendment that the list in use stands for.
 - One of that inbound flight's good messages happens to give its check.
 
-Parts and versions:
-- Parts of different issues, if the list has a correction, or its last part has no seal, as from an
-  older version of this program, or the seal matches by chance.
-- A missing part, a part in two versions or a break, in an uncorrected list or amendment that the list
-  in use stands for. It isn't remarked on, any seal isn't checked, and it isn't compared.
-- A wrong seal, once a complete fresh list with a higher `AFTER` number has come.
-- An amendment's skipped tag, or a bag that one amendment reroutes twice, where the lower heading wins.
+Some faults in parts and amendments don't hold a flight:
+- Parts of different issues pass for one list if it has a correction, if its last part has no seal, as
+  from an older version of this program, or if the seal matches by chance.
+- An uncorrected list or amendment has a part missing, a part in two versions or a break, but the list
+  in use is complete and has been brought to its number. It isn't remarked on or compared, and any seal
+  isn't checked.
+- A seal is wrong, but a complete fresh list with a higher `AFTER` number has come.
+- An amendment's tag is skipped, or one amendment reroutes a bag twice, and the lower heading wins.
 
-## Exit codes
-| Code | Meaning |
-|-|-|
-| 0 | All is well. For `reconcile`, some flight is printed, and all that are printed are clear. |
-| 1 | There's output, if any was possible, but something is missing, garbled, in doubt, unassigned, disputed, skipped, changed by a fresh list or refused. For `reconcile`, no flight is printed, or one isn't clear. |
-| 2 | The command line is wrong, or a file can't be read. |
-| 3 | The output couldn't be written. |
-| 141 | The output's reader went away, as after `\| head`. |
-
-## What's proved, and what's tested
-The proofs begin with the messages and scans as they were read. They end with each flight's set of
-bags for `show`, with the messages' text for `issue`, and with each flight's status, counts and bags
-that have lines for `reconcile`. They say nothing of a run that panics or runs out of memory.
-
-Two things limit the rules below:
-- **Only one list is in use for each inbound flight.** It's the latest complete one, original or
-  fresh, or else the latest of which a part has come. A bag is *listed* for a flight if a list in use,
-  as amended, names that flight for it. What other lists say doesn't count.
-- **A complete fresh list is trusted over what it replaces.** If the earlier list or one of its
-  amendments is incomplete, the two aren't compared. That holds the list up only if a correction would
-  be left out.
-
-A copy that a correction has replaced doesn't count as having come. These are proved for every input.
-
-Bags and headings:
-- No bag is expected on two onward flights. A flight's bags are exactly those that are listed for it
-  and for no other.
-- Each tag gets the nearest heading above it, even from an earlier part. With no heading, it gets no
-  flight from there.
-- A heading never carries across a part that's missing or came in two versions, out of a part that's
-  marked `LAST`, or into one whose `FOLLOWS` line doesn't fit. It does carry from one surplus part to
-  the next, after the last, though that list is incomplete.
-- A range is read with the tag and count that are written, and expands to exactly that many
-  consecutive tags. Abbreviating tags loses and invents none, and a range reads back as it's written.
-
-Lists and amendments:
-- A list or an amendment is complete exactly when its last part and all those before it have come,
-  in one version, no other has come even garbled, and each `FOLLOWS` line names the tag that the
-  part before ends with. Any seal also has to match, unless a part has a correction.
-- The latest complete list is the one that's amended. Until there is one, amendments wait. They're
-  applied in order, up to the first that hasn't come whole, and each bag ends up as their headings say.
-- A list is up to date exactly when it's complete and includes every amendment that's known of,
-  whether from a part of that amendment or from a fresh list's header, each list or amendment that
-  has a correction is complete, and a later complete list replaces any list that fails only its seal.
-- A list is held up exactly when it isn't up to date, a correction can't be compared, or a dropped
-  copy may be another message, as Checks describes.
-
-Fresh lists and checks:
-- A fresh list is compared as "A fresh list that differs" describes. Its changes are exactly the bags
-  that differ from each list that it's compared with, each with its flights in both.
-- The messages that `issue` writes for a list are numbered from 1, spell out the same bags on the same
-  flights, end with the check of their own text, and are within the limit. The last of several has the
-  seal of those bags.
-- While a fresh list is incomplete only because of its seal, some list is held up, and so no flight is
-  clear, unless that inbound flight has a complete fresh list with a higher `AFTER` number.
-- A list is refused if it's held up, has an unassigned or disputed bag, or differs from a list that
-  it's compared with. Any other is issued if the limit is at least 172, or 150 for a list of up to a
-  million bags.
-- Changing one digit of a text to another always changes its check.
-
-Resends and corrections:
-- The order of the messages that were read, and repeats of them, make no difference to which bags
-  there are, where they come from or which flights they're listed for.
-- Once a correction's header has been read, the copies of its part that lack `COR` make no such
-  difference either.
-- A good correction is used as its part, unless another correction of that part differs. If only
-  dropped ones have come, the part is missing. Every copy of a part with no correction still counts.
-- Once a correction's header has been read, some list is held up, and so no flight is clear, unless a
-  good correction of that part has come and its list or amendment is used or compared.
-- How a part's tags are grouped into ranges makes no difference, so long as their order is the same.
-- Resending a part in the same version changes no tag or heading of its list or amendment, nor whether
-  that's complete, unless its `FOLLOWS` line or its seal doesn't fit.
-
-Reconciling:
-- A bag is aboard a flight exactly when it was loaded there, and hasn't since been offloaded from it
-  or loaded on another. So no bag is aboard two flights.
-- A clear flight has aboard exactly the bags that `show` expects there, and nothing is outstanding.
-  A flight is held exactly when it has a line, and any other is clear unless something is outstanding.
-- A flight gets a block exactly when a bag is listed for it or aboard it, unless `--onward` names
-  another. Only those bags get lines there. Each gets one unless it's expected there, aboard, and
-  named by no waiting amendment.
-- A flight's counts are of the bags that `show` expects there, whatever was scanned, and of those of
-  them that are aboard.
-- A line says to offload a bag only if it's aboard that flight, isn't listed for it, and is named by
-  no waiting amendment. It can say so while a list is still outstanding.
-
-Checked on every run: a list that held a `DELETE` or `REROUTE` heading would stop the program. The
-reader drops such a message as garbled, which is only tested.
-
-Only tested:
-- Reading text into messages, apart from ranges, and noticing that one is garbled. That includes
-  reading `COR` and `SEAL`, gathering the words and check of a good or dropped message, and dropping
-  it if the check is wrong.
-- Reading scans, apart from ranges, and dropping a line that isn't one or has no line end.
-- Otherwise, which of the table's lines a bag gets and what that names. Also the order of blocks and
-  lines, and what the `Outstanding` block says.
-- How a flight is written, and so that a fresh list reads back with the same bags and passes its checks
-  and its seal.
-- That a resend in other words leaves the whole report as it was.
-- That parts issued at different limits count as a whole list only if they have all its bags, and
-  parts of different issues only if it's one that was issued.
-- Printing the reports, the wording and order of what's awaited or in doubt and of a fresh list's
-  changes, giving each of those once, and reporting what an amendment skipped.
-- The command line, which lists `issue` is run on, and the exit codes.
-
-The bags shown, each list's state, wrong seals and changes, and whether anything needs attention are
-also compared with a separate model. Its traffic has fresh lists with right and wrong seals, and parts
-that are lost, garbled, wrongly checked, sent again, reworded, sent in two versions, repeated and
-shuffled, and corrections that fare likewise. So is the whole of `reconcile`'s report, with stray and
-garbled scans, except that an outstanding list's lines are taken from `show`. Scripts run 300,000
-bags, 20,000 corrections and 20 MB of blank lines through each command, try 580,000 changes, 20,000
-doubtful copies and 100 wrong seals, alone and beside complete lists, and issue a million bags at a
-limit of 150.
+## Working on the code
+In src/, a message goes through reader, filing, series, inbound and desk, in that order. Then report,
+reconcile and fresh give the three commands' answers. A module's tests are beside it, the tests of whole
+commands are in src/commands/, and the slow models are in src/model/. NOTES.md has the rules that must
+always hold, and the finer ones that aren't here. To check a change, run `stet prove --thorough` and
+then `stet test --thorough --scripts`.
