@@ -25,67 +25,68 @@
     is counted as loaded or has a line.
 
 ## Other rules
+Neither SPEC.md nor README.md gives these.
+
+### Reading messages
 - A list is known by its inbound flight and date. Dates have no year, and a tag is one bag throughout
   a run, so don't mix in traffic old enough for its tags to have been reused.
-- Case, spacing, blank lines and a flight number's leading zeros don't matter, except that a check
-  covers the zeros as written. Flights sort by airline and number, and then by date.
+- Case, spacing, blank lines and a flight number's leading zeros don't matter, in messages or scans,
+  except that a check covers the zeros as written. Flights sort by airline and number, and then by date.
 - A message can't begin in one file and end in the next.
 - A range can't run past serial number 999999, the last six digits, into another issuer's tags.
+- A header is recognized by its first word, or by ending with a flight's date and a part number,
+  with or without `COR`. If both are garbled, and the message before has no readable end line and the
+  same part number, the two count as one message.
+- An end line with another part number than the header above it counts as a second message with an
+  unreadable header, though it may just be that a digit is garbled. The lower of the two parts is
+  awaited, except that a correction always counts against the part in its header.
+- A malformed check is a garbled end line. A message that's garbled in another way is reported for
+  that, and not for its check.
+- A dropped message has a check if a line of it that begins with `END` finishes with `CHECK` and five
+  digits, whatever else is wrong with that line. A good message can account for it even if that has no
+  check, or has been replaced by a correction.
+- A garbled message that has been replaced is still reported, but doesn't change the exit code unless
+  it may be another message. One with an unreadable header always gives exit code 1, and holds up no
+  list, as it names none.
+
+### Parts, lists and amendments
 - An incomplete list's bags are shown as far as they've come, without its amendments.
 - A part that comes in two versions counts as missing until the wrong copy is taken out of the
   input, or a later fresh list replaces it. A correction settles it too, unless the two versions are
   themselves corrections.
-- A correction replaces every copy of its part that lacks `COR`, even one that arrives after it.
 - A correction can't withdraw a part. If it makes its own part the last, any later part that has come
   is after the last. The next part's `FOLLOWS` line has to fit the corrected part.
+- A heading carries from one surplus part to the next, after the last, though that list is incomplete.
 - A `FOLLOWS` line shows a break if the part before ends with a heading, whatever tag is above that.
 - A seal is checked in a list of one part too, though `issue` writes none there. A wrong one, unlike a
   wrong `FOLLOWS` line, stops no heading from carrying.
-- A part numbered after the last one makes its list or amendment incomplete, even if it's garbled.
 - A bag that's unassigned in one place and under a heading in another takes that heading's flight.
   But a list is issued only if it names a flight for each of its own bags.
 - An amendment changes only its own inbound flight's list. Adding a bag that's listed for another
   flight makes it disputed, and rerouting is what moves it.
 - An amendment's tag is reported and skipped if it has no heading, or is to be deleted or rerouted
   but isn't on the list. The rest of the amendment applies, and the list can still be issued.
-- The latest complete list, original or fresh, is the one that's amended. If none is complete, the
-  latest of which a part has come, readable and in one version, is shown.
+- An amendment is known of once a part of it has come, even garbled, or a fresh list's header counts it.
+- A list's remarks come in this order: what's missing or waiting, corrections that can't be compared,
+  dropped copies that may be other messages, skipped tags, and changes.
+
+### Fresh lists
 - A fresh list's changes are reported even if a later amendment undoes them. `issue` names the first
   and counts the other bags, ahead of any other reason to refuse. What was skipped by the amendments
   that a fresh list includes isn't reported.
-- An incomplete list or amendment holds nothing up if the list in use is complete and has been brought
-  to its number. But one that has a correction, even a dropped one, always gets its remarks. So does
-  a fresh list that fails only its seal, unless the list in use has a higher `AFTER` number.
+- A fresh list includes the amendments up to the number in its header, even while it's incomplete. So
+  when it's the list that's shown, those aren't waiting.
 - Each part of a fresh list repeats the heading that it begins under.
 - The limit includes the check, and counts a line's end as one character, so leave room if the
   circuit sends CR LF.
-- A malformed check is a garbled end line. A message that's garbled in another way is reported for
-  that, and not for its check.
-- A garbled message that has been replaced is still reported, but doesn't change the exit code unless
-  it may be another message. One with an unreadable header always gives exit code 1, and holds up no
-  list, as it names none.
-- A dropped message has a check if a line of it that begins with `END` finishes with `CHECK` and five
-  digits, whatever else is wrong with that line. A good message can account for it even if that has no
-  check, or has been replaced by a correction.
-- A list's remarks come in this order: what's missing or waiting, corrections that can't be compared,
-  dropped copies that may be other messages, skipped tags, and changes.
-- An end line with another part number than the header above it counts as a second message with an
-  unreadable header, though it may just be that a digit is garbled. The lower of the two parts is
-  awaited, except that a correction always counts against the part in its header.
-- A header is recognized by its first word, or by ending with a flight's date and a part number,
-  with or without `COR`. If both are garbled, and the message before has no readable end line and the
-  same part number, the two count as one message.
-- Nothing can show that the latest amendment was lost altogether, so its list looks up to date.
-- Case, spacing and a flight number's leading zeros don't matter in scans either. Blank lines count
-  towards a dropped scan's line number.
+
+### Reconciling
 - Only LF ends a scan's line, so a last line that stops after the CR of CR LF is dropped. One that's
   garbled as well is reported for that.
 - A dropped scan stays outstanding until its line is mended or taken out. Scanning the bags again
-  doesn't clear it.
-- A fresh list includes the amendments up to the number in its header, even while it's incomplete. So
-  when it's the list that's shown, those aren't waiting.
+  doesn't clear it. Blank lines count towards its line number.
 - A waiting amendment names a tag even if that has no heading, or is in a part after the last. It
   gives no flight a block, and a bag that's neither listed for a flight nor aboard one gets no line.
-- `--onward` leaves `Outstanding` whole, and only the flight that's asked for decides the exit code.
+- `--onward` leaves `Outstanding` whole.
 - `reconcile` refuses an option that's given twice, so that no scan file is silently left out. SCANS
   can't be `-`.
