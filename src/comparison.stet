@@ -117,6 +117,8 @@ pub fn Inbox.uncompared(self, list: BagList) -> List<Text> {
       and @amendments[amendments[0]].is_whole()
   }
 
+  prove if lists.size > 0 { not @compares_its_corrections() }
+  prove if amendments.size > 0 { not @compares_its_corrections() }
   names = lists.sorted().map(edition => list_name(edition))
     + amendments.sorted().map(number => amendment_name(number))
   names.map(name => "{name}: its correction can't be compared")

@@ -20,10 +20,6 @@ pub fn first_waiting(arrivals: [Arrival]) -> Map<Tag, AmendmentId> {
       any own in arrivals { awaits(own, id, tag) }
     }
 
-    invariant every own in arrivals[..done] {
-      every amendment in own.waiting { is_noted(first, own.flight, amendment) }
-    }
-
     for at, amendment in arrival.waiting {
       invariant every own in arrivals[..done] {
         every earlier in own.waiting { is_noted(first, own.flight, earlier) }
