@@ -41,14 +41,18 @@ fn Inbox.awaited_amendments(self, list: BagList) -> List<Text> {
       numbers[i] <= list.revision and @amendments[numbers[i]].is_whole()
     }
 
+    amendment = @amendments[number]
+    is_complete = amendment.is_complete()
+    if is_complete and number <= list.revision { continue }
+
     name = amendment_name(number)
     if number > list.revision {
       if gap_remark(previous, number) is some(gap) { remarks.push(gap) }
-      if @amendments[number].is_complete() { remarks.push("{name} is waiting") }
+      if is_complete { remarks.push("{name} is waiting") }
       previous = number
     }
 
-    remarks.append(fault_remarks(name, @amendments[number]))
+    remarks.append(fault_remarks(name, amendment))
   }
 
   remarks
