@@ -132,9 +132,9 @@ come.
   Any seal also has to match, unless a part has a correction.
 - **Amendments.** They wait until their list is complete. Then they apply in order, up to the first
   that isn't complete, and each bag ends up as their headings say.
-- **Holdups.** A list is *held up* exactly when it's incomplete, it lacks an amendment that's known of,
-  a corrected list or amendment is incomplete or can't be compared, no later complete list replaces one
-  that fails only its seal, or a dropped copy may be another message.
+- **Holdups.** A list is *held up* in just these cases: it's incomplete; it lacks an amendment that's
+  known of; a corrected list or amendment is incomplete or can't be compared; a fresh list fails only
+  its seal, and no later complete one replaces it; or a dropped copy may be another message.
 - **Order and resends.** The order of the messages, repeats of them and the way that a part's tags are
   grouped into ranges make no difference to the bags. Nor does a resend in the same version change a
   tag, a heading or whether its list is complete, unless its `FOLLOWS` line or its seal doesn't fit.
